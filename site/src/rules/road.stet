@@ -1,0 +1,79 @@
+// The road between a buyer and its supplier. An order goes up it as a slip, waits at the top as a
+// debt for as long as it has to, and comes back down as crates.
+import ./lane { Crates, Lane, Steps }
+
+// A factory has no supplier, so its road is the production line from its own works.
+pub table Grade | title: Str        | slip_days: Steps | crate_days: Steps {
+  track         | "Winding track"   | 3                | 4
+  paved         | "Paved road"      | 2                | 3
+  highway       | "Highway"         | 1                | 2
+  line          | "Production line" | 1                | 4
+}
+
+pub fn Grade.round_trip(self) -> Int { @slip_days + @crate_days }
+pub fn Grade.slip_pace(self) -> Steps { lane.length / @slip_days }
+pub fn Grade.crate_pace(self) -> Steps { lane.length / @crate_days }
+
+// A highway goes back to being a track, so that every experiment can be undone.
+pub table rebuilt(grade: Grade) -> Grade {
+  :track   => :paved
+  :paved   => :highway
+  :highway => :track
+  :line    => :line
+}
+
+// `opened` is the total of the slips that reached the supplier this morning, and `owed` is all that
+// the supplier has been asked for and hasn't sent.
+pub type Road {
+  pub readonly grade: Grade,
+  pub readonly slips: Lane,
+  pub readonly opened: Crates,
+  pub readonly owed: Crates = 0,
+  pub readonly trucks: Lane,
+  ever_asked: Crates = 0,
+  ever_sent: Crates = 0,
+}
+  // Every order that has reached the supplier has been filled, or is still owed.
+  claim @ever_asked == @ever_sent + @owed
+
+// A road that has carried the same trade every day.
+pub fn Road.steady(grade: Grade, daily: Crates) -> Road {
+  Road {
+    grade,
+    slips: Lane.steady(daily, grade.slip_days),
+    opened: daily,
+    trucks: Lane.steady(daily, grade.crate_days),
+  }
+}
+
+// All that the buyer has ordered and not yet received.
+pub fn Road.outstanding(self) -> Int { @slips.load() + @owed + @trucks.load() }
+
+pub fn Road.post(edit self, order: Crates) {
+  claim @outstanding() == old @outstanding() + order
+
+  @slips.send(order)
+}
+
+pub fn Road.ship(edit self, crates: Crates) {
+  require crates <= @owed
+  claim @outstanding() == old @outstanding()
+
+  @owed -= crates
+  @ever_sent += crates
+  @trucks.send(crates)
+}
+
+// Moves the traffic on by a day, and returns the crates that reach the buyer.
+pub fn Road.travel(edit self) -> Crates {
+  claim @outstanding() + result == old @outstanding()
+  claim @owed == old @owed + @opened
+
+  @opened = @slips.advance(@grade.slip_pace())
+  @owed += @opened
+  @ever_asked += @opened
+  @trucks.advance(@grade.crate_pace())
+}
+
+// The traffic stays where it is, and goes on at the new pace.
+pub fn Road.rebuild(edit self) { @grade = rebuilt(@grade) }
