@@ -1,0 +1,106 @@
+// How a site decides what to order. This module can't see the roads or any other site, so all that
+// an office knows is its own books and the day's `News`.
+import ./lane { Crates }
+
+// A forecast moves a fifth of the way toward each day's demand.
+const memory_days = 5
+
+// A site likes to have this many days of demand on its shelves.
+pub const cover_days = 3
+
+// Each day's order makes up a quarter of any shortfall.
+pub const catch_up_days = 4
+
+// A site comes to trust a rebuilt road slowly, by this many hundredths of a day each day. If it cut
+// its pipeline at once, the roadworks would crack the whip harder than a rush does.
+const trust_per_day = 4
+
+type Hundredths = Int where it >= 0
+
+// What has reached a site today: the demand that it heard of, all that it owes its buyers, and how
+// many days the road at its own gate takes, there and back.
+pub data News { demand: Crates, owes: Crates, round_trip: Size }
+
+// The figures behind one day's order. `wanted` is for the shelves and the pipeline together.
+pub data Plan { forecast: Crates, wanted: Crates, stock: Crates, on_order: Crates, owes: Crates }
+
+pub fn Plan.shortfall(self) -> Int { @wanted + @owes - @stock - @on_order }
+
+pub fn Plan.order(self) -> Crates {
+  spec counted_on = @stock + @on_order - @owes
+
+  // A site that's short asks for a day's demand at least, and never overshoots what it wants.
+  claim if counted_on <= @wanted { @forecast <= result <= @forecast + @wanted - counted_on }
+
+  // One that has enough coming adds nothing for its shelves, however bare they are.
+  claim if counted_on >= @wanted { result <= @forecast }
+
+  // One that has four days too much stops ordering.
+  claim if counted_on >= @wanted + 4 * @forecast { result == 0 }
+
+  max(@forecast + @shortfall() / catch_up_days, 0)
+}
+
+pub proof fn a_crate_on_order_counts_as_one_in_stock(waiting: Plan, stocked: Plan) {
+  require (waiting.forecast, waiting.wanted, waiting.owes)
+    == (stocked.forecast, stocked.wanted, stocked.owes)
+  require waiting.stock + waiting.on_order == stocked.stock + stocked.on_order
+  claim waiting.order() == stocked.order()
+}
+
+// `heard` and `plan` are from the last time that it ordered.
+pub type Office {
+  pub readonly stock: Crates,
+  pub readonly on_order: Crates,
+  pub readonly heard: Crates,
+  pub readonly plan: Plan,
+  forecast: Hundredths,
+  trusted_trip: Hundredths,
+}
+
+// An office that has heard the same demand every day.
+pub fn Office.steady(daily: Crates, round_trip: Size, on_order: Crates) -> Office {
+  (forecast, trusted_trip, stock) = (daily * 100, round_trip * 100, daily * cover_days)
+  wanted = wanted_for(forecast, trusted_trip)
+  plan = Plan { forecast: daily, wanted, stock, on_order: on_order - daily, owes: 0 }
+  Office { stock, on_order, heard: daily, plan, forecast, trusted_trip }
+}
+
+// Today's order covers one day of the round trip, so that day is left out here.
+fn wanted_for(forecast: Hundredths, trip: Hundredths) -> Crates {
+  (forecast * (trip + (cover_days - 1) * 100) + 5_000) / 10_000
+}
+
+pub fn Office.receive(edit self, crates: Crates) {
+  require crates <= @on_order
+
+  @on_order -= crates
+  @stock += crates
+}
+
+pub fn Office.release(edit self, crates: Crates) {
+  require crates <= @stock
+
+  @stock -= crates
+}
+
+// Forecasts from the news, and returns today's order.
+pub fn Office.place_order(edit self, news: News) -> Crates {
+  claim result == @plan.order()
+  claim (@plan.stock, @plan.on_order, @plan.owes) == (old @stock, old @on_order, news.owes)
+  claim @on_order == old @on_order + result and @stock == old @stock
+
+  @heard = news.demand
+  @forecast += (news.demand * 100 - @forecast) / memory_days
+  @trusted_trip += (news.round_trip * 100 - @trusted_trip).clamp(-trust_per_day, trust_per_day)
+  @plan = Plan {
+    forecast: (@forecast + 50) / 100,
+    wanted: wanted_for(@forecast, @trusted_trip),
+    stock: @stock,
+    on_order: @on_order,
+    owes: news.owes,
+  }
+
+  @on_order += @plan.order()
+  @plan.order()
+}
