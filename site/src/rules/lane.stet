@@ -10,30 +10,29 @@ pub type Steps = Int where 1 <= it <= length
 // A load of crates, or a slip that asks for that many.
 pub data Parcel { crates: Crates, steps_left: Steps }
 
-pub type Lane { pub readonly parcels: List<Parcel> = [] }
+pub type Lane { pub readonly parcels: List<Parcel>, pub readonly load: Crates }
+  claim @load == @parcels.sum(parcel => parcel.crates)
 
 // A lane onto which the same parcel has been sent every day, for a journey of this many days.
 pub fn Lane.steady(crates: Crates, days: Steps) -> Lane {
-  Lane {
-    parcels: List.filled_by(days, day => Parcel { crates, steps_left: (day + 1) * length / days }),
-  }
+  parcels = List.filled_by(days, day => Parcel { crates, steps_left: (day + 1) * length / days })
+  Lane { load: parcels.sum(parcel => parcel.crates), parcels }
 }
 
-pub fn Lane.load(self) -> Int { @parcels.sum(parcel => parcel.crates) }
-
 pub fn Lane.send(edit self, crates: Crates) {
-  claim @load() == old @load() + crates
+  claim @load == old @load + crates
   claim if crates > 0 {
     @parcels == old @parcels + [Parcel { crates, steps_left: length }]
   }
 
   if crates > 0 { @parcels.push(Parcel { crates, steps_left: length }) }
+  @load += crates
 }
 
 // Moves every parcel along, and returns the total of those that reach the end.
 pub fn Lane.advance(edit self, pace: Steps) -> Crates {
   // Nothing falls off on the way, and nothing arrives before it has gone the whole distance.
-  claim @load() + result == old @load()
+  claim @load + result == old @load
   claim result
     == (old @parcels).sum(parcel => if parcel.steps_left <= pace { parcel.crates } else { 0 })
 
@@ -49,5 +48,6 @@ pub fn Lane.advance(edit self, pace: Steps) -> Crates {
   }
 
   @parcels = moving
+  @load -= arrived
   arrived
 }

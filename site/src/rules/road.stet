@@ -47,7 +47,7 @@ pub fn Road.steady(grade: Grade, daily: Crates) -> Road {
 }
 
 // All that the buyer has ordered and not yet received.
-pub fn Road.outstanding(self) -> Int { @slips.load() + @owed + @trucks.load() }
+pub spec fn Road.outstanding(self) -> Int { @slips.load + @owed + @trucks.load }
 
 pub fn Road.post(edit self, order: Crates) {
   claim @outstanding() == old @outstanding() + order

@@ -26,7 +26,7 @@ test "an order that isn't filled stays owed" {
   road.post(9)
   for _ in 0..100 { expect road.travel() == 0 }
   road.ship(4)
-  expect (road.owed, road.trucks.load()) == (5, 4)
+  expect (road.owed, road.trucks.load) == (5, 4)
 }
 
 test "shortening a road hurries its traffic and loses none" {

@@ -1,0 +1,108 @@
+const upstream: List<Place> = [:corner_shop, :hill_depot, :north_warehouse, :north_factory]
+
+fn demand_with(extra: Crates, at: Place = :corner_shop) -> List<Crates> {
+  Place.all.map(place => if place == at { 20 + extra } else { 20 })
+}
+
+fn wired() -> Chain {
+  var chain = Chain()
+  for buyer in upstream[..3] { chain.set_wire(buyer, true) }
+  chain
+}
+
+// A place's daily orders, when the corner shop sells ten extra crates a day for the first ten days.
+fn orders_in_rush(take chain: Chain, place: Place) -> List<Int> {
+  var orders = List<Int>()
+  for day in 0..150 {
+    chain.pass_day(demand_with(if day < 10 { 10 } else { 0 }))
+    orders.push(chain.at(place).office.plan.order())
+  }
+
+  orders
+}
+
+fn swing(chain: Chain, place: Place) -> Int {
+  orders = orders_in_rush(chain, place).sorted()
+  orders[orders.size - 1] - orders[0]
+}
+
+// The first day on which a place hears of a rush that begins on day 0.
+fn first_hears(take chain: Chain, place: Place) -> Int? {
+  for day in 0..30 {
+    chain.pass_day(demand_with(10))
+    if chain.at(place).office != Chain().at(place).office { return day }
+  }
+
+  none
+}
+
+test "ordinary days change nothing but the totals" {
+  var chain = Chain()
+  for _ in 0..30 { chain.pass_day(demand_with(0)) }
+  for place in Place.all { expect chain.at(place).office == Chain().at(place).office }
+  expect (chain.stored(), chain.traveling(), chain.sold(), chain.made) == (1920, 2560, 4800, 9280)
+}
+
+test "a rush swells at every step upstream, and then dies away" {
+  swings = upstream.map(place => swing(Chain(), place))
+
+  // The last step grows least, since an order can't fall below zero.
+  for tier in 1..4 { expect swings[tier] > swings[tier - 1] * 7 / 5 }
+  expect swings[3] > 150
+  expect orders_in_rush(Chain(), :north_factory)[140..] == [80; 10]
+}
+
+test "the other firm never feels it" { expect swing(Chain(), :south_factory) == 0 }
+
+test "wires and highways each tame the whip" {
+  var quick = Chain()
+  for buyer in upstream + upstream { quick.rebuild_road(buyer) }
+  for _ in 0..250 { quick.pass_day(demand_with(0)) }
+
+  wild = swing(Chain(), :north_factory)
+  expect swing(wired(), :north_factory) < wild / 4
+  expect swing(quick, :north_factory) < wild * 2 / 3
+}
+
+test "news takes three days for each track, and one for each wire" {
+  expect upstream.filter_map(place => first_hears(Chain(), place)) == [0, 3, 6, 9]
+  expect upstream.filter_map(place => first_hears(wired(), place)) == [0, 1, 2, 3]
+}
+
+test "a depot that runs out shares what it has, and owes the rest" {
+  var chain = Chain()
+  chain.pass_day(demand_with(200))
+  expect chain.at(:corner_shop).office.plan.order() == 200
+  for _ in 0..3 { chain.pass_day(demand_with(0)) }
+
+  // It has 120 crates and receives 40, against orders for 200 and 20.
+  expect (chain.at(:corner_shop).road.owed, chain.at(:hill_stores).road.owed) == (55, 5)
+  expect (chain.at(:hill_depot).office.stock, chain.owed_by(:hill_depot)) == (0, 60)
+}
+
+type Meddling = rush(Place, u8) | rebuild(Place) | wire(Place, Bool) | closed_day
+
+test "whatever is done, no crate sits beside a debt, and every debt is paid in the end" (
+  meddlings: List<Meddling>,
+) {
+  var chain = Chain(), asked = 0
+  for meddling in meddlings {
+    var demand = demand_with(0)
+    match meddling {
+      :rush(place, extra) => demand = demand_with(extra, at: place)
+      :rebuild(place) => chain.rebuild_road(place)
+      :wire(place, is_wired) => chain.set_wire(place, is_wired)
+      :closed_day => demand.fill(0)
+    }
+
+    chain.pass_day(demand)
+    asked += demand[..8].sum()
+    for place in Place.all {
+      expect chain.at(place).office.stock == 0 or chain.owed_by(place) == 0
+    }
+  }
+
+  for _ in 0..60 { chain.pass_day(List.filled(16, 0)) }
+  expect chain.sold() == asked
+  expect Place.all.all(place => chain.owed_by(place) == 0)
+}

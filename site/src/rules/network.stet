@@ -1,0 +1,69 @@
+// Who supplies whom. There are two firms of the same shape, so that one can be the other's control.
+
+pub table Tier | plural: Str  | shops_served: Size {
+  shop         | "Shops"      | 1
+  depot        | "Depots"     | 2
+  warehouse    | "Warehouses" | 4
+  factory      | "Factories"  | 4
+}
+
+pub table Place   | title: Str        | tier: Tier {
+  corner_shop     | "Corner Shop"     | :shop
+  hill_stores     | "Hill Stores"     | :shop
+  elm_grocer      | "Elm Grocer"      | :shop
+  ferry_kiosk     | "Ferry Kiosk"     | :shop
+  quay_market     | "Quay Market"     | :shop
+  mill_pantry     | "Mill Pantry"     | :shop
+  fen_grocer      | "Fen Grocer"      | :shop
+  last_stop       | "Last Stop"       | :shop
+  hill_depot      | "Hill Depot"      | :depot
+  ferry_depot     | "Ferry Depot"     | :depot
+  quay_depot      | "Quay Depot"      | :depot
+  fen_depot       | "Fen Depot"       | :depot
+  north_warehouse | "North Warehouse" | :warehouse
+  south_warehouse | "South Warehouse" | :warehouse
+  north_factory   | "North Factory"   | :factory
+  south_factory   | "South Factory"   | :factory
+}
+
+pub table supplier_of(place: Place) -> Place? {
+  :corner_shop or :hill_stores     => :hill_depot
+  :elm_grocer or :ferry_kiosk      => :ferry_depot
+  :quay_market or :mill_pantry     => :quay_depot
+  :fen_grocer or :last_stop        => :fen_depot
+  :hill_depot or :ferry_depot      => :north_warehouse
+  :quay_depot or :fen_depot        => :south_warehouse
+  :north_warehouse                 => :north_factory
+  :south_warehouse                 => :south_factory
+  :north_factory or :south_factory => none
+}
+
+// The crates that a shop sells on an ordinary day.
+pub const usual_sales = 20
+
+pub fn Place.usual_trade(self) -> Size { @tier.shops_served * usual_sales }
+
+pub fn Place.buyers(self) -> List<Place> { Place.all.filter(buyer => supplier_of(buyer) == self) }
+
+// The buyers whose roads lead from one place to the other, in either direction. It's empty unless
+// one of the two is upstream of the other.
+pub fn route(one: Place, other: Place) -> List<Place> {
+  (low, high) = if Int(one.tier) < Int(other.tier) { (one, other) } else { (other, one) }
+  var buyers = List<Place>(), at = low
+  while at != high {
+    buyers.push(at)
+    at = supplier_of(at) else return []
+  }
+
+  buyers
+}
+
+expect route(:north_warehouse, :elm_grocer) == [:elm_grocer, :ferry_depot]
+expect route(:elm_grocer, :hill_depot) == []
+expect route(:elm_grocer, :elm_grocer) == []
+
+test "a supplier's usual trade is that of its buyers" {
+  for place in Place.all.filter(place => place.tier != :shop) {
+    expect place.usual_trade() == place.buyers().sum(buyer => buyer.usual_trade())
+  }
+}

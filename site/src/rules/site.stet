@@ -1,0 +1,77 @@
+// One site, together with the road that supplies it.
+import ./lane { Crates }
+import ./office { News, Office }
+import ./road { Grade, Road }
+
+// A shop's dealings with the public. `today` is what they asked for on the latest day.
+pub type Till {
+  pub readonly today: Crates = 0,
+  pub readonly asked: Crates = 0,
+  pub readonly sold: Crates = 0,
+  pub readonly waiting: Crates = 0,
+}
+  // No customer is ever turned away.
+  claim @asked == @sold + @waiting
+
+// If it `is_wired`, a wire along its road tells its supplier of the demand that it hears.
+pub type Site {
+  pub readonly office: Office,
+  pub readonly road: Road,
+  pub readonly till: Till = Till {},
+  pub is_wired: Bool = false,
+}
+  // What the office counts as on order is exactly what's in the post, owed to it or on a truck.
+  claim @office.on_order == @road.outstanding()
+
+pub fn Site.steady(grade: Grade, daily: Crates) -> Site {
+  road = Road.steady(grade, daily)
+  Site {
+    office: Office.steady(daily, grade.round_trip(), road.slips.load + road.trucks.load),
+    road,
+  }
+}
+
+// Every crate that has ever been sent to this site.
+spec fn Site.crates(self) -> Int { @road.trucks.load + @office.stock + @till.sold }
+
+pub fn Site.take_deliveries(edit self) {
+  claim @crates() == old @crates()
+
+  @office.receive(@road.travel())
+}
+
+pub fn Site.serve_customers(edit self, demand: Crates) {
+  claim @crates() == old @crates()
+  claim @till.asked == old @till.asked + demand
+
+  // Nobody is kept waiting while there's a crate on the shelf.
+  claim @till.waiting == 0 or @office.stock == 0
+
+  queue = @till.waiting + demand
+  sold = min(queue, @office.stock)
+  @office.release(sold)
+  @till = Till {
+    today: demand,
+    asked: @till.asked + demand,
+    sold: @till.sold + sold,
+    waiting: queue - sold,
+  }
+}
+
+// Takes crates off the shelves, for a buyer's truck.
+pub fn Site.release(edit self, crates: Crates) { @office.release(crates) }
+
+// Starts some of the crates that this site is owed on their way to it.
+pub fn Site.load_truck(edit self, crates: Crates) { @road.ship(crates) }
+
+pub fn Site.place_order(edit self, news: News) {
+  claim @crates() == old @crates()
+
+  // The order allows for everything that's really outstanding.
+  claim @office.plan.on_order == old @road.outstanding()
+  claim @road.slips.load == old @road.slips.load + @office.plan.order()
+
+  @road.post(@office.place_order(news))
+}
+
+pub fn Site.rebuild_road(edit self) { @road.rebuild() }
