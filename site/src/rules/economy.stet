@@ -1,0 +1,73 @@
+// The chain, its customers and its history, a day at a time.
+import ./chain { Chain }
+import ./customers { Customers }
+import ./history { History }
+import ./network { Place }
+
+// If nobody starts a rush for this long, one starts by itself.
+const days_between_surprises = 110
+
+// Surprises take turns between the two firms.
+const surprised_shops: List<Place> = [
+  :elm_grocer, :last_stop, :hill_stores, :quay_market, :ferry_kiosk, :fen_grocer,
+]
+
+// `untouched` has the same customers as `chain`, but never gets a wire or a better road. It shows
+// what those are worth.
+pub type Economy {
+  pub readonly chain: Chain = Chain(),
+  untouched: Chain = Chain(),
+  pub readonly customers: Customers,
+  pub readonly history: History = History(),
+  pub readonly day: Int = 0,
+  pub has_surprises: Bool = true,
+  surprise_count: Size = 0,
+  last_rush_day: Int = 0,
+}
+
+pub fn Economy.new(seed: u64) -> Economy { Economy { customers: Customers(seed) } }
+
+// The world as a visitor finds it. The north has got over an old rush, and the south is in the
+// middle of one.
+pub fn Economy.opening() -> Economy {
+  var economy = Economy(1)
+  for day in 0..170 {
+    if day == 15 { _ = economy.start_rush(:corner_shop) }
+    if day == 70 { _ = economy.start_rush(:elm_grocer) }
+    if day == 138 { _ = economy.start_rush(:mill_pantry) }
+    economy.pass_day()
+  }
+
+  economy
+}
+
+pub fn Economy.pass_day(edit self) {
+  if @has_surprises and @day - @last_rush_day >= days_between_surprises {
+    _ = @start_rush(surprised_shops[@surprise_count % surprised_shops.size])
+    @surprise_count += 1
+  }
+
+  demand = @customers.go_shopping()
+  @chain.pass_day(demand)
+  @untouched.pass_day(demand)
+  @history.record(@chain, @untouched)
+  @day += 1
+}
+
+// Returns whether the rush began.
+pub fn Economy.start_rush(edit self, shop: Place) -> Bool {
+  if not @customers.start_rush(shop) { return false }
+  @last_rush_day = @day
+  true
+}
+
+pub fn Economy.rebuild_road(edit self, buyer: Place) { @chain.rebuild_road(buyer) }
+
+// Wires every road between two places. Returns false if neither is upstream of the other.
+pub fn Economy.string_wire(edit self, from: Place, to: Place) -> Bool {
+  route = network.route(from, to)
+  for buyer in route { @chain.set_wire(buyer, true) }
+  not route.is_empty()
+}
+
+pub fn Economy.cut_wire(edit self, buyer: Place) { @chain.set_wire(buyer, false) }
