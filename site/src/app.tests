@@ -1,0 +1,39 @@
+import test_tabs { open_tab, wait }
+import ./looking {
+  color_at_pixel, color_on_map, desk, looks_like, open_world, shows_near, wide_map,
+}
+
+with test_tabs
+
+const brick = 0xb9644c
+const dirt = 0x6a5d4a
+
+test "the map has a river, roads and each kind of building" {
+  set_time_limit(2m)
+  tab = open_world()
+  expect shows_near(tab, vec2(900, 404), 0x1b3d58)
+  expect shows_near(tab, wide_map.course(:fen_grocer, 1).at(0.62), dirt)
+  expect shows_near(tab, vec2(290, 68), 0xe2574c)
+  expect shows_near(tab, vec2(608, 114), brick)
+  expect shows_near(tab, vec2(1010, 203), 0x5f7c92)
+  expect shows_near(tab, vec2(1466, 212), brick)
+}
+
+test "a tall window turns the chain to run downward" {
+  set_time_limit(2m)
+  phone = Lens { window: vec2(600, 1200) }
+  tab = open_world(phone)
+  expect looks_like(color_at_pixel(tab, phone.to_pixel(vec2(218, 995))), 0x5f7c92)
+}
+
+test "the picture comes back after the GPU is lost" {
+  set_time_limit(2m)
+  tab = open_world()
+  tab.lose_gpu(missing_for: 1s)
+  wait(2400ms)
+  expect shows_near(tab, vec2(1466, 212), brick)
+}
+
+test "a browser with no GPU is told so" {
+  expect open_tab("/").is_visible("This page needs a browser with WebGPU.")
+}

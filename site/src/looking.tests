@@ -1,0 +1,47 @@
+// Helpers for tests that look at the picture.
+import shading { Vec2, vec2 }
+import test_tabs { BrowserTab, TestColor, css, open_blank_tab, wait }
+import ./map/atlas { Atlas }
+import ./map/lens { Lens }
+
+pub const desk = Lens { window: vec2(1200, 780) }
+pub const wide_map = Atlas {}
+
+// Drawing in software is slow, so there are only ten frames a second.
+pub fn open_world(lens: Lens = desk) -> BrowserTab {
+  tab = open_blank_tab()
+  tab.add_gpu()
+  tab.resize(lens.window.x.to_int_clamped(), lens.window.y.to_int_clamped())
+  tab.set_frame_rate(10)
+  tab.visit("/")
+  wait(250ms)
+  tab
+}
+
+pub fn color_at_pixel(tab: BrowserTab, pixel: Vec2) -> TestColor {
+  tab.color_at(css("canvas"), F64(pixel.x), F64(pixel.y))
+}
+
+pub fn color_on_map(tab: BrowserTab, point: Vec2) -> TestColor {
+  color_at_pixel(tab, desk.to_pixel(point))
+}
+
+pub fn looks_like(color: TestColor, hex: Int) -> Bool {
+  (color.r - (hex >> 16)).abs()
+      + (color.g - ((hex >> 8) & 255)).abs()
+      + (color.b - (hex & 255)).abs()
+    <= 24
+}
+
+// Whether this color is within a few pixels of a point on the map.
+pub fn shows_near(tab: BrowserTab, point: Vec2, hex: Int, pixels: Int = 2) -> Bool {
+  for y in -pixels..=pixels {
+    for x in -pixels..=pixels {
+      if looks_like(color_at_pixel(tab, desk.to_pixel(point) + vec2(F32(x), F32(y))), hex) {
+        return true
+      }
+    }
+  }
+
+  false
+}

@@ -1,0 +1,46 @@
+// How the map sits in the window. A pixel here is one of CSS's.
+import shading { Camera2d, Vec2, vec2 }
+import ./atlas { Atlas }
+
+pub data Lens { window: Vec2 = vec2(1280, 720) }
+
+// style.css changes its layout at the same width.
+fn Lens.is_narrow(self) -> Bool { @window.x <= 900 }
+
+pub fn Lens.header_height(self) -> F32 {
+  if @is_narrow() { 84 } else { 60 }
+}
+
+pub fn Lens.charts_height(self) -> F32 { (@window.y * 0.18).clamp(84, 180).round() }
+
+// The pixels that are left for the map, with a line of advice below it.
+fn Lens.room(self) -> Vec2 {
+  advice_height: F32 = if @is_narrow() { 56 } else { 44 }
+  (@window - vec2(0, @header_height() + @charts_height() + advice_height)).max(vec2(50, 50))
+}
+
+pub fn Lens.atlas(self) -> Atlas { Atlas { is_tall: @room().y > @room().x } }
+
+// Pixels for each unit of the map.
+pub fn Lens.scale(self) -> F32 {
+  fit = @room() / @atlas().size()
+  min(fit.x, fit.y)
+}
+
+fn Lens.origin(self) -> Vec2 {
+  vec2(0, @header_height()) + (@room() - @atlas().size() * @scale()) / 2
+}
+
+pub fn Lens.to_pixel(self, point: Vec2) -> Vec2 { @origin() + point * @scale() }
+pub fn Lens.to_map(self, pixel: Vec2) -> Vec2 { (pixel - @origin()) / @scale() }
+
+pub fn Lens.camera(self) -> Camera2d {
+  Camera2d { top_left: @to_map(Vec2.zero()), size: @window / @scale() }
+}
+
+test "the whole map shows between the header and the charts" {
+  lens = Lens { window: each(vec2(1440, 900), vec2(390, 800), vec2(2500, 700)) }
+  (first, last) = (lens.to_pixel(vec2(1, 1)), lens.to_pixel(lens.atlas().size() - 1))
+  expect first.x > 0 and first.y > lens.header_height()
+  expect last.x < lens.window.x and last.y < lens.window.y - lens.charts_height()
+}
