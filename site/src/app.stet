@@ -4,8 +4,8 @@ import gpu
 import graphics
 import shading { vec2 }
 import ./map/lens { Lens }
-import ./rules/economy { Economy }
 import ./scene/scene { Scene }
+import ./session
 
 var screen: HTMLCanvasElement? = none
 var has_gpu: Bool? = none
@@ -37,7 +37,6 @@ task play {
   run while @has_gpu == true and @screen is some(canvas)
   restart on @atlas
 
-  economy = Economy.opening()
   var scene = Scene(@atlas), last_frame = await Window.next_frame()
   loop {
     now = await Window.next_frame()
@@ -45,9 +44,10 @@ task play {
     // A hidden tab gets no frames, so the gap is limited.
     seconds = F32(min(now - last_frame, 250.0) / 1000.0)
     last_frame = now
+    session.pass_time(seconds)
     scene.animate(seconds)
     graphics.resize_to_display(canvas)
-    scene.draw(canvas, @lens, economy)
+    scene.draw(canvas, @lens, session.economy, session.phase)
   }
 }
 

@@ -1,7 +1,11 @@
-import test_tabs { open_tab, wait }
+import shading { direction, vec2 }
+import test_tabs { BrowserTab, TestColor, open_tab, wait }
 import ./looking {
-  color_at_pixel, color_on_map, desk, looks_like, open_world, shows_near, wide_map,
+  color_at_pixel, colors_along, is_blue, is_red, is_straw, skip, color_on_map, desk, looks_like,
+  open_world, shows_near, wide_map,
 }
+import ./map/lens { Lens }
+import ./rules/network { Place }
 
 with test_tabs
 
@@ -36,4 +40,25 @@ test "the picture comes back after the GPU is lost" {
 
 test "a browser with no GPU is told so" {
   expect open_tab("/").is_visible("This page needs a browser with WebGPU.")
+}
+
+// The colors across a factory's ring chart, where its pen was on this day.
+fn ring_colors(tab: BrowserTab, factory: Place, day: F32) -> List<TestColor> {
+  (center, outward) = (wide_map.center(factory), direction((day * 6 - 90).to_radians()))
+  colors_along(tab, center + outward * 48, center + outward * 144, 24)
+}
+
+test "a ring chart shows a thin red famine and a thick blue flood, and grows" {
+  set_time_limit(2m)
+  tab = open_world()
+
+  // The south's rush began on day 138, and the north is calm.
+  famine = ring_colors(tab, :south_factory, 154).count(is_red)
+  flood = ring_colors(tab, :south_factory, 164).count(is_blue)
+  expect famine >= 2 and flood > 2 * famine
+  expect not ring_colors(tab, :north_factory, 164)[12..].any(is_blue)
+
+  before = ring_colors(tab, :north_factory, 176).count(is_straw)
+  skip(tab, 8s)
+  expect ring_colors(tab, :north_factory, 176).count(is_straw) >= before + 4
 }

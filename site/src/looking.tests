@@ -45,3 +45,23 @@ pub fn shows_near(tab: BrowserTab, point: Vec2, hex: Int, pixels: Int = 2) -> Bo
 
   false
 }
+
+// Lets time pass without drawing, and then draws what has come of it.
+pub fn skip(tab: BrowserTab, time: Duration) {
+  tab.set_gpu_drawing(false)
+  wait(time - 200ms)
+  tab.set_gpu_drawing(true)
+  wait(200ms)
+}
+
+// The colors at even steps along a line on the map.
+pub fn colors_along(tab: BrowserTab, from: Vec2, to: Vec2, count: Size) -> List<TestColor> {
+  List.filled_by(count, k => color_on_map(tab, from.mix(to, F32(k) / F32(count))))
+}
+
+pub fn is_red(color: TestColor) -> Bool { color.r > 150 and color.r > color.g * 2 }
+pub fn is_blue(color: TestColor) -> Bool { color.b > 150 and color.b > color.r * 2 }
+
+pub fn is_straw(color: TestColor) -> Bool {
+  color.r > 100 and color.r > color.b and (color.r - color.g).abs() < 35
+}

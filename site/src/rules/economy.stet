@@ -5,7 +5,7 @@ import ./history { History }
 import ./network { Place }
 
 // If nobody starts a rush for this long, one starts by itself.
-const days_between_surprises = 110
+const days_between_surprises = 80
 
 // Surprises take turns between the two firms.
 const surprised_shops: List<Place> = [
@@ -27,12 +27,12 @@ pub type Economy {
 
 pub fn Economy.new(seed: u64) -> Economy { Economy { customers: Customers(seed) } }
 
-// The world as a visitor finds it. The north has got over an old rush, and the south is in the
+// The world as a visitor finds it. The north has got over two old rushes, and the south is in the
 // middle of one.
 pub fn Economy.opening() -> Economy {
   var economy = Economy(1)
   for day in 0..170 {
-    if day == 15 { _ = economy.start_rush(:corner_shop) }
+    if day == 35 { _ = economy.start_rush(:corner_shop) }
     if day == 70 { _ = economy.start_rush(:elm_grocer) }
     if day == 138 { _ = economy.start_rush(:mill_pantry) }
     economy.pass_day()

@@ -27,7 +27,7 @@ test "only a shop can have a rush, and only three at once" {
 test "a surprise comes after a long calm, unless they're turned off" {
   var economy = Economy(7)
   economy.has_surprises = each(true, false)
-  run(edit economy, 110)
+  run(edit economy, 80)
   expect economy.customers.rushes_at(:elm_grocer) == 0
   run(edit economy, 1)
   expect (economy.customers.rushes_at(:elm_grocer) == 1) == economy.has_surprises

@@ -9,6 +9,7 @@ import ../rules/network { Place }
 import ./buildings
 import ./land
 import ./palette
+import ./rings { Rings }
 import ./roads
 import ./sketch { Shape, Sketch }
 
@@ -21,15 +22,21 @@ pub fn Scene.new(atlas: Atlas) -> Scene {
 
 pub fn Scene.animate(edit self, seconds: F32) { @time += seconds }
 
-pub fn Scene.draw(self, canvas: HTMLCanvasElement, lens: Lens, economy: Economy) {
+pub fn Scene.draw(self, canvas: HTMLCanvasElement, lens: Lens, economy: Economy, phase: F32) {
   frame = graphics.Frame.new(canvas)
   pixel = lens.camera().size.y / F32(frame.height)
   (atlas, time) = (@atlas, @time)
+  rings = Rings(atlas, economy, phase)
+  var figures = Sketch {}
+  rings.add_dials(edit figures)
+
   frame.render_to_screen(palette.ink.rgb(), (edit pass) => {
     pass.camera = lens.camera()
     pass.fill(fragment => land.color_at(atlas, fragment.position_2d(), time, pixel))
     sketch.draw(edit pass, @scenery, pixel)
     sketch.draw(edit pass, gpu.Buffer.of(@ground(economy).shapes), pixel)
+    rings.draw(edit pass, pixel)
+    sketch.draw(edit pass, gpu.Buffer.of(figures.shapes), pixel)
   })
 }
 

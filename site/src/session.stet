@@ -1,0 +1,18 @@
+// The world that's on show, and its clock.
+import ./rules/economy { Economy }
+
+const days_a_second: F32 = 1.25
+
+pub var economy = Economy.opening()
+
+// How much of the day has gone, from 0 to 1. The rules move a day at a time, and the picture glides
+// between.
+pub var phase: F32 = 0
+
+pub fn pass_time(seconds: F32) {
+  @phase += seconds * days_a_second
+  while @phase >= 1 {
+    @economy.pass_day()
+    @phase -= 1
+  }
+}
