@@ -11,6 +11,8 @@ with test_tabs
 
 const brick = 0xb9644c
 const dirt = 0x6a5d4a
+const wood = 0xf2b04e
+const paper = 0xf6f1e4
 
 test "the map has a river, roads and each kind of building" {
   set_time_limit(2m)
@@ -61,4 +63,30 @@ test "a ring chart shows a thin red famine and a thick blue flood, and grows" {
   before = ring_colors(tab, :north_factory, 176).count(is_straw)
   skip(tab, 8s)
   expect ring_colors(tab, :north_factory, 176).count(is_straw) >= before + 4
+}
+
+test "slips travel up a road while crates travel down it" {
+  set_time_limit(2m)
+  tab = open_world()
+  road = wide_map.course(:fen_grocer, 1)
+  (on_truck, beside_road) = (vec2(0, -8), vec2(0, 14))
+
+  // A quarter of a second is 0.31 of a day. Slips take three days, and trucks take four.
+  expect shows_near(tab, road.at(1.31 / 3) + beside_road, paper)
+  expect shows_near(tab, road.at(1 - 1.31 / 4) + on_truck, wood)
+  wait(300ms)
+  expect shows_near(tab, road.at(1.69 / 3) + beside_road, paper)
+  expect shows_near(tab, road.at(1 - 1.69 / 4) + on_truck, wood)
+  expect not shows_near(tab, road.at(1 - 1.31 / 4) + on_truck, wood)
+}
+
+test "a flooded factory has a tall heap of crates, and its works have stopped smoking" {
+  set_time_limit(2m)
+  tab = open_world()
+  (north, south) = (wide_map.center(:north_factory), wide_map.center(:south_factory))
+  expect shows_near(tab, south - vec2(0, 185), wood)
+  expect shows_near(tab, north - vec2(0, 161), wood)
+  expect not shows_near(tab, north - vec2(0, 185), wood)
+  expect color_on_map(tab, wide_map.works(:north_factory) + vec2(13, -68)).r > 90
+  expect color_on_map(tab, wide_map.works(:south_factory) + vec2(13, -68)).r < 60
 }

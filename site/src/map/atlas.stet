@@ -82,13 +82,14 @@ pub fn Atlas.gate(self, place: Place, facing: Vec2) -> Vec2 {
 }
 
 pub fn Course.span(self) -> F32 { (@to - @from).length() }
+pub fn Course.bearing(self) -> Vec2 { (@to - @from).normalize_or_zero() }
 
 // `along` runs from 0 at the buyer to 1 at the supplier.
 pub fn Course.at(self, along: F32) -> Vec2 {
   curve = @from.mix(@pull, along).mix(@pull.mix(@to, along), along)
   bends = (@span() / 44).round()
   sway = sin(along * bends * pi) * min(sin(along * pi) * 1.8, 1) * @winding * 13
-  curve + (@to - @from).normalize_or_zero().perpendicular() * sway
+  curve + @bearing().perpendicular() * sway
 }
 
 pub fn Course.heading(self, along: F32) -> Vec2 {

@@ -1,8 +1,8 @@
 // The building at the hub of each site. Each fits in a circle of radius 20, in its own units.
-import shading { Rgba, vec2 }
+import shading { Rgba, Vec2, smoothstep, vec2 }
 import ../map/atlas { Atlas, hub_radius, plaza_radius }
 import ../rules/network { Place }
-import ./palette { ink, lamp, paint, paper, plaza, rim }
+import ./palette { ink, lamp, paint, paper, plaza, rim, stock_color }
 import ./sketch { Sketch, Stand, faded }
 
 const plaster = paint(0xe3d5bb)
@@ -12,6 +12,19 @@ const slate = paint(0x5f7c92)
 const steel = paint(0xa9bcc6)
 const doorway = paint(0x2a3540)
 const awnings = [paint(0xe2574c), paint(0x3fa58b), paint(0xe0a030), paint(0x6f86d6)]
+
+// A famine or a flood casts its color on the fields around.
+pub fn add_aura(edit sketch: Sketch, atlas: Atlas, place: Place, level: F32) {
+  strength = max(smoothstep(0.7, -0.2, level), smoothstep(1.4, 3.2, level))
+  if strength == 0 { return }
+  radius = plaza_radius(place.tier)
+  sketch.disc(
+    atlas.center(place),
+    radius * 1.5,
+    stock_color(level).with_alpha(strength * 0.4),
+    blur: radius * 1.3,
+  )
+}
 
 pub fn add_plaza(edit sketch: Sketch, atlas: Atlas, place: Place) {
   (center, radius) = (atlas.center(place), plaza_radius(place.tier))
@@ -84,4 +97,17 @@ fn add_factory(edit sketch: Sketch, stand: Stand) {
   }
 
   sketch.block(stand, (0, 0), (4.4, 6), doorway)
+}
+
+// The works at the head of a production line.
+pub fn add_works(edit sketch: Sketch, at: Vec2) {
+  stand = Stand { foot: at + vec2(0, 8), scale: 1.5 }
+  sketch.block(stand, (2, -2), (34, 5), faded(ink, 0.5), rounding: 2.5)
+  sketch.block(stand, (6, 14), (6, 26), dark_brick, taper: 0.35)
+  sketch.block(stand, (6, 35), (4.4, 1.6), paper)
+  sketch.block(stand, (0, 0), (24, 16), brick)
+  sketch.block(stand, (0, 15.8), (28, 6), slate, taper: 0.5)
+  sketch.block(stand, (0, 1), (12, 11), doorway, rounding: 3)
+  sketch.disc(stand.at(0, 6), 16, faded(lamp, 0.5), blur: 28)
+  sketch.block(stand, (0, 2), (8, 7), lamp, rounding: 2.5)
 }

@@ -13,6 +13,7 @@ pub const rim = paint(0x46606b)
 pub const famine = paint(0xf0434f)
 pub const steady = paint(0xb5a37e)
 pub const flood = paint(0x35b6f2)
+pub const surge = paint(0xff7ad0)
 
 const ruin = srgb(0xb0164f)
 const hunger = srgb(0xf5913d)

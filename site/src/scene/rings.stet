@@ -40,7 +40,7 @@ pub fn Rings.new(atlas: Atlas, economy: Economy, phase: F32) -> Rings {
       first: F32(levels.size),
     })
 
-    usual_stock = F32(place.usual_trade() * office.cover_days)
+    usual_stock = F32(place.usual_stock())
     for day in reverse economy.history.days {
       levels.push(F32(day.net_stock[Int(place)]) / usual_stock)
     }
