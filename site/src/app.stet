@@ -2,15 +2,14 @@
 import browser
 import gpu
 import graphics
-import shading { vec2 }
-import ./map/lens { Lens }
-import ./scene/scene { Scene }
+import widgets/toasts
+import ./hand
+import ./scene/scene { Instant, Scene }
 import ./session
 
 var screen: HTMLCanvasElement? = none
 var has_gpu: Bool? = none
-var lens = Lens {}
-live atlas = @lens.atlas()
+live atlas = hand.lens.atlas()
 
 // A browser may take its GPU away, as after a long sleep, and then have none for a while.
 task find_gpu {
@@ -25,19 +24,11 @@ task find_gpu {
   }
 }
 
-task follow_window {
-  loop {
-    (width, height) = Window.size()
-    @lens = Lens { window: vec2(F32(max(width, 1)), F32(max(height, 1))) }
-    await Window.wait_for(["resize"])
-  }
-}
-
 task play {
   run while @has_gpu == true and @screen is some(canvas)
   restart on @atlas
 
-  var scene = Scene(@atlas), last_frame = await Window.next_frame()
+  var scene = Scene(@atlas, session.economy), last_frame = await Window.next_frame()
   loop {
     now = await Window.next_frame()
 
@@ -45,21 +36,33 @@ task play {
     seconds = F32(min(now - last_frame, 250.0) / 1000.0)
     last_frame = now
     session.pass_time(seconds)
-    scene.animate(seconds)
+    scene.animate(session.economy, seconds)
     graphics.resize_to_display(canvas)
-    scene.draw(canvas, @lens, session.economy, session.phase)
+    scene.draw(canvas, hand.lens, Instant {
+      economy: session.economy,
+      phase: session.phase,
+      target: hand.target,
+    })
   }
 }
 
 view Page() {
-  <main>
+  <main class="dark">
     <canvas
       role="img"
       aria-label="A map of shops, depots, warehouses and factories, joined by roads."
+      class.on-target={hand.target is not none}
       on.mount={@screen = element}
+      on.pointerdown={hand.press(event)}
+      on.pointermove={hand.move(event)}
+      on.pointerup={hand.lift(event)}
+      on.pointercancel={hand.cancel(event)}
+      on.pointerleave={hand.leave(event)}
+      on.wheel={hand.turn_wheel(event)}
     ></canvas>
     if @has_gpu == false {
       <p class="no-gpu" role="alert">"This page needs a browser with WebGPU."</p>
     }
+    <toasts.ToastList/>
   </main>
 }

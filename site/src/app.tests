@@ -1,8 +1,8 @@
 import shading { direction, vec2 }
-import test_tabs { BrowserTab, TestColor, open_tab, wait }
+import test_tabs { BrowserTab, TestColor, css, open_tab, wait }
 import ./looking {
-  color_at_pixel, colors_along, is_blue, is_red, is_straw, skip, color_on_map, desk, looks_like,
-  open_world, shows_near, wide_map,
+  click_on_map, color_at_pixel, colors_along, is_blue, is_red, is_straw, point_on_map, skip,
+  color_on_map, desk, looks_like, open_world, shows_near, wide_map,
 }
 import ./map/lens { Lens }
 import ./rules/network { Place }
@@ -13,6 +13,8 @@ const brick = 0xb9644c
 const dirt = 0x6a5d4a
 const wood = 0xf2b04e
 const paper = 0xf6f1e4
+const pink = 0xff7ad0
+const red = 0xf0434f
 
 test "the map has a river, roads and each kind of building" {
   set_time_limit(2m)
@@ -89,4 +91,49 @@ test "a flooded factory has a tall heap of crates, and its works have stopped sm
   expect not shows_near(tab, north - vec2(0, 185), wood)
   expect color_on_map(tab, wide_map.works(:north_factory) + vec2(13, -68)).r > 90
   expect color_on_map(tab, wide_map.works(:south_factory) + vec2(13, -68)).r < 60
+}
+
+test "a click on a shop brings a crowd, then a queue and pink slips, and then debts at the factory" {
+  set_time_limit(2m)
+  tab = open_world()
+  shop = wide_map.center(:corner_shop)
+  (pavement, head_of_queue) = (shop - vec2(64, 0), shop + vec2(-31, -44))
+  factory_yard = wide_map.center(:north_factory) - vec2(0, 153)
+  expect not shows_near(tab, pavement, pink, pixels: 6)
+  for _ in 0..3 { click_on_map(tab, shop) }
+  wait(100ms)
+  expect shows_near(tab, pavement, pink, pixels: 6)
+  expect not shows_near(tab, head_of_queue, red) and not shows_near(tab, factory_yard, red)
+
+  // It's then halfway through day 174.
+  skip(tab, 3250ms)
+  expect shows_near(tab, head_of_queue, red)
+  expect shows_near(tab, wide_map.course(:corner_shop, 1).at(0.5) + vec2(-3, 18), pink)
+  skip(tab, 8s)
+  expect shows_near(tab, factory_yard, red, pixels: 4)
+}
+
+test "clicks on a track pave it, and then straighten it into a highway" {
+  set_time_limit(2m)
+  tab = open_world()
+  straight = wide_map.course(:fen_depot, 0)
+  click_on_map(tab, straight.at(0.5))
+  skip(tab, 800ms)
+  expect shows_near(tab, wide_map.course(:fen_depot, 0.45).at(0.35), 0x59646e)
+  click_on_map(tab, straight.at(0.5))
+  skip(tab, 800ms)
+  expect shows_near(tab, straight.at(0.55), 0x272e3a)
+  expect not shows_near(tab, wide_map.course(:fen_depot, 1).at(0.55), dirt)
+  expect shows_near(tab, wide_map.course(:quay_depot, 1).at(0.55), dirt)
+}
+
+test "the wheel zooms in on what's under the pointer, by up to five times" {
+  set_time_limit(2m)
+  tab = open_world()
+  middle = desk.window / 2
+  roof = middle + (desk.to_pixel(vec2(1020, 611)) - middle) * 5
+  tab.set_gpu_drawing(false)
+  for _ in 0..12 { tab.scroll_by(css("canvas"), 0.0, -240.0) }
+  skip(tab, 100ms)
+  expect looks_like(color_at_pixel(tab, roof), 0x5f7c92)
 }

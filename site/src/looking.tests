@@ -14,7 +14,7 @@ pub fn open_world(lens: Lens = desk) -> BrowserTab {
   tab.resize(lens.window.x.to_int_clamped(), lens.window.y.to_int_clamped())
   tab.set_frame_rate(10)
   tab.visit("/")
-  wait(250ms)
+  skip(tab, 250ms)
   tab
 }
 
@@ -49,9 +49,9 @@ pub fn shows_near(tab: BrowserTab, point: Vec2, hex: Int, pixels: Int = 2) -> Bo
 // Lets time pass without drawing, and then draws what has come of it.
 pub fn skip(tab: BrowserTab, time: Duration) {
   tab.set_gpu_drawing(false)
-  wait(time - 200ms)
+  wait(time - 100ms)
   tab.set_gpu_drawing(true)
-  wait(200ms)
+  wait(100ms)
 }
 
 // The colors at even steps along a line on the map.
@@ -64,4 +64,17 @@ pub fn is_blue(color: TestColor) -> Bool { color.b > 150 and color.b > color.r *
 
 pub fn is_straw(color: TestColor) -> Bool {
   color.r > 100 and color.r > color.b and (color.r - color.g).abs() < 35
+}
+
+pub fn point_on_map(tab: BrowserTab, point: Vec2) {
+  pixel = desk.to_pixel(point)
+  tab.point_at(css("canvas"), F64(pixel.x), F64(pixel.y))
+}
+
+pub fn click_on_map(tab: BrowserTab, point: Vec2) {
+  tab.set_gpu_drawing(false)
+  point_on_map(tab, point)
+  tab.pointer_down()
+  tab.pointer_up()
+  tab.set_gpu_drawing(true)
 }

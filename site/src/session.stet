@@ -1,5 +1,7 @@
 // The world that's on show, and its clock.
+import widgets/toasts
 import ./rules/economy { Economy }
+import ./rules/network { Place }
 
 const days_a_second: F32 = 1.25
 
@@ -16,3 +18,9 @@ pub fn pass_time(seconds: F32) {
     @phase -= 1
   }
 }
+
+pub fn start_rush(shop: Place) {
+  if not @economy.start_rush(shop) { toasts.show("{shop.title} is as busy as it can be.") }
+}
+
+pub fn rebuild_road(buyer: Place) { @economy.rebuild_road(buyer) }

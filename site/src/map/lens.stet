@@ -2,7 +2,10 @@
 import shading { Camera2d, Vec2, vec2 }
 import ./atlas { Atlas }
 
-pub data Lens { window: Vec2 = vec2(1280, 720) }
+const most_zoom: F32 = 5
+
+// `pan` is how many pixels the middle of the map has been dragged by.
+pub data Lens { window: Vec2 = vec2(1280, 720), zoom: F32 = 1, pan: Vec2 = Vec2.zero() }
 
 // style.css changes its layout at the same width.
 fn Lens.is_narrow(self) -> Bool { @window.x <= 900 }
@@ -24,11 +27,20 @@ pub fn Lens.atlas(self) -> Atlas { Atlas { is_tall: @room().y > @room().x } }
 // Pixels for each unit of the map.
 pub fn Lens.scale(self) -> F32 {
   fit = @room() / @atlas().size()
-  min(fit.x, fit.y)
+  min(fit.x, fit.y) * @zoom
 }
 
 fn Lens.origin(self) -> Vec2 {
-  vec2(0, @header_height()) + (@room() - @atlas().size() * @scale()) / 2
+  vec2(0, @header_height()) + (@room() - @atlas().size() * @scale()) / 2 + @pan
+}
+
+// Follows a gesture that has `moved` to a pixel, and spread by `growth`. The map can only be
+// dragged as far as it has outgrown its room, so it can't be lost.
+pub fn Lens.follow(edit self, pixel: Vec2, moved: Vec2, growth: F32) {
+  held = @to_map(pixel - moved)
+  @zoom = (@zoom * growth).clamp(1, most_zoom)
+  slack = @room() * ((@zoom - 1) / 2)
+  @pan = (@pan + pixel - @to_pixel(held)).max(slack * -1).min(slack)
 }
 
 pub fn Lens.to_pixel(self, point: Vec2) -> Vec2 { @origin() + point * @scale() }
@@ -43,4 +55,14 @@ test "the whole map shows between the header and the charts" {
   (first, last) = (lens.to_pixel(vec2(1, 1)), lens.to_pixel(lens.atlas().size() - 1))
   expect first.x > 0 and first.y > lens.header_height()
   expect last.x < lens.window.x and last.y < lens.window.y - lens.charts_height()
+}
+
+test "zooming holds the point under the pointer, and zooming out shows the whole map again" {
+  var lens = Lens {}
+  pointer = vec2(500, 250)
+  lens.follow(pointer, Vec2.zero(), 3)
+  expect (lens.to_map(pointer) - Lens {}.to_map(pointer)).length() < 0.01
+  expect lens.scale().is_near(Lens {}.scale() * 3, 0.001)
+  lens.follow(pointer, vec2(900, 0), 0.01)
+  expect lens == Lens {}
 }

@@ -33,8 +33,9 @@ fn add_box(
 ) {
   size = box_size * saturate(fullness).sqrt() * 0.96
   (frame, face) = if is_owed { (famine, ink) } else { (batten, wood) }
+  inner = size * (if is_owed { 0.52 } else { 0.72 })
   sketch.block(stand, base, (size, size), frame)
-  sketch.block(stand, (base.0, base.1 + size * 0.14), (size * 0.72, size * 0.72), face)
+  sketch.block(stand, (base.0, base.1 + (size - inner) / 2), (inner, inner), face)
 }
 
 fn stack_columns(crates: Int) -> Int {

@@ -13,9 +13,9 @@ table surface_of(grade: Grade) -> Surface {
   :line    => Surface { width: 7, color: paint(0x1a222b), verge: paint(0x66737f), marking: paint(0x66737f) }
 }
 
-pub fn add_road(edit sketch: Sketch, course: Course, grade: Grade) {
+pub fn add_road(edit sketch: Sketch, course: Course, grade: Grade, is_lit: Bool = false) {
   (points, surface) = (course.points(), surface_of(grade))
-  sketch.path(points, surface.width + 3, surface.verge)
+  sketch.path(points, surface.width + 3, if is_lit { paper } else { surface.verge })
   sketch.path(points, surface.width, surface.color)
   for k in 1..points.size by 2 { sketch.line(points[k - 1], points[k], 1, surface.marking) }
 }

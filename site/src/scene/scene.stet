@@ -2,57 +2,76 @@
 import browser
 import gpu
 import graphics
-import shading { mix }
-import ../map/atlas { Atlas, Course, winding_of }
+import shading { exp, mix }
+import ../map/atlas { Atlas, Course, plaza_radius, winding_of }
 import ../map/lens { Lens }
+import ../map/target { Target }
 import ../rules/economy { Economy }
 import ../rules/network { Place }
 import ./buildings
 import ./crates
 import ./land
-import ./palette
+import ./palette { ink, paper }
 import ./rings { Rings }
 import ./roads
+import ./shoppers
 import ./sketch { Shape, Sketch }
 import ./traffic
 
-// What the picture keeps from one frame to the next.
-pub type Scene { atlas: Atlas, scenery: gpu.Buffer<Shape>, time: F32 = 0 }
+// All that one frame shows.
+pub data Instant { economy: read Economy, phase: F32, target: Target? }
 
-pub fn Scene.new(atlas: Atlas) -> Scene {
-  Scene { atlas, scenery: gpu.Buffer.of(land.scenery(atlas).shapes) }
+// This glides from yesterday's figure to today's, in step with the pen.
+fn Instant.net_stock(self, place: Place) -> F32 {
+  days = @economy.history.days
+  (yesterday, today) = (days[days.size - 2], days[days.size - 1])
+  mix(F32(yesterday.net_stock[Int(place)]), F32(today.net_stock[Int(place)]), @phase)
 }
 
-pub fn Scene.animate(edit self, seconds: F32) { @time += seconds }
+// What the picture keeps from one frame to the next. Each road's winding eases toward its grade's,
+// so that it's seen to straighten.
+pub type Scene { atlas: Atlas, scenery: gpu.Buffer<Shape>, windings: List<F32>, time: F32 = 0 }
 
-pub fn Scene.draw(self, canvas: HTMLCanvasElement, lens: Lens, economy: Economy, phase: F32) {
+pub fn Scene.new(atlas: Atlas, economy: Economy) -> Scene {
+  windings = Place.all.map(place => winding_of(economy.chain.at(place).road.grade))
+  Scene { atlas, scenery: gpu.Buffer.of(land.scenery(atlas).shapes), windings }
+}
+
+pub fn Scene.animate(edit self, economy: Economy, seconds: F32) {
+  @time += seconds
+  for place in Place.all {
+    edit winding = @windings[Int(place)]
+    winding = mix(winding_of(economy.chain.at(place).road.grade), winding, exp(-7 * seconds))
+  }
+}
+
+pub fn Scene.draw(self, canvas: HTMLCanvasElement, lens: Lens, now: Instant) {
   frame = graphics.Frame.new(canvas)
   pixel = lens.camera().size.y / F32(frame.height)
   (atlas, time) = (@atlas, @time)
-  rings = Rings(atlas, economy, phase)
-  var figures = Sketch {}
-  rings.add_dials(edit figures)
-  @add_trade(edit figures, economy, phase)
-
-  frame.render_to_screen(palette.ink.rgb(), (edit pass) => {
+  rings = Rings(atlas, now.economy, now.phase)
+  frame.render_to_screen(ink.rgb(), (edit pass) => {
     pass.camera = lens.camera()
     pass.fill(fragment => land.color_at(atlas, fragment.position_2d(), time, pixel))
     sketch.draw(edit pass, @scenery, pixel)
-    sketch.draw(edit pass, gpu.Buffer.of(@ground(economy, phase).shapes), pixel)
+    @ground(now).draw(edit pass, pixel)
     rings.draw(edit pass, pixel)
-    sketch.draw(edit pass, gpu.Buffer.of(figures.shapes), pixel)
+    @figures(now, rings).draw(edit pass, pixel)
   })
 }
 
-fn Scene.ground(self, economy: Economy, phase: F32) -> Sketch {
+fn Scene.course(self, buyer: Place) -> Course { @atlas.course(buyer, @windings[Int(buyer)]) }
+
+// What lies under the ring charts.
+fn Scene.ground(self, now: Instant) -> Sketch {
   var ground = Sketch {}
   for place in Place.all {
-    level = net_stock_at(economy, place, phase) / F32(place.usual_stock())
-    buildings.add_aura(edit ground, @atlas, place, level)
+    buildings.add_aura(edit ground, @atlas, place, now.net_stock(place) / F32(place.usual_stock()))
   }
 
   for place in Place.all {
-    roads.add_road(edit ground, @course(economy, place), economy.chain.at(place).road.grade)
+    grade = now.economy.chain.at(place).road.grade
+    roads.add_road(edit ground, @course(place), grade, is_lit: now.target == :road(place))
   }
 
   for place in Place.all {
@@ -60,33 +79,37 @@ fn Scene.ground(self, economy: Economy, phase: F32) -> Sketch {
     buildings.add_building(edit ground, @atlas, place)
   }
 
+  if now.target is some(:site(place)) {
+    ground.circle(@atlas.center(place), plaza_radius(place.tier), 2, paper)
+  }
+
   ground
 }
 
-fn Scene.course(self, economy: Economy, buyer: Place) -> Course {
-  @atlas.course(buyer, winding_of(economy.chain.at(buyer).road.grade))
-}
-
-fn Scene.add_trade(self, edit figures: Sketch, economy: Economy, phase: F32) {
+// What stands over them.
+fn Scene.figures(self, now: Instant, rings: Rings) -> Sketch {
+  var figures = Sketch {}
+  rings.add_dials(edit figures)
   for place in Place.all {
-    crates.add_heap(edit figures, @atlas, place, net_stock_at(economy, place, phase))
+    crates.add_heap(edit figures, @atlas, place, now.net_stock(place))
   }
 
   for place in Place.all {
-    traffic.add_traffic(
-      edit figures,
-      @course(economy, place),
-      economy.chain.at(place).road,
-      place.usual_trade(),
-      phase,
-    )
+    road = now.economy.chain.at(place).road
+    traffic.add_traffic(edit figures, @course(place), road, place.usual_trade(), now.phase)
     if place.tier == :factory { buildings.add_works(edit figures, @atlas.works(place)) }
+    if place.tier == :shop { @add_public(edit figures, now, place) }
   }
+
+  figures
 }
 
-// This glides from yesterday's figure to today's, in step with the pen.
-fn net_stock_at(economy: Economy, place: Place, phase: F32) -> F32 {
-  days = economy.history.days
-  (yesterday, today) = (days[days.size - 2], days[days.size - 1])
-  mix(F32(yesterday.net_stock[Int(place)]), F32(today.net_stock[Int(place)]), phase)
+fn Scene.add_public(self, edit figures: Sketch, now: Instant, shop: Place) {
+  rushes = now.economy.customers.rushes_at(shop)
+  if rushes > 0 {
+    shoppers.add_ripples(edit figures, @atlas.center(shop), @time)
+  }
+
+  shoppers.add_shoppers(edit figures, @atlas, shop, rushes, F32(now.economy.day) + now.phase)
+  shoppers.add_queue(edit figures, @atlas, shop, now.economy.chain.at(shop).till.waiting)
 }

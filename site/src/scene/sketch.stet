@@ -53,6 +53,10 @@ pub fn draw(edit pass: RenderPass, shapes: gpu.Buffer<Shape>, pixel: F32) {
   )
 }
 
+pub fn Sketch.draw(self, edit pass: RenderPass, pixel: F32) {
+  draw(edit pass, gpu.Buffer.of(@shapes), pixel)
+}
+
 fn Shape.down(self) -> Vec2 { vec2(-@across.y, @across.x) }
 
 fn Shape.quad(self, pixel: F32) -> Quad {

@@ -1,0 +1,68 @@
+// Turns what the pointer does into changes to the world and to the view of it.
+import shading { Vec2, vec2 }
+import extra/gestures
+import ./map/lens { Lens }
+import ./map/target { Target, target_at }
+import ./session
+
+pub var lens = Lens {}
+
+// What the pointer is over, or what a finger last touched.
+pub var target: Target? = none
+
+var pointers = gestures.Pointers.new()
+
+task follow_window {
+  loop {
+    (width, height) = Window.size()
+    @lens = Lens { window: vec2(F32(max(width, 1)), F32(max(height, 1))) }
+    await Window.wait_for(["resize"])
+  }
+}
+
+fn point_of(event: PointerEvent) -> Vec2 { @lens.to_map(vec2(F32(event.x), F32(event.y))) }
+
+fn aim(event: PointerEvent) {
+  @target = target_at(@lens.atlas(), session.economy.chain, point_of(event))
+}
+
+pub fn press(event: PointerEvent) {
+  if event.button != 0 { return }
+  @pointers.press(event)
+  aim(event)
+}
+
+pub fn move(event: PointerEvent) {
+  if @pointers.move(event) is some(motion) { pan(motion) } else { aim(event) }
+}
+
+pub fn lift(event: PointerEvent) {
+  if @pointers.lift(event) { tap() }
+}
+
+pub fn cancel(event: PointerEvent) { @pointers.cancel(event) }
+
+pub fn leave(event: PointerEvent) {
+  if not event.touch { @target = none }
+}
+
+pub fn turn_wheel(event: PointerEvent) {
+  event.prevent_default()
+  pan(gestures.wheel(event, always_zooms: true))
+}
+
+fn pan(motion: gestures.Motion) {
+  @lens.follow(
+    vec2(F32(motion.x), F32(motion.y)),
+    vec2(F32(motion.dx), F32(motion.dy)),
+    F32(motion.scale),
+  )
+}
+
+fn tap() {
+  touched = @target else return
+  match touched {
+    :site(place) => if place.tier == :shop { session.start_rush(place) }
+    :road(buyer) => session.rebuild_road(buyer)
+  }
+}
