@@ -42,6 +42,7 @@ task play {
       economy: session.economy,
       phase: session.phase,
       target: hand.target,
+      pull: hand.pull,
     })
   }
 }

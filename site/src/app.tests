@@ -1,8 +1,8 @@
 import shading { direction, vec2 }
 import test_tabs { BrowserTab, TestColor, css, open_tab, wait }
 import ./looking {
-  click_on_map, color_at_pixel, colors_along, is_blue, is_red, is_straw, point_on_map, skip,
-  color_on_map, desk, looks_like, open_world, shows_near, wide_map,
+  click_on_map, color_at_pixel, colors_along, is_blue, is_red, is_straw, point_on_map, pull_on_map,
+  skip, color_on_map, desk, looks_like, open_world, shows_near, wide_map,
 }
 import ./map/lens { Lens }
 import ./rules/network { Place }
@@ -15,6 +15,7 @@ const wood = 0xf2b04e
 const paper = 0xf6f1e4
 const pink = 0xff7ad0
 const red = 0xf0434f
+const green = 0xa6f25c
 
 test "the map has a river, roads and each kind of building" {
   set_time_limit(2m)
@@ -136,4 +137,32 @@ test "the wheel zooms in on what's under the pointer, by up to five times" {
   for _ in 0..12 { tab.scroll_by(css("canvas"), 0.0, -240.0) }
   skip(tab, 100ms)
   expect looks_like(color_at_pixel(tab, roof), 0x5f7c92)
+}
+
+test "a drag wires every road between two sites, and a click cuts one wire" {
+  set_time_limit(2m)
+  tab = open_world()
+  (shop, warehouse) = (wide_map.center(:corner_shop), wide_map.center(:north_warehouse))
+  pull_on_map(tab, shop, warehouse)
+  skip(tab, 100ms)
+  expect shows_near(tab, warehouse + vec2(0, 112), green)
+  expect not shows_near(tab, wide_map.center(:south_warehouse) + vec2(0, 112), green)
+
+  tab.pointer_up()
+  skip(tab, 100ms)
+  spots =
+    [Place.corner_shop, :hill_depot, :north_warehouse].map(buyer => wide_map.wire(buyer).at(0.25))
+  expect spots.map(spot => shows_near(tab, spot, green)) == [true, true, false]
+
+  click_on_map(tab, wide_map.wire(:corner_shop).at(0.5))
+  skip(tab, 100ms)
+  expect spots.map(spot => shows_near(tab, spot, green)) == [false, true, false]
+}
+
+test "a wire to the other firm is refused" {
+  set_time_limit(2m)
+  tab = open_world()
+  pull_on_map(tab, wide_map.center(:corner_shop), wide_map.center(:fen_depot))
+  tab.pointer_up()
+  expect tab.has_text(css(".toast"), "Fen Depot isn't upstream or downstream of Corner Shop.")
 }

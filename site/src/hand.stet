@@ -2,15 +2,18 @@
 import shading { Vec2, vec2 }
 import extra/gestures
 import ./map/lens { Lens }
-import ./map/target { Target, target_at }
+import ./map/target { Pull, Target, target_at }
+import ./rules/network { Place }
 import ./session
 
 pub var lens = Lens {}
 
 // What the pointer is over, or what a finger last touched.
 pub var target: Target? = none
+pub var pull: Pull? = none
 
 var pointers = gestures.Pointers.new()
+var pressed_site: Place? = none
 
 task follow_window {
   loop {
@@ -30,17 +33,42 @@ pub fn press(event: PointerEvent) {
   if event.button != 0 { return }
   @pointers.press(event)
   aim(event)
+
+  // A second finger turns the gesture into a pinch.
+  @pull = none
+  @pressed_site = if @pointers.count() == 1 and @target is some(:site(place)) {
+    place
+  } else {
+    none
+  }
 }
 
+// A drag draws a wire if it began on a site, and otherwise moves the map.
 pub fn move(event: PointerEvent) {
-  if @pointers.move(event) is some(motion) { pan(motion) } else { aim(event) }
+  if @pointers.move(event) is some(motion) {
+    if @pressed_site is some(from) {
+      @pull = Pull { from, to: point_of(event) }
+    } else {
+      pan(motion)
+    }
+  }
+
+  aim(event)
 }
 
 pub fn lift(event: PointerEvent) {
   if @pointers.lift(event) { tap() }
+  if @pull is some(pull) and @target is some(:site(to)) and to != pull.from {
+    session.string_wire(pull.from, to)
+  }
+
+  @pull = none
 }
 
-pub fn cancel(event: PointerEvent) { @pointers.cancel(event) }
+pub fn cancel(event: PointerEvent) {
+  @pointers.cancel(event)
+  @pull = none
+}
 
 pub fn leave(event: PointerEvent) {
   if not event.touch { @target = none }
@@ -64,5 +92,9 @@ fn tap() {
   match touched {
     :site(place) => if place.tier == :shop { session.start_rush(place) }
     :road(buyer) => session.rebuild_road(buyer)
+    :wire(buyer) => {
+      session.cut_wire(buyer)
+      @target = none
+    }
   }
 }

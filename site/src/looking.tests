@@ -78,3 +78,11 @@ pub fn click_on_map(tab: BrowserTab, point: Vec2) {
   tab.pointer_up()
   tab.set_gpu_drawing(true)
 }
+
+// Presses at one point and moves to another, without letting go.
+pub fn pull_on_map(tab: BrowserTab, from: Vec2, to: Vec2) {
+  tab.set_gpu_drawing(false)
+  point_on_map(tab, from)
+  tab.pointer_down()
+  point_on_map(tab, to)
+}

@@ -24,3 +24,10 @@ pub fn start_rush(shop: Place) {
 }
 
 pub fn rebuild_road(buyer: Place) { @economy.rebuild_road(buyer) }
+pub fn cut_wire(buyer: Place) { @economy.cut_wire(buyer) }
+
+pub fn string_wire(from: Place, to: Place) {
+  if not @economy.string_wire(from, to) {
+    toasts.show("{to.title} isn't upstream or downstream of {from.title}.")
+  }
+}

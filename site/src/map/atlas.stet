@@ -60,20 +60,30 @@ pub fn Atlas.center(self, place: Place) -> Vec2 {
 // Where a factory's production line starts.
 pub fn Atlas.works(self, factory: Place) -> Vec2 { @center(factory) + @orient(vec2(272, 0)) }
 
-// A road's course, from the buyer's gate to the supplier's, curving toward `pull`.
-pub data Course { from: Vec2, pull: Vec2, to: Vec2, winding: F32 }
+// A road's course, from the buyer's gate to the supplier's, which curves `toward` a third point.
+pub data Course { from: Vec2, toward: Vec2, to: Vec2, winding: F32 }
 
 pub fn Atlas.course(self, buyer: Place, winding: F32) -> Course {
-  start = @center(buyer)
   supplier = supplier_of(buyer) else {
     (from, to) = (@gate(buyer, @works(buyer)), @works(buyer))
-    return Course { from, pull: from.mix(to, 0.5), to, winding }
+    return Course { from, toward: from.mix(to, 0.5), to, winding }
   }
 
-  end = @center(supplier)
+  @arc(buyer, supplier, plot_of(buyer).bow, winding)
+}
+
+// A wire arches out beyond its road, clear of the traffic.
+pub fn Atlas.wire(self, buyer: Place) -> Course {
+  supplier = supplier_of(buyer) else panic("a factory has no supplier to be wired to")
+  bow = plot_of(buyer).bow
+  @arc(buyer, supplier, bow + bow.sign() * (36 + plaza_radius(buyer.tier) * 0.75), 0)
+}
+
+fn Atlas.arc(self, buyer: Place, supplier: Place, bow: F32, winding: F32) -> Course {
+  (start, end) = (@center(buyer), @center(supplier))
   along = @orient(end - start).normalize_or_zero()
-  pull = start.mix(end, 0.5) + @orient(vec2(-along.y, along.x)) * plot_of(buyer).bow
-  Course { from: @gate(buyer, pull), pull, to: @gate(supplier, pull), winding }
+  toward = start.mix(end, 0.5) + @orient(vec2(-along.y, along.x)) * bow
+  Course { from: @gate(buyer, toward), toward, to: @gate(supplier, toward), winding }
 }
 
 // The point on the rim of a plaza that's nearest to `facing`.
@@ -86,7 +96,7 @@ pub fn Course.bearing(self) -> Vec2 { (@to - @from).normalize_or_zero() }
 
 // `along` runs from 0 at the buyer to 1 at the supplier.
 pub fn Course.at(self, along: F32) -> Vec2 {
-  curve = @from.mix(@pull, along).mix(@pull.mix(@to, along), along)
+  curve = @from.mix(@toward, along).mix(@toward.mix(@to, along), along)
   bends = (@span() / 44).round()
   sway = sin(along * bends * pi) * min(sin(along * pi) * 1.8, 1) * @winding * 13
   curve + @bearing().perpendicular() * sway

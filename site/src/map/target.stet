@@ -4,8 +4,11 @@ import ../rules/chain { Chain }
 import ../rules/network { Place }
 import ./atlas { Atlas, Course, plaza_radius, winding_of }
 
-// A road is known by the buyer at its foot.
-pub type Target = site(Place) | road(Place)
+// A road or a wire is known by the buyer at its foot.
+pub type Target = site(Place) | road(Place) | wire(Place)
+
+// A wire that's being drawn from a site.
+pub data Pull { from: Place, to: Vec2 }
 
 const reach: F32 = 24
 
@@ -18,6 +21,9 @@ pub fn target_at(atlas: Atlas, chain: Chain, point: Vec2) -> Target? {
 
     course = atlas.course(place, winding_of(chain.at(place).road.grade))
     nearby.push((distance_to(course, point), :road(place)))
+    if chain.at(place).is_wired {
+      nearby.push((distance_to(atlas.wire(place), point), :wire(place)))
+    }
   }
 
   nearby.sort_with((a, b) => a.0 < b.0)
@@ -39,4 +45,15 @@ test "every site and every road can be touched, and open country can't" {
   }
 
   expect target_at(atlas, Chain(), atlas.size() / 2) is none
+}
+
+test "with every wire up, each wire and each road can still be touched" {
+  atlas = Atlas { is_tall: each(false, true) }
+  buyers = Place.all.filter(place => place.tier != :factory)
+  var chain = Chain()
+  for buyer in buyers { chain.set_wire(buyer, true) }
+  for buyer in buyers {
+    expect target_at(atlas, chain, atlas.wire(buyer).at(0.5)) == :wire(buyer)
+    expect target_at(atlas, chain, atlas.course(buyer, 1).at(0.5)) == :road(buyer)
+  }
 }

@@ -5,7 +5,7 @@ import graphics
 import shading { exp, mix }
 import ../map/atlas { Atlas, Course, plaza_radius, winding_of }
 import ../map/lens { Lens }
-import ../map/target { Target }
+import ../map/target { Pull, Target }
 import ../rules/economy { Economy }
 import ../rules/network { Place }
 import ./buildings
@@ -17,9 +17,10 @@ import ./roads
 import ./shoppers
 import ./sketch { Shape, Sketch }
 import ./traffic
+import ./wires
 
 // All that one frame shows.
-pub data Instant { economy: read Economy, phase: F32, target: Target? }
+pub data Instant { economy: read Economy, phase: F32, target: Target?, pull: Pull? }
 
 // This glides from yesterday's figure to today's, in step with the pen.
 fn Instant.net_stock(self, place: Place) -> F32 {
@@ -101,7 +102,17 @@ fn Scene.figures(self, now: Instant, rings: Rings) -> Sketch {
     if place.tier == :shop { @add_public(edit figures, now, place) }
   }
 
+  @add_wires(edit figures, now)
   figures
+}
+
+fn Scene.add_wires(self, edit figures: Sketch, now: Instant) {
+  for buyer in Place.all {
+    if not now.economy.chain.at(buyer).is_wired { continue }
+    wires.add_wire(edit figures, @atlas.wire(buyer), now.phase, is_lit: now.target == :wire(buyer))
+  }
+
+  if now.pull is some(pull) { wires.add_pull(edit figures, @atlas, pull, @time) }
 }
 
 fn Scene.add_public(self, edit figures: Sketch, now: Instant, shop: Place) {
