@@ -5,3 +5,21 @@ html, body { margin: 0; height: 100%; overflow: hidden; background: #0c161d; }
 canvas { position: fixed; inset: 0; width: 100%; height: 100%; touch-action: none; }
 canvas.on-target { cursor: pointer; }
 .no-gpu { position: fixed; inset: 45% 0 auto; text-align: center; }
+
+/* These match src/scene/palette.stet. */
+:root {
+  --ink: #0c161d;
+  --paper: #f6f1e4;
+  --famine: #f0434f;
+  --steady: #b5a37e;
+  --flood: #35b6f2;
+  --surge: #ff7ad0;
+  --signal: #a6f25c;
+  --crate: #f2b04e;
+}
+
+:root {
+  --quiet: #9fb2ba;
+  --hairline: #24363f;
+  font-variant-numeric: tabular-nums;
+}

@@ -3,7 +3,9 @@ import browser
 import gpu
 import graphics
 import widgets/toasts
+import widgets/tooltips
 import ./hand
+import ./panels/captions { Captions }
 import ./scene/scene { Instant, Scene }
 import ./session
 
@@ -61,9 +63,11 @@ view Page() {
       on.pointerleave={hand.leave(event)}
       on.wheel={hand.turn_wheel(event)}
     ></canvas>
+    <Captions/>
     if @has_gpu == false {
       <p class="no-gpu" role="alert">"This page needs a browser with WebGPU."</p>
     }
     <toasts.ToastList/>
+    <tooltips.Tooltips/>
   </main>
 }

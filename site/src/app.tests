@@ -5,6 +5,7 @@ import ./looking {
   skip, color_on_map, desk, looks_like, open_world, shows_near, wide_map,
 }
 import ./map/lens { Lens }
+import ./rules/economy { Economy }
 import ./rules/network { Place }
 
 with test_tabs
@@ -165,4 +166,29 @@ test "a wire to the other firm is refused" {
   pull_on_map(tab, wide_map.center(:corner_shop), wide_map.center(:fen_depot))
   tab.pointer_up()
   expect tab.has_text(css(".toast"), "Fen Depot isn't upstream or downstream of Corner Shop.")
+}
+
+// How many of a dozen pixels are pink, across the days on which a chart's rush peaked.
+fn pink_in_chart(tab: BrowserTab, column: Int, height: F32) -> Int {
+  pixels = List.filled_by(12, k => vec2(F32(column * 200 + 132 + k * 3), 729 - height))
+  pixels.count(pixel => looks_like(color_at_pixel(tab, pixel), pink))
+}
+
+test "the charts show one rush growing from stage to stage, and the whip's tip is down" {
+  set_time_limit(2m)
+  tab = open_world()
+  expect pink_in_chart(tab, 0, 2) > 0 and pink_in_chart(tab, 0, 9) == 0
+  expect pink_in_chart(tab, 2, 9) > 0 and pink_in_chart(tab, 2, 30) == 0
+  expect pink_in_chart(tab, 4, 30) > 0
+  expect List
+    .filled_by(14, k => 752 + k)
+    .any(y => looks_like(color_at_pixel(tab, vec2(1188, F32(y))), paper))
+
+  days = Economy.opening().history.days[70..]
+  swings = List.filled_by(5, stage => {
+    surges = days.map(day => day.surge[stage]).sorted()
+    "Swing {surges[99] - surges[0]}"
+  })
+
+  expect tab.texts(css(".captions p"))[..5] == swings
 }

@@ -16,6 +16,11 @@ pub fn Lens.header_height(self) -> F32 {
 
 pub fn Lens.charts_height(self) -> F32 { (@window.y * 0.18).clamp(84, 180).round() }
 
+// A narrow window has no room for the whip.
+pub fn Lens.chart_columns(self) -> Int {
+  if @is_narrow() { 5 } else { 6 }
+}
+
 // The pixels that are left for the map, with a line of advice below it.
 fn Lens.room(self) -> Vec2 {
   advice_height: F32 = if @is_narrow() { 56 } else { 44 }

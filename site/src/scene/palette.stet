@@ -14,6 +14,7 @@ pub const famine = paint(0xf0434f)
 pub const steady = paint(0xb5a37e)
 pub const flood = paint(0x35b6f2)
 pub const surge = paint(0xff7ad0)
+pub const slump = paint(0x8b7fd6)
 pub const signal = paint(0xa6f25c)
 
 const ruin = srgb(0xb0164f)

@@ -2,13 +2,14 @@
 import browser
 import gpu
 import graphics
-import shading { exp, mix }
+import shading { Camera2d, Vec2, exp, mix }
 import ../map/atlas { Atlas, Course, plaza_radius, winding_of }
 import ../map/lens { Lens }
 import ../map/target { Pull, Target }
 import ../rules/economy { Economy }
 import ../rules/network { Place }
 import ./buildings
+import ./charts
 import ./crates
 import ./land
 import ./palette { ink, paper }
@@ -30,16 +31,28 @@ fn Instant.net_stock(self, place: Place) -> F32 {
 }
 
 // What the picture keeps from one frame to the next. Each road's winding eases toward its grade's,
-// so that it's seen to straighten.
-pub type Scene { atlas: Atlas, scenery: gpu.Buffer<Shape>, windings: List<F32>, time: F32 = 0 }
+// so that it's seen to straighten, and the charts ease between scales.
+pub type Scene {
+  atlas: Atlas,
+  scenery: gpu.Buffer<Shape>,
+  windings: List<F32>,
+  chart_range: F32,
+  time: F32 = 0,
+}
 
 pub fn Scene.new(atlas: Atlas, economy: Economy) -> Scene {
   windings = Place.all.map(place => winding_of(economy.chain.at(place).road.grade))
-  Scene { atlas, scenery: gpu.Buffer.of(land.scenery(atlas).shapes), windings }
+  Scene {
+    atlas,
+    scenery: gpu.Buffer.of(land.scenery(atlas).shapes),
+    windings,
+    chart_range: charts.range_of(economy.history),
+  }
 }
 
 pub fn Scene.animate(edit self, economy: Economy, seconds: F32) {
   @time += seconds
+  @chart_range = mix(charts.range_of(economy.history), @chart_range, exp(-4 * seconds))
   for place in Place.all {
     edit winding = @windings[Int(place)]
     winding = mix(winding_of(economy.chain.at(place).road.grade), winding, exp(-7 * seconds))
@@ -58,6 +71,10 @@ pub fn Scene.draw(self, canvas: HTMLCanvasElement, lens: Lens, now: Instant) {
     @ground(now).draw(edit pass, pixel)
     rings.draw(edit pass, pixel)
     @figures(now, rings).draw(edit pass, pixel)
+
+    pass.camera = Camera2d { top_left: Vec2.zero(), size: lens.window }
+    strip = charts.strip(lens, now.economy.history, now.phase, @chart_range)
+    strip.draw(edit pass, pixel * lens.scale())
   })
 }
 

@@ -1,0 +1,35 @@
+// The words over the charts that scene/charts.stet draws.
+import ../hand
+import ../rules/history { Stage, swing }
+import ../session
+
+pub view Captions() {
+  <section
+    class="captions"
+    aria-label="Swings in daily demand"
+    style.height="{hand.lens.charts_height()}px"
+  >
+    for stage in Stage.all { <Caption stage={stage}/> }
+    if hand.lens.chart_columns() > Stage.all.size {
+      <div><h2>"The whip"</h2><p>"All five, as they stand today"</p></div>
+    }
+  </section>
+}
+
+view Caption(stage: Stage) {
+  live real = swing(session.economy.history.surges(stage))
+  live untouched = swing(session.economy.history.untouched_surges(stage))
+
+  <div
+    data-tip="The busiest day less the quietest, in crates, over the last {history.recent_days} days"
+    data-tip-side="top"
+  >
+    <h2>{stage.title}</h2>
+    <p>
+      "Swing " <strong>"{@real}"</strong>
+      if @untouched != @real {
+        <span class="untouched">", or {@untouched} if left alone"</span>
+      }
+    </p>
+  </div>
+}
