@@ -6,6 +6,7 @@ import widgets/toasts
 import widgets/tooltips
 import ./hand
 import ./panels/captions { Captions }
+import ./panels/top_bar { TopBar }
 import ./scene/scene { Instant, Scene }
 import ./session
 
@@ -63,6 +64,7 @@ view Page() {
       on.pointerleave={hand.leave(event)}
       on.wheel={hand.turn_wheel(event)}
     ></canvas>
+    <TopBar height={hand.lens.header_height()}/>
     <Captions/>
     if @has_gpu == false {
       <p class="no-gpu" role="alert">"This page needs a browser with WebGPU."</p>

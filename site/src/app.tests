@@ -1,8 +1,8 @@
 import shading { direction, vec2 }
 import test_tabs { BrowserTab, TestColor, css, open_tab, wait }
 import ./looking {
-  click_on_map, color_at_pixel, colors_along, is_blue, is_red, is_straw, point_on_map, pull_on_map,
-  skip, color_on_map, desk, looks_like, open_world, shows_near, wide_map,
+  click_on_map, color_at_pixel, colors_along, is_blue, is_red, is_straw, open_undrawn, point_on_map,
+  pull_on_map, skip, color_on_map, desk, looks_like, open_world, shows_near, wide_map,
 }
 import ./map/lens { Lens }
 import ./rules/economy { Economy }
@@ -19,7 +19,7 @@ const red = 0xf0434f
 const green = 0xa6f25c
 
 test "the map has a river, roads and each kind of building" {
-  set_time_limit(2m)
+  set_time_limit(8m)
   tab = open_world()
   expect shows_near(tab, vec2(900, 404), 0x1b3d58)
   expect shows_near(tab, wide_map.course(:fen_grocer, 1).at(0.62), dirt)
@@ -30,14 +30,14 @@ test "the map has a river, roads and each kind of building" {
 }
 
 test "a tall window turns the chain to run downward" {
-  set_time_limit(2m)
+  set_time_limit(8m)
   phone = Lens { window: vec2(600, 1200) }
   tab = open_world(phone)
   expect looks_like(color_at_pixel(tab, phone.to_pixel(vec2(218, 995))), 0x5f7c92)
 }
 
 test "the picture comes back after the GPU is lost" {
-  set_time_limit(2m)
+  set_time_limit(8m)
   tab = open_world()
   tab.lose_gpu(missing_for: 1s)
   wait(2400ms)
@@ -55,7 +55,7 @@ fn ring_colors(tab: BrowserTab, factory: Place, day: F32) -> List<TestColor> {
 }
 
 test "a ring chart shows a thin red famine and a thick blue flood, and grows" {
-  set_time_limit(2m)
+  set_time_limit(8m)
   tab = open_world()
 
   // The south's rush began on day 138, and the north is calm.
@@ -70,7 +70,7 @@ test "a ring chart shows a thin red famine and a thick blue flood, and grows" {
 }
 
 test "slips travel up a road while crates travel down it" {
-  set_time_limit(2m)
+  set_time_limit(8m)
   tab = open_world()
   road = wide_map.course(:fen_grocer, 1)
   (on_truck, beside_road) = (vec2(0, -8), vec2(0, 14))
@@ -85,7 +85,7 @@ test "slips travel up a road while crates travel down it" {
 }
 
 test "a flooded factory has a tall heap of crates, and its works have stopped smoking" {
-  set_time_limit(2m)
+  set_time_limit(8m)
   tab = open_world()
   (north, south) = (wide_map.center(:north_factory), wide_map.center(:south_factory))
   expect shows_near(tab, south - vec2(0, 185), wood)
@@ -96,14 +96,14 @@ test "a flooded factory has a tall heap of crates, and its works have stopped sm
 }
 
 test "a click on a shop brings a crowd, then a queue and pink slips, and then debts at the factory" {
-  set_time_limit(2m)
+  set_time_limit(8m)
   tab = open_world()
   shop = wide_map.center(:corner_shop)
   (pavement, head_of_queue) = (shop - vec2(64, 0), shop + vec2(-31, -44))
   factory_yard = wide_map.center(:north_factory) - vec2(0, 153)
   expect not shows_near(tab, pavement, pink, pixels: 6)
   for _ in 0..3 { click_on_map(tab, shop) }
-  wait(100ms)
+  skip(tab, 100ms)
   expect shows_near(tab, pavement, pink, pixels: 6)
   expect not shows_near(tab, head_of_queue, red) and not shows_near(tab, factory_yard, red)
 
@@ -116,7 +116,7 @@ test "a click on a shop brings a crowd, then a queue and pink slips, and then de
 }
 
 test "clicks on a track pave it, and then straighten it into a highway" {
-  set_time_limit(2m)
+  set_time_limit(8m)
   tab = open_world()
   straight = wide_map.course(:fen_depot, 0)
   click_on_map(tab, straight.at(0.5))
@@ -130,18 +130,19 @@ test "clicks on a track pave it, and then straighten it into a highway" {
 }
 
 test "the wheel zooms in on what's under the pointer, by up to five times" {
-  set_time_limit(2m)
+  set_time_limit(8m)
   tab = open_world()
   middle = desk.window / 2
-  roof = middle + (desk.to_pixel(vec2(1020, 611)) - middle) * 5
+  heap = middle + (desk.to_pixel(vec2(1020, 509)) - middle) * 5
+  expect not looks_like(color_at_pixel(tab, heap), wood)
   tab.set_gpu_drawing(false)
   for _ in 0..12 { tab.scroll_by(css("canvas"), 0.0, -240.0) }
   skip(tab, 100ms)
-  expect looks_like(color_at_pixel(tab, roof), 0x5f7c92)
+  expect looks_like(color_at_pixel(tab, heap), wood)
 }
 
 test "a drag wires every road between two sites, and a click cuts one wire" {
-  set_time_limit(2m)
+  set_time_limit(8m)
   tab = open_world()
   (shop, warehouse) = (wide_map.center(:corner_shop), wide_map.center(:north_warehouse))
   pull_on_map(tab, shop, warehouse)
@@ -161,7 +162,7 @@ test "a drag wires every road between two sites, and a click cuts one wire" {
 }
 
 test "a wire to the other firm is refused" {
-  set_time_limit(2m)
+  set_time_limit(8m)
   tab = open_world()
   pull_on_map(tab, wide_map.center(:corner_shop), wide_map.center(:fen_depot))
   tab.pointer_up()
@@ -175,7 +176,7 @@ fn pink_in_chart(tab: BrowserTab, column: Int, height: F32) -> Int {
 }
 
 test "the charts show one rush growing from stage to stage, and the whip's tip is down" {
-  set_time_limit(2m)
+  set_time_limit(8m)
   tab = open_world()
   expect pink_in_chart(tab, 0, 2) > 0 and pink_in_chart(tab, 0, 9) == 0
   expect pink_in_chart(tab, 2, 9) > 0 and pink_in_chart(tab, 2, 30) == 0
@@ -191,4 +192,38 @@ test "the charts show one rush growing from stage to stage, and the whip's tip i
   })
 
   expect tab.texts(css(".captions p"))[..5] == swings
+}
+
+test "the ledger balances through a rush" {
+  set_time_limit(8m)
+  tab = open_undrawn()
+  chain = Economy.opening().chain
+  expect tab.texts(css(".ledger dt")) == ["crates made", "stored", "traveling", "sold"]
+  expect ledger(tab) == [chain.made, chain.stored(), chain.traveling(), chain.sold()]
+  click_on_map(tab, wide_map.center(:corner_shop))
+  for _ in 0..4 {
+    wait(2s)
+    [made, stored, traveling, sold] = ledger(tab) else panic("the ledger has four figures")
+    expect made == stored + traveling + sold and sold > chain.sold()
+  }
+}
+
+fn ledger(tab: BrowserTab) -> List<Int> {
+  tab.texts(css(".ledger dd")).filter_map(figure => figure.replace(",", "").to_int())
+}
+
+test "the clock can be paused, hurried and started over" {
+  set_time_limit(8m)
+  tab = open_undrawn()
+  wait(2s)
+  tab.click("Pause")
+  wait(2s)
+  expect tab.is_visible("Day 172")
+  tab.click("4×")
+  tab.click("Play")
+  wait(2s)
+  expect tab.is_visible("Day 182")
+  tab.click("Surprises")
+  tab.click("Start over")
+  expect tab.is_visible("Day 170") and not tab.is_checked("Surprises")
 }

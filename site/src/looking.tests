@@ -7,13 +7,8 @@ import ./map/lens { Lens }
 pub const desk = Lens { window: vec2(1200, 780) }
 pub const wide_map = Atlas {}
 
-// Drawing in software is slow, so there are only ten frames a second.
 pub fn open_world(lens: Lens = desk) -> BrowserTab {
-  tab = open_blank_tab()
-  tab.add_gpu()
-  tab.resize(lens.window.x.to_int_clamped(), lens.window.y.to_int_clamped())
-  tab.set_frame_rate(10)
-  tab.visit("/")
+  tab = open_undrawn(lens)
   skip(tab, 250ms)
   tab
 }
@@ -76,7 +71,6 @@ pub fn click_on_map(tab: BrowserTab, point: Vec2) {
   point_on_map(tab, point)
   tab.pointer_down()
   tab.pointer_up()
-  tab.set_gpu_drawing(true)
 }
 
 // Presses at one point and moves to another, without letting go.
@@ -85,4 +79,16 @@ pub fn pull_on_map(tab: BrowserTab, from: Vec2, to: Vec2) {
   point_on_map(tab, from)
   tab.pointer_down()
   point_on_map(tab, to)
+}
+
+// Drawing in software is slow, so there are only ten frames a second, and none is drawn until
+// `skip`.
+pub fn open_undrawn(lens: Lens = desk) -> BrowserTab {
+  tab = open_blank_tab()
+  tab.add_gpu()
+  tab.resize(lens.window.x.to_int_clamped(), lens.window.y.to_int_clamped())
+  tab.set_frame_rate(10)
+  tab.visit("/")
+  tab.set_gpu_drawing(false)
+  tab
 }
