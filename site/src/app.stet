@@ -6,6 +6,8 @@ import widgets/toasts
 import widgets/tooltips
 import ./hand
 import ./panels/captions { Captions }
+import ./panels/inspector { Inspector }
+import ./panels/labels { Labels }
 import ./panels/top_bar { TopBar }
 import ./scene/scene { Instant, Scene }
 import ./session
@@ -64,8 +66,10 @@ view Page() {
       on.pointerleave={hand.leave(event)}
       on.wheel={hand.turn_wheel(event)}
     ></canvas>
+    if @has_gpu == true { <Labels/> }
     <TopBar height={hand.lens.header_height()}/>
     <Captions/>
+    if hand.pull is none { <Inspector/> }
     if @has_gpu == false {
       <p class="no-gpu" role="alert">"This page needs a browser with WebGPU."</p>
     }

@@ -227,3 +227,57 @@ test "the clock can be paused, hurried and started over" {
   tab.click("Start over")
   expect tab.is_visible("Day 170") and not tab.is_checked("Surprises")
 }
+
+test "each site's plate has its stock, or else its debts" {
+  set_time_limit(8m)
+  tab = open_undrawn()
+  var expected = Economy.opening()
+  for _ in 0..3 {
+    click_on_map(tab, wide_map.center(:corner_shop))
+    expect expected.start_rush(:corner_shop)
+  }
+
+  wait(2800ms)
+  for _ in 0..3 { expected.pass_day() }
+  plates = tab.texts(css(".labels button"))
+  expect plates[0] == "Corner Shop owes {expected.chain.at(:corner_shop).till.waiting}"
+  expect plates[15] == "South Factory {expected.chain.at(:south_factory).office.stock}"
+
+  plate = tab.bounding_boxes(css(".labels button"))[15]
+  foot = desk.to_pixel(vec2(1470, 792)).to_f64()
+  expect plate.x < foot.x < plate.x + plate.width and plate.y < foot.y < plate.y + plate.height
+}
+
+test "pointing at a site shows the sum behind its order, and at a road shows what's on it" {
+  set_time_limit(8m)
+  tab = open_undrawn()
+  depot = Economy.opening().chain.at(:quay_depot)
+  point_on_map(tab, wide_map.center(:quay_depot))
+  expect tab.texts(css("aside h2")) == ["Quay Depot"]
+  [heard, forecast, wanted, owes, stock, ordered, gap, order] =
+    card(tab) else panic("a site's card has eight figures")
+  expect (heard, stock) == (depot.office.heard, depot.office.stock)
+  expect tab.is_visible("= short by") and gap == wanted + owes - stock - ordered
+  expect order == forecast + gap / 4
+
+  point_on_map(tab, wide_map.center(:south_factory))
+  expect tab.is_visible("= too many by") and card(tab).last() == 0
+
+  point_on_map(tab, wide_map.course(:quay_depot, 1).at(0.5))
+  expect card(tab) == [depot.road.slips.load, 0, depot.road.trucks.load]
+  expect card(tab).sum() == ordered + order
+  expect tab.texts(css("aside p"))
+    == ["Slips take 3 days, and crates take 4.", "Click for a paved road: 5 days there and back."]
+
+  pull_on_map(tab, wide_map.center(:quay_depot), wide_map.center(:south_warehouse))
+  tab.pointer_up()
+  point_on_map(tab, wide_map.wire(:quay_depot).at(0.5))
+  expect card(tab) == [heard, order]
+
+  point_on_map(tab, vec2(1200, 415))
+  expect tab.count(css("aside")) == 0
+}
+
+fn card(tab: BrowserTab) -> List<Int> {
+  tab.texts(css("aside dd")).filter_map(figure => figure.to_int())
+}

@@ -87,7 +87,9 @@ fn pan(motion: gestures.Motion) {
   )
 }
 
-fn tap() {
+pub fn choose(chosen: Target) { @target = chosen }
+
+pub fn tap() {
   touched = @target else return
   match touched {
     :site(place) => if place.tier == :shop { session.start_rush(place) }

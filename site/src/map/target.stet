@@ -7,6 +7,12 @@ import ./atlas { Atlas, Course, plaza_radius, winding_of }
 // A road or a wire is known by the buyer at its foot.
 pub type Target = site(Place) | road(Place) | wire(Place)
 
+pub fn Target.place(self) -> Place {
+  match self {
+    :site(place) | :road(place) | :wire(place) => place
+  }
+}
+
 // A wire that's being drawn from a site.
 pub data Pull { from: Place, to: Vec2 }
 

@@ -1,0 +1,24 @@
+aside {
+  position: fixed;
+  right: 10px;
+  bottom: 56px;
+  width: 236px;
+  padding: 10px 12px;
+  font-size: 12.5px;
+  line-height: 1.4;
+  pointer-events: none;
+  background: color-mix(in srgb, var(--ink) 94%, transparent);
+  border: 1px solid #46606b;
+  border-radius: 8px;
+}
+.left { right: auto; left: 10px; }
+.top { bottom: auto; top: 10px; }
+
+h2 { margin: 0; font-size: 14px; color: var(--paper); }
+dl { display: block; margin: 5px 0 0; padding-top: 5px; border-top: 1px solid var(--hairline); }
+dl div { display: flex; justify-content: space-between; }
+dt { font-size: inherit; color: var(--quiet); }
+dd { margin: 0; color: var(--paper); }
+.verdict dt, .verdict dd { font-size: 14px; font-weight: 600; color: var(--crate); }
+p { margin: 4px 0 0; color: var(--quiet); }
+.hint { color: var(--signal); }

@@ -1,0 +1,100 @@
+// A card about whatever the pointer is on. For a site, it sets out the sum behind today's order.
+import ../hand
+import ../rules/network { Place, supplier_of }
+import ../rules/office { Plan }
+import ../rules/road { rebuilt }
+import ../session
+
+pub view Inspector() {
+  target = hand.target else return
+  place = target.place()
+  center = hand.lens.to_pixel(hand.lens.atlas().center(place)) / hand.lens.window
+
+  // The card keeps to the corner that's farthest from its subject.
+  <aside
+    aria-label="Details"
+    class.left={center.x > 0.5}
+    class.top={center.y > 0.42}
+    style.margin-top="{hand.lens.header_height()}px"
+    style.margin-bottom="{hand.lens.charts_height()}px"
+  >
+    match target {
+      :site(_) => <SiteCard place={place}/>
+      :road(_) => <RoadCard buyer={place}/>
+      :wire(_) => <WireCard buyer={place}/>
+    }
+  </aside>
+}
+
+view SiteCard(place: Place) {
+  office = session.economy.chain.at(place).office
+  plan = office.plan
+
+  <h2>{place.title}</h2>
+  <dl>
+    <Figure label="Demand it heard today" crates={office.heard}/>
+    <Figure label="Forecast for a day" crates={plan.forecast}/>
+  </dl>
+  <dl>
+    <Figure label="Wants, here or on the way" crates={plan.wanted}/>
+    <Figure label="+ owes" crates={plan.owes}/>
+    <Figure label="− has in stock" crates={plan.stock}/>
+    <Figure label="− has already ordered" crates={plan.on_order}/>
+    <Figure
+      label={if plan.shortfall() < 0 { "= too many by" } else { "= short by" }}
+      crates={plan.shortfall().abs()}
+    />
+  </dl>
+  <dl class="verdict"><Figure label="So it orders" crates={plan.order()}/></dl>
+  <p>{reasoning(plan)}</p>
+  <p class="hint">
+    if place.tier == :shop { "Click to start a rush. " }
+    "Drag from here to draw a wire."
+  </p>
+}
+
+fn reasoning(plan: Plan) -> Literal {
+  if plan.shortfall() >= 0 { return "That's its forecast, plus a quarter of the gap." }
+  if plan.order() > 0 {
+    "That's its forecast, less a quarter of the excess."
+  } else {
+    "It's waiting for the glut to clear."
+  }
+}
+
+view RoadCard(buyer: Place) {
+  supply = session.economy.chain.at(buyer).road
+  (grade, next) = (supply.grade, rebuilt(supply.grade))
+
+  <h2>"{grade.title} to {buyer.title}"</h2>
+  <dl>
+    <Figure label="Ordered on slips in the post" crates={supply.slips.load}/>
+    <Figure label="Owed at the far end" crates={supply.owed}/>
+    <Figure label="Crates on their way" crates={supply.trucks.load}/>
+  </dl>
+  <p>
+    "Slips take {grade.slip_days.with_noun("day", "days")}, and crates take {grade.crate_days}."
+  </p>
+  if next != grade {
+    <p class="hint">
+      "Click for a {next.title.lower_ascii()}: {next.round_trip()} days there and back."
+    </p>
+  }
+}
+
+view WireCard(buyer: Place) {
+  supplier = supplier_of(buyer) else return
+  office = session.economy.chain.at(buyer).office
+
+  <h2>"Wire from {buyer.title}"</h2>
+  <dl>
+    <Figure label="Demand on the wire" crates={office.heard}/>
+    <Figure label="Order on today's slip" crates={office.plan.order()}/>
+  </dl>
+  <p>"{supplier.title} fills the slips, but forecasts from the wire."</p>
+  <p class="hint">"Click to cut it."</p>
+}
+
+view Figure(label: Str, crates: Int) {
+  <div><dt>{label}</dt><dd>{crates.with_commas()}</dd></div>
+}

@@ -1,0 +1,19 @@
+/* The pointer goes straight through to the map. */
+.labels { position: fixed; inset: 0; overflow: clip; pointer-events: none; user-select: none; }
+button {
+  position: absolute;
+  display: block;
+  width: auto;
+  min-height: 0;
+  padding: 0 6px;
+  translate: -50% -45%;
+  font-size: 11px;
+  line-height: 15px;
+  white-space: nowrap;
+  color: var(--paper);
+  background: var(--ink);
+  border: 1px solid #46606b;
+  border-radius: 8px;
+}
+strong { color: var(--crate); }
+.owes { color: #ff737c; }

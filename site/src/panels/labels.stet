@@ -1,0 +1,39 @@
+// A name plate under each site. It's a button too, so that a keyboard can reach the site.
+import shading { vec2 }
+import ../hand
+import ../map/atlas { plaza_radius }
+import ../rules/network { Place }
+import ../session
+
+// A plaza with a smaller radius than this, in pixels, has room for its figure but not its name.
+const smallest_named: F32 = 26
+
+pub view Labels() {
+  <div class="labels" style.bottom="{hand.lens.charts_height()}px">
+    for place in Place.all { <Label place={place}/> }
+  </div>
+}
+
+view Label(place: Place) {
+  radius = plaza_radius(place.tier)
+  foot = hand.lens.to_pixel(hand.lens.atlas().center(place) + vec2(0, radius))
+  owes = session.economy.chain.owed_by(place)
+
+  <button
+    class="plain"
+    style.left="{foot.x}px"
+    style.top="{foot.y}px"
+    on.focus={hand.choose(:site(place))}
+    on.click={
+      hand.choose(:site(place))
+      hand.tap()
+    }
+  >
+    <span class.sr-only={radius * hand.lens.scale() < smallest_named}>"{place.title} "</span>
+    if owes > 0 {
+      <strong class="owes">"owes {owes.with_commas()}"</strong>
+    } else {
+      <strong>{session.economy.chain.at(place).office.stock.with_commas()}</strong>
+    }
+  </button>
+}
