@@ -6,6 +6,7 @@ import widgets/toasts
 import widgets/tooltips
 import ./hand
 import ./panels/captions { Captions }
+import ./panels/commentary { Commentary }
 import ./panels/inspector { Inspector }
 import ./panels/labels { Labels }
 import ./panels/top_bar { TopBar }
@@ -68,6 +69,7 @@ view Page() {
     ></canvas>
     if @has_gpu == true { <Labels/> }
     <TopBar height={hand.lens.header_height()}/>
+    <Commentary bottom={hand.lens.charts_height()}/>
     <Captions/>
     if hand.pull is none { <Inspector/> }
     if @has_gpu == false {

@@ -281,3 +281,33 @@ test "pointing at a site shows the sum behind its order, and at a road shows wha
 fn card(tab: BrowserTab) -> List<Int> {
   tab.texts(css("aside dd")).filter_map(figure => figure.to_int())
 }
+
+test "the advice leads from a rush to wires and roads, and the peaks are reported" {
+  set_time_limit(8m)
+  tab = open_undrawn()
+  shop = wide_map.center(:corner_shop)
+  expect tab.has_text(css(".advice"), "Click the Corner Shop")
+  click_on_map(tab, shop)
+  expect tab.has_text(css(".advice"), "Follow the pink slips")
+
+  var expected = Economy.opening()
+  expect expected.start_rush(:corner_shop)
+  for _ in 0..40 { expected.pass_day() }
+  peaks = (expected.ripple else panic("a rush has begun")).peaks.map(peak => peak.extra)
+  tab.click("4×")
+  wait(8s)
+  expect tab.texts(css(".peaks")) == [
+    "Daily peaks since the rush at Corner Shop: customers +11 → shop +{peaks[0]}"
+      + " → depot +{peaks[1]} → warehouse +{peaks[2]} → factory +{peaks[3]}",
+  ]
+
+  expect tab.has_text(css(".advice"), "Drag a wire")
+  pull_on_map(tab, shop, wide_map.center(:north_factory))
+  tab.pointer_up()
+  click_on_map(tab, wide_map.center(:last_stop))
+  expect tab.has_text(css(".advice"), "a shop that has a wire")
+  click_on_map(tab, shop)
+  expect tab.has_text(css(".advice"), "Click a road")
+  click_on_map(tab, wide_map.course(:fen_depot, 1).at(0.5))
+  expect tab.has_text(css(".advice"), "rush both firms")
+}

@@ -1,5 +1,6 @@
 // The world that's on show, and its clock.
 import widgets/toasts
+import ./lessons
 import ./rules/economy { Economy }
 import ./rules/network { Place }
 
@@ -8,6 +9,9 @@ pub table Speed | label: Str | days_a_second: F32 {
   normal        | "1×"       | 1.25
   fast          | "4×"       | 5
 }
+
+// By this many days after a rush, the factory has had its famine and its flood.
+const days_to_watch = 36
 
 pub var economy = Economy.opening()
 pub var speed = Speed.normal
@@ -23,18 +27,29 @@ pub fn pass_time(seconds: F32) {
   while @phase >= 1 {
     @economy.pass_day()
     @phase -= 1
+    if lessons.current == :watch and @economy.days_since_rush() >= days_to_watch {
+      lessons.finish(:watch)
+    }
   }
 }
 
 pub fn start_rush(shop: Place) {
   if not @economy.start_rush(shop) { toasts.show("{shop.title} is as busy as it can be.") }
+  lessons.finish(:rush)
+  if @economy.chain.at(shop).is_wired { lessons.finish(:wired_rush) }
 }
 
-pub fn rebuild_road(buyer: Place) { @economy.rebuild_road(buyer) }
+pub fn rebuild_road(buyer: Place) {
+  @economy.rebuild_road(buyer)
+  if buyer.tier != :factory { lessons.finish(:road) }
+}
+
 pub fn cut_wire(buyer: Place) { @economy.cut_wire(buyer) }
 
 pub fn string_wire(from: Place, to: Place) {
-  if not @economy.string_wire(from, to) {
+  if @economy.string_wire(from, to) {
+    lessons.finish(:wire)
+  } else {
     toasts.show("{to.title} isn't upstream or downstream of {from.title}.")
   }
 }
@@ -48,4 +63,5 @@ pub fn start_over() {
   @economy = Economy.opening()
   @economy.has_surprises = has_surprises
   @phase = 0
+  lessons.start_over()
 }

@@ -11,8 +11,10 @@ pub data Lens { window: Vec2 = vec2(1280, 720), zoom: F32 = 1, pan: Vec2 = Vec2.
 fn Lens.is_narrow(self) -> Bool { @window.x <= 900 }
 
 pub fn Lens.header_height(self) -> F32 {
-  if @is_narrow() { 84 } else { 60 }
+  if @is_narrow() { 84 } else { 54 }
 }
+
+fn Lens.map_top(self) -> F32 { @header_height() + 12 }
 
 pub fn Lens.charts_height(self) -> F32 { (@window.y * 0.18).clamp(84, 180).round() }
 
@@ -21,10 +23,10 @@ pub fn Lens.chart_columns(self) -> Int {
   if @is_narrow() { 5 } else { 6 }
 }
 
-// The pixels that are left for the map, with a line of advice below it.
+// The pixels that are left for the map, with the commentary below it.
 fn Lens.room(self) -> Vec2 {
   advice_height: F32 = if @is_narrow() { 56 } else { 44 }
-  (@window - vec2(0, @header_height() + @charts_height() + advice_height)).max(vec2(50, 50))
+  (@window - vec2(0, @map_top() + @charts_height() + advice_height)).max(vec2(50, 50))
 }
 
 pub fn Lens.atlas(self) -> Atlas { Atlas { is_tall: @room().y > @room().x } }
@@ -36,7 +38,7 @@ pub fn Lens.scale(self) -> F32 {
 }
 
 fn Lens.origin(self) -> Vec2 {
-  vec2(0, @header_height()) + (@room() - @atlas().size() * @scale()) / 2 + @pan
+  vec2(0, @map_top()) + (@room() - @atlas().size() * @scale()) / 2 + @pan
 }
 
 // Follows a gesture that has `moved` to a pixel, and spread by `growth`. The map can only be

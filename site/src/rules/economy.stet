@@ -3,6 +3,7 @@ import ./chain { Chain }
 import ./customers { Customers }
 import ./history { History }
 import ./network { Place }
+import ./ripple { Ripple }
 
 // If nobody starts a rush for this long, one starts by itself.
 const days_between_surprises = 80
@@ -13,16 +14,16 @@ const surprised_shops: List<Place> = [
 ]
 
 // `untouched` has the same customers as `chain`, but never gets a wire or a better road. It shows
-// what those are worth.
+// what those are worth. `ripple` follows the latest rush.
 pub type Economy {
   pub readonly chain: Chain = Chain(),
   untouched: Chain = Chain(),
   pub readonly customers: Customers,
   pub readonly history: History = History(),
+  pub readonly ripple: Ripple? = none,
   pub readonly day: Int = 0,
   pub has_surprises: Bool = true,
   surprise_count: Size = 0,
-  last_rush_day: Int = 0,
 }
 
 pub fn Economy.new(seed: u64) -> Economy { Economy { customers: Customers(seed) } }
@@ -41,8 +42,10 @@ pub fn Economy.opening() -> Economy {
   economy
 }
 
+pub fn Economy.days_since_rush(self) -> Int { @ripple?.age else @day }
+
 pub fn Economy.pass_day(edit self) {
-  if @has_surprises and @day - @last_rush_day >= days_between_surprises {
+  if @has_surprises and @days_since_rush() >= days_between_surprises {
     _ = @start_rush(surprised_shops[@surprise_count % surprised_shops.size])
     @surprise_count += 1
   }
@@ -51,13 +54,14 @@ pub fn Economy.pass_day(edit self) {
   @chain.pass_day(demand)
   @untouched.pass_day(demand)
   @history.record(@chain, @untouched)
+  if edit @ripple is some(ripple) { ripple.follow(@chain) }
   @day += 1
 }
 
 // Returns whether the rush began.
 pub fn Economy.start_rush(edit self, shop: Place) -> Bool {
   if not @customers.start_rush(shop) { return false }
-  @last_rush_day = @day
+  @ripple = Ripple(shop)
   true
 }
 

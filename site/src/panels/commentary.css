@@ -1,0 +1,18 @@
+.commentary {
+  position: fixed;
+  inset-inline: 0;
+  padding: 14px 8px 4px;
+  line-height: 1.3;
+  text-align: center;
+  pointer-events: none;
+  background: linear-gradient(transparent, var(--ink));
+}
+p { margin: 0; max-width: none; }
+.peaks { font-size: 12.5px; color: var(--quiet); }
+.advice { font-size: 16px; font-weight: 600; color: var(--paper); }
+strong { color: var(--surge); }
+
+@media (max-width: 900px) {
+  .peaks { font-size: 10px; }
+  .advice { font-size: 12px; }
+}
