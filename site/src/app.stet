@@ -4,9 +4,11 @@ import gpu
 import graphics
 import widgets/toasts
 import widgets/tooltips
+import ./commands
 import ./hand
 import ./panels/captions { Captions }
 import ./panels/commentary { Commentary }
+import ./panels/help { Help }
 import ./panels/inspector { Inspector }
 import ./panels/labels { Labels }
 import ./panels/top_bar { TopBar }
@@ -54,7 +56,7 @@ task play {
 }
 
 view Page() {
-  <main class="dark">
+  <main class="dark" on.keydown={commands.press(event)}>
     <canvas
       role="img"
       aria-label="A map of shops, depots, warehouses and factories, joined by roads."
@@ -75,6 +77,7 @@ view Page() {
     if @has_gpu == false {
       <p class="no-gpu" role="alert">"This page needs a browser with WebGPU."</p>
     }
+    if commands.shows_help { <Help on.close={commands.set_help(false)}/> }
     <toasts.ToastList/>
     <tooltips.Tooltips/>
   </main>

@@ -311,3 +311,21 @@ test "the advice leads from a rush to wires and roads, and the peaks are reporte
   click_on_map(tab, wide_map.course(:fen_depot, 1).at(0.5))
   expect tab.has_text(css(".advice"), "rush both firms")
 }
+
+test "the keyboard can start a rush, rebuild a road, wire it and open the help" {
+  set_time_limit(8m)
+  tab = open_undrawn()
+  tab.focus(css(".labels button:nth-child(2)"))
+  expect tab.texts(css("aside h2")) == ["Hill Stores"]
+  for key in ["enter", "r", "w", "p"] { tab.press(key) }
+  expect tab.has_text(css(".peaks"), "the rush at Hill Stores") and tab.is_visible("Play")
+  point_on_map(tab, wide_map.course(:hill_stores, 0).at(0.5))
+  expect tab.texts(css("aside h2")) == ["Paved road to Hill Stores"]
+  point_on_map(tab, wide_map.wire(:hill_stores).at(0.5))
+  expect tab.texts(css("aside h2")) == ["Wire from Hill Stores"]
+
+  tab.press("?")
+  expect tab.has_text(css("dialog"), "This is the bullwhip effect.")
+  tab.click("Back to the map")
+  expect tab.count(css("dialog")) == 0
+}

@@ -32,3 +32,17 @@ label { margin-right: 6px; font-size: 13px; color: var(--quiet); }
   dd { font-size: 11px; }
   .controls { width: 100%; justify-content: space-between; }
 }
+
+.stock-key { display: flex; flex-wrap: wrap; justify-content: space-between; width: 150px; font-size: 11px; color: var(--quiet); }
+.stock-key::before {
+  content: "";
+  width: 100%;
+  height: 8px;
+  margin: 6px 0 3px;
+  border-radius: 4px;
+  background: linear-gradient(to right, var(--famine), #f5913d, var(--steady), #6fd0c0, var(--flood));
+}
+
+@media (max-width: 1100px) {
+  .stock-key { display: none; }
+}

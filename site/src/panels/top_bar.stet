@@ -1,5 +1,6 @@
 // The title, the ledger and the controls.
 import icons { Icon }
+import ../commands
 import ../session { Speed }
 
 pub view TopBar(height: F32) {
@@ -9,6 +10,7 @@ pub view TopBar(height: F32) {
       <p>"Day {session.economy.day.with_commas()}"</p>
     </hgroup>
     <Ledger/>
+    <div class="stock-key"><span>"famine"</span><span>"calm"</span><span>"flood"</span></div>
     <Controls/>
   </header>
 }
@@ -54,6 +56,9 @@ view Controls() {
     </IconButton>
     <IconButton label="Start over" on.press={session.start_over()}>
       <Icon name={icons.rotate_ccw}/>
+    </IconButton>
+    <IconButton label="Help" on.press={commands.set_help(true)}>
+      <Icon name={icons.info}/>
     </IconButton>
   </div>
 }

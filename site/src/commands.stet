@@ -1,0 +1,41 @@
+// The keys. With Tab to choose a site, they do all that the pointer can do to the chain.
+import widgets/shortcuts { Command }
+import ./hand
+import ./rules/network { Place, supplier_of }
+import ./session
+
+pub type Action = rebuild_road | toggle_wire | pause | help
+
+pub const all: List<Command<Action>> = [
+  Command { id: :rebuild_road, label: "Rebuild the chosen site's road", keys: "r" },
+  Command { id: :toggle_wire, label: "Wire it to its supplier, or cut that wire", keys: "w" },
+  Command { id: :pause, label: "Pause or play", keys: "p" },
+  Command { id: :help, label: "Show this page", keys: "?" },
+]
+
+pub var shows_help = false
+var listener = shortcuts.Listener()
+
+pub fn set_help(is_shown: Bool) { @shows_help = is_shown }
+
+pub fn press(event: KeyEvent) {
+  pressed = @listener.press(event, all) else return
+  chosen = hand.target.map(target => target.place())
+  match pressed {
+    :rebuild_road => if chosen is some(buyer) { session.rebuild_road(buyer) }
+    :toggle_wire => if chosen is some(buyer) { toggle_wire(buyer) }
+    :pause => session.toggle_pause()
+    :help => set_help(true)
+  }
+}
+
+fn toggle_wire(buyer: Place) {
+  supplier = supplier_of(buyer) else return
+  if session.economy.chain.at(buyer).is_wired {
+    session.cut_wire(buyer)
+  } else {
+    session.string_wire(buyer, supplier)
+  }
+
+  hand.choose(:site(buyer))
+}
