@@ -5,6 +5,7 @@ html, body { margin: 0; height: 100%; overflow: hidden; background: #0c161d; }
 canvas { position: fixed; inset: 0; width: 100%; height: 100%; touch-action: none; }
 canvas.on-target { cursor: pointer; }
 .no-gpu { position: fixed; inset: 45% 0 auto; text-align: center; }
+.toasts { --toasts-inset: 6rem 1rem auto auto; }
 
 /* These match src/scene/palette.stet. */
 :root {

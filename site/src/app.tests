@@ -329,3 +329,19 @@ test "the keyboard can start a rush, rebuild a road, wire it and open the help" 
   tab.click("Back to the map")
   expect tab.count(css("dialog")) == 0
 }
+
+test "on a phone, a finger starts a rush even if it's a little off, and two fingers zoom" {
+  set_time_limit(8m)
+  phone = Lens { window: vec2(390, 800) }
+  tab = open_undrawn(phone)
+  shop = phone.to_pixel(phone.atlas().center(:last_stop)).to_f64()
+  tab.finger_down(css("canvas"), shop.x + 24.0, shop.y)
+  tab.finger_up()
+  expect tab.has_text(css(".peaks"), "the rush at Last Stop") and tab.count(css("aside")) == 0
+  expect tab.count(css(".labels .sr-only")) == 16
+
+  tab.finger_down(css("canvas"), shop.x, shop.y)
+  tab.finger_down(css("canvas"), shop.x, shop.y + 50.0, finger: 2)
+  tab.finger_move(css("canvas"), shop.x, shop.y + 200.0, finger: 2)
+  expect tab.count(css(".labels .sr-only")) == 0
+}

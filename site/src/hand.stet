@@ -6,6 +6,8 @@ import ./map/target { Pull, Target, target_at }
 import ./rules/network { Place }
 import ./session
 
+const reach_pixels: F32 = 18
+
 pub var lens = Lens {}
 
 // What the pointer is over, or what a finger last touched.
@@ -26,7 +28,12 @@ task follow_window {
 fn point_of(event: PointerEvent) -> Vec2 { @lens.to_map(vec2(F32(event.x), F32(event.y))) }
 
 fn aim(event: PointerEvent) {
-  @target = target_at(@lens.atlas(), session.economy.chain, point_of(event))
+  @target = target_at(
+    @lens.atlas(),
+    session.economy.chain,
+    point_of(event),
+    reach: reach_pixels / @lens.scale(),
+  )
 }
 
 pub fn press(event: PointerEvent) {
@@ -62,6 +69,8 @@ pub fn lift(event: PointerEvent) {
     session.string_wire(pull.from, to)
   }
 
+  // On a phone, a site's card would hide the effect of a rush or a wire.
+  if event.touch and (@pull is not none or @pressed_site?.tier == :shop) { @target = none }
   @pull = none
 }
 

@@ -16,14 +16,12 @@ pub fn Target.place(self) -> Place {
 // A wire that's being drawn from a site.
 pub data Pull { from: Place, to: Vec2 }
 
-const reach: F32 = 24
-
-pub fn target_at(atlas: Atlas, chain: Chain, point: Vec2) -> Target? {
+// The site under a point, or else whatever is nearest to it and within reach.
+pub fn target_at(atlas: Atlas, chain: Chain, point: Vec2, reach: F32 = 24) -> Target? {
   var nearby = List<(F32, Target)>()
   for place in Place.all {
-    if (point - atlas.center(place)).length() <= plaza_radius(place.tier) + 6 {
-      return :site(place)
-    }
+    from_rim = (point - atlas.center(place)).length() - plaza_radius(place.tier)
+    nearby.push((from_rim, :site(place)))
 
     course = atlas.course(place, winding_of(chain.at(place).road.grade))
     nearby.push((distance_to(course, point), :road(place)))

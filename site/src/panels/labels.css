@@ -17,3 +17,7 @@ button {
 }
 strong { color: var(--crate); }
 .owes { color: #ff737c; }
+
+@media (max-width: 1100px), (max-height: 700px) {
+  button { padding: 0 4px; font-size: 9px; line-height: 11px; translate: -50% -25%; }
+}

@@ -5,8 +5,8 @@ import ../map/atlas { plaza_radius }
 import ../rules/network { Place }
 import ../session
 
-// A plaza with a smaller radius than this, in pixels, has room for its figure but not its name.
-const smallest_named: F32 = 26
+// On a smaller map than this, there's room for the figures but not the names.
+const least_scale_for_names: F32 = 0.45
 
 pub view Labels() {
   <div class="labels" style.bottom="{hand.lens.charts_height()}px">
@@ -29,7 +29,7 @@ view Label(place: Place) {
       hand.tap()
     }
   >
-    <span class.sr-only={radius * hand.lens.scale() < smallest_named}>"{place.title} "</span>
+    <span class.sr-only={hand.lens.scale() < least_scale_for_names}>"{place.title} "</span>
     if owes > 0 {
       <strong class="owes">"owes {owes.with_commas()}"</strong>
     } else {
