@@ -171,7 +171,7 @@ test "a wire to the other firm is refused" {
 
 // How many of a dozen pixels are pink, across the days on which a chart's rush peaked.
 fn pink_in_chart(tab: BrowserTab, column: Int, height: F32) -> Int {
-  pixels = List.filled_by(12, k => vec2(F32(column * 200 + 132 + k * 3), 729 - height))
+  pixels = List.filled_by(12, k => vec2(F32(column * 200 + 100 + k * 5), 729 - height))
   pixels.count(pixel => looks_like(color_at_pixel(tab, pixel), pink))
 }
 
@@ -185,10 +185,10 @@ test "the charts show one rush growing from stage to stage, and the whip's tip i
     .filled_by(14, k => 752 + k)
     .any(y => looks_like(color_at_pixel(tab, vec2(1188, F32(y))), paper))
 
-  days = Economy.opening().history.days[70..]
+  days = Economy.opening().history.days[110..]
   swings = List.filled_by(5, stage => {
     surges = days.map(day => day.surge[stage]).sorted()
-    "Swing {surges[99] - surges[0]}"
+    "Swing {surges[59] - surges[0]}"
   })
 
   expect tab.texts(css(".captions p"))[..5] == swings

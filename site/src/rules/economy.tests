@@ -38,8 +38,8 @@ test "the untouched history is what would have happened without wires or roadwor
   expect improved.string_wire(:north_factory, :corner_shop)
   improved.rebuild_road(:hill_depot)
   expect plain.start_rush(:corner_shop) and improved.start_rush(:corner_shop)
-  run(edit plain, 80)
-  run(edit improved, 80)
+  run(edit plain, 60)
+  run(edit improved, 60)
   for stage in Stage.all {
     expect improved.history.untouched_surges(stage) == plain.history.surges(stage)
   }
@@ -59,5 +59,5 @@ test "one rush brings the factory both a famine and a flood" {
 test "history doesn't grow for ever" {
   var economy = Economy(7)
   run(edit economy, 600)
-  expect (economy.history.days.size, economy.history.surges(:shops).size) == (480, 100)
+  expect (economy.history.days.size, economy.history.surges(:shops).size) == (480, 60)
 }

@@ -4,8 +4,8 @@ import ./network { Place, Tier }
 
 pub const kept_days = 480
 
-// Swings are measured over this many days.
-pub const recent_days = 100
+// Swings are measured over this many days. One whip fits in that, and the one before it has gone.
+pub const recent_days = 60
 
 // The stages that demand passes through: the public, and then each tier.
 pub table Stage | title: Str         | tier: Tier? {

@@ -19,6 +19,13 @@ const laps = history.kept_days / lap_days
 // and still keeps to the size of its plaza.
 const settling_days = 220
 
+// Once squeezed, a full history of calm is about as thick as this many new bands.
+const bands_in_plaza = 3.8
+
+// The limits of a band's thickness, where 1 is calm.
+const thinnest = 0.5
+const thickest = 2.2
+
 // `band` is the thickness of a new band in calm times. The site's levels begin at `first`.
 pub data Ring { center: Vec2, hub: F32, band: F32, reach: F32, first: F32 }
 
@@ -31,12 +38,12 @@ pub fn Rings.new(atlas: Atlas, economy: Economy, phase: F32) -> Rings {
   var rings = List<Ring>(), levels = List<F32>()
   for place in Place.all {
     (hub, radius) = (hub_radius(place.tier), plaza_radius(place.tier))
-    band = (radius - hub) / 3.8
+    band = (radius - hub) / bands_in_plaza
     rings.push(Ring {
       center: atlas.center(place),
       hub,
       band,
-      reach: radius * 1.4,
+      reach: hub + (radius - hub) * thickest,
       first: F32(levels.size),
     })
 
@@ -53,7 +60,7 @@ pub fn Rings.new(atlas: Atlas, economy: Economy, phase: F32) -> Rings {
 // The oldest end of the spiral tapers away, so that it leaves no step in the bands above it.
 fn Ring.thickness(self, level: F32, age: F32, oldest: F32) -> F32 {
   taper = smoothstep(0, 30, oldest - age)
-  @band * clamp(0.6 + 0.4 * level, 0.5, 2.2) * exp(-age / settling_days) * taper
+  @band * clamp(0.6 + 0.4 * level, thinnest, thickest) * exp(-age / settling_days) * taper
 }
 
 fn Ring.level(self, levels: [F32], age: F32) -> F32 {
