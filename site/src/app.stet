@@ -6,6 +6,7 @@ import widgets/toasts
 import widgets/tooltips
 import ./commands
 import ./hand
+import ./lessons
 import ./panels/captions { Captions }
 import ./panels/commentary { Commentary }
 import ./panels/help { Help }
@@ -51,6 +52,7 @@ task play {
       phase: session.phase,
       target: hand.target,
       pull: hand.pull,
+      invites_rush: lessons.current == :rush,
     })
   }
 }

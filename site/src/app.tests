@@ -99,12 +99,13 @@ test "a click on a shop brings a crowd, then a queue and pink slips, and then de
   set_time_limit(8m)
   tab = open_world()
   shop = wide_map.center(:corner_shop)
-  (pavement, head_of_queue) = (shop - vec2(64, 0), shop + vec2(-31, -44))
+  (pavement, head_of_queue) = (shop - vec2(73, 0), shop + vec2(-31, -44))
   factory_yard = wide_map.center(:north_factory) - vec2(0, 153)
-  expect not shows_near(tab, pavement, pink, pixels: 6)
+  invitation = shop + vec2(57, 6)
+  expect shows_near(tab, invitation, pink) and not shows_near(tab, pavement, pink, pixels: 6)
   for _ in 0..3 { click_on_map(tab, shop) }
   skip(tab, 100ms)
-  expect shows_near(tab, pavement, pink, pixels: 6)
+  expect shows_near(tab, pavement, pink, pixels: 6) and not shows_near(tab, invitation, pink)
   expect not shows_near(tab, head_of_queue, red) and not shows_near(tab, factory_yard, red)
 
   // It's then halfway through day 174.

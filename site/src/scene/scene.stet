@@ -21,7 +21,13 @@ import ./traffic
 import ./wires
 
 // All that one frame shows.
-pub data Instant { economy: read Economy, phase: F32, target: Target?, pull: Pull? }
+pub data Instant {
+  economy: read Economy,
+  phase: F32,
+  target: Target?,
+  pull: Pull?,
+  invites_rush: Bool,
+}
 
 // This glides from yesterday's figure to today's, in step with the pen.
 fn Instant.net_stock(self, place: Place) -> F32 {
@@ -134,6 +140,10 @@ fn Scene.add_wires(self, edit figures: Sketch, now: Instant) {
 
 fn Scene.add_public(self, edit figures: Sketch, now: Instant, shop: Place) {
   rushes = now.economy.customers.rushes_at(shop)
+  if now.invites_rush and shop == :corner_shop {
+    shoppers.add_invitation(edit figures, @atlas.center(shop), @time)
+  }
+
   if rushes > 0 {
     shoppers.add_ripples(edit figures, @atlas.center(shop), @time)
   }

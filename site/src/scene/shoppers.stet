@@ -45,6 +45,14 @@ pub fn add_ripples(edit sketch: Sketch, center: Vec2, seconds: F32) {
   }
 }
 
+// A turning ring of dots, which invites the first click.
+pub fn add_invitation(edit sketch: Sketch, center: Vec2, seconds: F32) {
+  radius = plaza_radius(:shop) + 7 + sin(seconds * 3) * 3
+  for k in 0..18 {
+    sketch.disc(center + direction(F32(k) * pi / 9 + seconds * 0.4) * radius, 3, surge)
+  }
+}
+
 // A spot this far outside the shop's plaza, on the side that's away from its road.
 fn outside(atlas: Atlas, shop: Place, angle: F32, distance: F32) -> Vec2 {
   atlas.center(shop) + atlas.orient(direction(pi + angle)) * (plaza_radius(:shop) + distance)
