@@ -69,6 +69,13 @@ pub fn Road.travel(edit self) -> Crates {
   claim @outstanding() + result == old @outstanding()
   claim @owed == old @owed + @opened
 
+  // The supplier opens just those slips that were within a day of it.
+  claim @opened == (old @slips.parcels).sum(slip => if slip.steps_left <= @grade.slip_pace() {
+    slip.crates
+  } else {
+    0
+  })
+
   @opened = @slips.advance(@grade.slip_pace())
   @owed += @opened
   @ever_asked += @opened
