@@ -1,11 +1,12 @@
 import shading { direction, vec2 }
 import test_tabs { BrowserTab, TestColor, css, open_tab, wait }
 import ./looking {
-  click_on_map, color_at_pixel, colors_along, is_blue, is_red, is_straw, open_undrawn, point_on_map,
-  pull_on_map, skip, color_on_map, desk, looks_like, open_world, shows_near, wide_map,
+  click_on_map, color_at_pixel, colors_along, is_blue, is_pale, is_red, is_straw, open_undrawn,
+  point_on_map, pull_on_map, skip, color_on_map, desk, looks_like, open_world, shows_near, wide_map,
 }
 import ./map/lens { Lens }
 import ./rules/economy { Economy }
+import ./rules/history { swing }
 import ./rules/network { Place }
 
 with test_tabs
@@ -64,6 +65,10 @@ test "a ring chart shows a thin red famine and a thick blue flood, and grows" {
   expect famine >= 2 and flood > 2 * famine
   expect not ring_colors(tab, :north_factory, 164)[12..].any(is_blue)
 
+  // The pen's arm is thinner than a pixel, so only some of the samples land on it.
+  expect ring_colors(tab, :north_factory, 170.31).count(is_pale) >= 4
+  expect ring_colors(tab, :north_factory, 168).count(is_pale) == 0
+
   before = ring_colors(tab, :north_factory, 176).count(is_straw)
   skip(tab, 8s)
   expect ring_colors(tab, :north_factory, 176).count(is_straw) >= before + 4
@@ -84,11 +89,13 @@ test "slips travel up a road while crates travel down it" {
   expect not shows_near(tab, road.at(1 - 1.31 / 4) + on_truck, wood)
 }
 
-test "a flooded factory has a tall heap of crates, and its works have stopped smoking" {
+test "a flooded factory has a tall heap and a blue glow, and its works have stopped smoking" {
   set_time_limit(8m)
   tab = open_world()
   (north, south) = (wide_map.center(:north_factory), wide_map.center(:south_factory))
   expect shows_near(tab, south - vec2(0, 185), wood)
+  expect color_on_map(tab, south + vec2(120, 120)).b
+    > color_on_map(tab, north + vec2(120, 120)).b + 40
   expect shows_near(tab, north - vec2(0, 161), wood)
   expect not shows_near(tab, north - vec2(0, 185), wood)
   expect color_on_map(tab, wide_map.works(:north_factory) + vec2(13, -68)).r > 90
@@ -156,6 +163,10 @@ test "a drag wires every road between two sites, and a click cuts one wire" {
   spots =
     [Place.corner_shop, :hill_depot, :north_warehouse].map(buyer => wide_map.wire(buyer).at(0.25))
   expect spots.map(spot => shows_near(tab, spot, green)) == [true, true, false]
+
+  // The spark is 0.69 of the way up its wire.
+  skip(tab, 100ms)
+  expect shows_near(tab, wide_map.wire(:hill_depot).at(0.69), paper)
 
   click_on_map(tab, wide_map.wire(:corner_shop).at(0.5))
   skip(tab, 100ms)
@@ -345,4 +356,26 @@ test "on a phone, a finger starts a rush even if it's a little off, and two fing
   tab.finger_down(css("canvas"), shop.x, shop.y + 50.0, finger: 2)
   tab.finger_move(css("canvas"), shop.x, shop.y + 200.0, finger: 2)
   expect tab.count(css(".labels .sr-only")) == 0
+}
+
+test "after a wired rush, the chart shows the whip that there would have been" {
+  set_time_limit(8m)
+  tab = open_undrawn()
+  pull_on_map(tab, wide_map.center(:corner_shop), wide_map.center(:north_factory))
+  tab.pointer_up()
+  click_on_map(tab, wide_map.center(:corner_shop))
+  tab.click("4×")
+  skip(tab, 10100ms)
+
+  var expected = Economy.opening()
+  expect expected.string_wire(:corner_shop, :north_factory) and expected.start_rush(:corner_shop)
+  for _ in 0..50 { expected.pass_day() }
+  real = swing(expected.history.surges(:factories))
+  untouched = swing(expected.history.untouched_surges(:factories))
+  expect real < untouched
+  expect tab.texts(css(".captions p"))[4] == "Swing {real}, or {untouched} if left alone"
+
+  // High in the factories' chart there's only the pale line.
+  high = List.filled_by(50, k => color_at_pixel(tab, vec2(F32(865 + k), 696)))
+  expect high.any(color => color.g > 100) and not high.any(color => looks_like(color, pink))
 }

@@ -55,6 +55,7 @@ pub fn colors_along(tab: BrowserTab, from: Vec2, to: Vec2, count: Size) -> List<
 }
 
 pub fn is_red(color: TestColor) -> Bool { color.r > 150 and color.r > color.g * 2 }
+pub fn is_pale(color: TestColor) -> Bool { color.r > 160 and color.b > 160 }
 pub fn is_blue(color: TestColor) -> Bool { color.b > 150 and color.b > color.r * 2 }
 
 pub fn is_straw(color: TestColor) -> Bool {
