@@ -19,11 +19,28 @@ pub fn Lane.steady(crates: Crates, days: Steps) -> Lane {
   Lane { load: parcels.sum(parcel => parcel.crates), parcels }
 }
 
+// The total of the parcels that are within a day of the end.
+pub spec fn Lane.due(self, pace: Steps) -> Int {
+  @parcels.sum(parcel => if parcel.steps_left <= pace { parcel.crates } else { 0 })
+}
+
+// The other parcels, a day further on.
+pub spec fn Lane.moved_on(self, pace: Steps) -> [Parcel] {
+  @parcels.flat_map(parcel => if parcel.steps_left > pace {
+    [Parcel { crates: parcel.crates, steps_left: parcel.steps_left - pace }]
+  } else {
+    []
+  })
+}
+
+// What sets out when this many crates are sent. It has the whole lane to go.
+pub spec fn setting_out(crates: Crates) -> [Parcel] {
+  if crates > 0 { [Parcel { crates, steps_left: length }] } else { [] }
+}
+
 pub fn Lane.send(edit self, crates: Crates) {
   claim @load == old @load + crates
-  claim if crates > 0 {
-    @parcels == old @parcels + [Parcel { crates, steps_left: length }]
-  }
+  claim @parcels == old @parcels + setting_out(crates)
 
   if crates > 0 { @parcels.push(Parcel { crates, steps_left: length }) }
   @load += crates
@@ -33,8 +50,8 @@ pub fn Lane.send(edit self, crates: Crates) {
 pub fn Lane.advance(edit self, pace: Steps) -> Crates {
   // Nothing falls off on the way, and nothing arrives before it has gone the whole distance.
   claim @load + result == old @load
-  claim result
-    == (old @parcels).sum(parcel => if parcel.steps_left <= pace { parcel.crates } else { 0 })
+  claim result == old @due(pace)
+  claim @parcels == old @moved_on(pace)
 
   var arrived = 0, moving = List<Parcel>()
   for done, parcel in @parcels {

@@ -14,6 +14,11 @@ pub fn Grade.round_trip(self) -> Int { @slip_days + @crate_days }
 pub fn Grade.slip_pace(self) -> Steps { lane.length / @slip_days }
 pub fn Grade.crate_pace(self) -> Steps { lane.length / @crate_days }
 
+pub proof fn a_journey_takes_its_stated_days(grade: Grade) {
+  claim grade.slip_pace() * grade.slip_days == lane.length
+  claim grade.crate_pace() * grade.crate_days == lane.length
+}
+
 // A highway goes back to being a track, so that every experiment can be undone.
 pub table rebuilt(grade: Grade) -> Grade {
   :track   => :paved
@@ -49,6 +54,11 @@ pub fn Road.steady(grade: Grade, daily: Crates) -> Road {
 // All that the buyer has ordered and not yet received.
 pub spec fn Road.outstanding(self) -> Int { @slips.load + @owed + @trucks.load }
 
+// The orders that will reach the supplier on the coming day, and the crates that will reach the
+// buyer.
+pub spec fn Road.orders_due(self) -> Int { @slips.due(@grade.slip_pace()) }
+pub spec fn Road.crates_due(self) -> Int { @trucks.due(@grade.crate_pace()) }
+
 pub fn Road.post(edit self, order: Crates) {
   claim @outstanding() == old @outstanding() + order
 
@@ -69,12 +79,10 @@ pub fn Road.travel(edit self) -> Crates {
   claim @outstanding() + result == old @outstanding()
   claim @owed == old @owed + @opened
 
-  // The supplier opens just those slips that were within a day of it.
-  claim @opened == (old @slips.parcels).sum(slip => if slip.steps_left <= @grade.slip_pace() {
-    slip.crates
-  } else {
-    0
-  })
+  // Each end gets just what was within a day of it, and the rest goes a day's journey.
+  claim @opened == old @orders_due() and result == old @crates_due()
+  claim @slips.parcels == old @slips.moved_on(@grade.slip_pace())
+  claim @trucks.parcels == old @trucks.moved_on(@grade.crate_pace())
 
   @opened = @slips.advance(@grade.slip_pace())
   @owed += @opened
