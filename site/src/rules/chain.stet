@@ -1,6 +1,7 @@
 // The whole supply chain, and what happens in a day.
+import ./debts { customers_at, handed_over, orders_due_at, stays_owed }
 import ./lane { Crates }
-import ./network { Place }
+import ./network { Place, supplier_of }
 import ./office { News }
 import ./site { Site }
 
@@ -11,6 +12,8 @@ pub type Chain { sites: List<Site>, pub readonly made: Int } where sites.size ==
     == @sites.sum(site => site.office.stock)
       + @sites.sum(site => site.road.trucks.load)
       + @sites.sum(site => site.till.sold)
+  // Only a shop has customers.
+  claim every place: Place { place.tier == :shop or @sites[Int(place)].till.asked == 0 }
 
 // A chain that has only ever known ordinary days.
 pub fn Chain.new() -> Chain {
@@ -33,7 +36,13 @@ pub proof fn the_ledger_balances(chain: Chain) {
 }
 
 // All that a place has been asked for and hasn't handed over.
+spec fn Chain.debt(self, place: Place) -> Int {
+  @at(place).till.waiting + place.buyers().sum(buyer => @at(buyer).road.owed)
+}
+
 pub fn Chain.owed_by(self, place: Place) -> Crates {
+  claim result == @debt(place)
+
   @at(place).till.waiting + place.buyers().sum(buyer => @at(buyer).road.owed)
 }
 
@@ -47,32 +56,139 @@ pub fn Chain.set_wire(edit self, buyer: Place, is_wired: Bool) {
 pub fn Chain.pass_day(edit self, demand: [Crates]) {
   require demand.size == Place.all.size
 
-  for place in Place.all { @take_deliveries(place) }
-  for place in Place.all {
-    if place.tier == :shop {
-      @serve_customers(place, demand[Int(place)])
-    } else {
-      @serve_buyers(place)
-    }
-
-    if place.tier == :factory { @manufacture(place) }
+  // Each site's debt is yesterday's, plus what it was asked for today, less what it handed over.
+  claim every place: Place {
+    asked = customers_at(place, demand) + orders_due_at(place, old self)
+    @debt(place) == old @debt(place) + asked - handed_over(place, old self, self)
+  } by {
+    debts.debts_add_up(place.buyers(), old self, self)
   }
 
-  // All the news is gathered before anyone acts on it, so word takes a day to cross each wire.
-  news = Place.all.map(place => @news_for(place))
-  for place in Place.all { @place_order(place, news[Int(place)]) }
+  // The same goes for each buyer's part of that debt, so none is paid to the wrong buyer.
+  claim every buyer: Place { stays_owed(old @at(buyer).road, @at(buyer).road) }
+
+  // What a site handed over came off its own shelves, which gained only what reached them by road.
+  claim every place: Place {
+    on_hand = old @at(place).office.stock + old @at(place).road.crates_due()
+    @at(place).office.stock == on_hand - handed_over(place, old self, self)
+  }
+
+  // No crate sits beside a debt.
+  claim every place: Place { @at(place).office.stock == 0 or @debt(place) == 0 }
+
+  @move_traffic()
+  @fill_orders(demand)
+  @place_orders()
+  prove every buyer: Place { stays_owed(old @at(buyer).road, @at(buyer).road) }
+}
+
+fn Chain.move_traffic(edit self) {
+  claim every place: Place { @at(place).has_taken_deliveries_since(old @at(place)) }
+  claim every place: Place {
+    @debt(place) == old @debt(place) + orders_due_at(place, old self)
+  } by {
+    debts.opened_slips_add_up(place.buyers(), old self, self)
+  }
+
+  for done, place in Place.all {
+    invariant every other: Place {
+      if Int(other) < done {
+        @at(other).has_taken_deliveries_since(old @at(other))
+      } else {
+        @at(other) == old @at(other)
+      }
+    }
+
+    @take_deliveries(place)
+  }
 }
 
 fn Chain.take_deliveries(edit self, place: Place) { @sites[Int(place)].take_deliveries() }
 
+// A place has met its debts and its customers as far as its stock would go, and owes the rest.
+spec fn has_served(before: Chain, after: Chain, place: Place, customers: Int) -> Bool {
+  spare = before.at(place).office.stock - before.debt(place) - customers
+  after.at(place).office.stock == max(spare, 0)
+    and after.debt(place) == max(-spare, 0)
+    and after.at(place).till.today == customers
+    and after.at(place).till.asked == before.at(place).till.asked + customers
+}
+
+fn Chain.fill_orders(edit self, demand: [Crates]) {
+  proved require demand.size == Place.all.size
+  claim every place: Place { @at(place).has_only_traded_since(old @at(place)) }
+  claim every place: Place {
+    has_served(old self, self, place, customers_at(place, demand))
+  }
+
+  for done, place in Place.all {
+    invariant every other: Place { @at(other).has_only_traded_since(old @at(other)) }
+    invariant every other: Place {
+      if Int(other) < done {
+        has_served(old self, self, other, customers_at(other, demand))
+      } else {
+        (@at(other).office, @at(other).till, @debt(other))
+          == old (@at(other).office, @at(other).till, @debt(other))
+      }
+    }
+
+    invariant every other: Place {
+      if Int(supplier_of(other) else other) >= done { @at(other).road == old @at(other).road }
+    }
+
+    @serve(place, demand)
+  }
+}
+
+fn Chain.serve(edit self, seller: Place, demand: [Crates]) {
+  proved require demand.size == Place.all.size
+  claim has_served(old self, self, seller, customers_at(seller, demand))
+  claim every place: Place { only_touched_by(seller, place, old @at(place), @at(place)) }
+  claim every place: Place { place == seller or @debt(place) == old @debt(place) }
+
+  if seller.tier == :shop {
+    @serve_customers(seller, demand[Int(seller)])
+  } else {
+    @serve_buyers(seller)
+  }
+
+  if seller.tier == :factory { @manufacture(seller) }
+}
+
 fn Chain.serve_customers(edit self, shop: Place, demand: Crates) {
+  proved require shop.tier == :shop
+
   @sites[Int(shop)].serve_customers(demand)
+}
+
+// A seller takes crates from its own shelves alone, for its own till and its own buyers' roads.
+spec fn only_touched_by(seller: Place, place: Place, before: Site, after: Site) -> Bool {
+  after.has_only_traded_since(before)
+    and (place == seller or (after.office, after.till) == (before.office, before.till))
+    and ((supplier_of(place) else place) == seller or after.road == before.road)
 }
 
 // A supplier that's short shares what it has in proportion to what each buyer is owed.
 fn Chain.serve_buyers(edit self, supplier: Place) {
+  spec stock = old @at(supplier).office.stock
+  proved require supplier.tier != :shop
+
+  // It hands over all that it can, and its debt falls by just as much as its stock.
+  claim @at(supplier).office.stock == max(stock - old @debt(supplier), 0)
+  claim @debt(supplier) == max(old @debt(supplier) - stock, 0)
+  claim every place: Place { only_touched_by(supplier, place, old @at(place), @at(place)) }
+  claim @at(supplier).road == old @at(supplier).road
+
   var unserved = @owed_by(supplier)
-  for buyer in supplier.buyers() {
+  buyers = supplier.buyers()
+  for done, buyer in buyers {
+    invariant every place: Place { only_touched_by(supplier, place, old @at(place), @at(place)) }
+    invariant @at(supplier).road == old @at(supplier).road
+    invariant every k in done..buyers.size { @at(buyers[k]).road == old @at(buyers[k]).road }
+    invariant unserved == buyers[done..].sum(other => old @at(other).road.owed)
+    invariant @at(supplier).office.stock - @debt(supplier) == stock - old @debt(supplier)
+    invariant max(@at(supplier).office.stock - unserved, 0) == max(stock - old @debt(supplier), 0)
+
     owed = @at(buyer).road.owed
     @ship(supplier, buyer, fair_share(@at(supplier).office.stock, owed, unserved))
     unserved -= owed
@@ -84,6 +200,14 @@ fn fair_share(stock: Crates, owed: Crates, owed_to_all: Crates) -> Crates {
   claim result <= stock and result <= owed
   claim if stock >= owed_to_all { result == owed }
 
+  // In a shortage it's the buyer's part of the stock, rounded down.
+  claim if stock < owed_to_all {
+    result * owed_to_all <= stock * owed < (result + 1) * owed_to_all
+  }
+
+  // The other buyers can use all that it leaves.
+  claim if stock <= owed_to_all { stock - result <= owed_to_all - owed }
+
   // The last buyer to be served gets all that's left, so rounding strands no crate.
   claim if owed == owed_to_all { result == min(stock, owed) }
 
@@ -91,15 +215,40 @@ fn fair_share(stock: Crates, owed: Crates, owed_to_all: Crates) -> Crates {
 }
 
 fn Chain.ship(edit self, supplier: Place, buyer: Place, crates: Crates) {
+  proved require supplier_of(buyer) == supplier
+  claim @debt(supplier) == old @debt(supplier) - crates
+
   @sites[Int(supplier)].release(crates)
   @sites[Int(buyer)].load_truck(crates)
 }
 
 // The works make whatever their factory asks for. This is the only source of crates.
 fn Chain.manufacture(edit self, factory: Place) {
+  proved require factory.tier == :factory
+  claim every place: Place { @debt(place) == old @debt(place) }
+
   batch = @at(factory).road.owed
   @sites[Int(factory)].load_truck(batch)
   @made += batch
+}
+
+fn Chain.place_orders(edit self) {
+  claim every place: Place { @at(place).has_only_ordered_since(old @at(place)) }
+  claim every place: Place { @debt(place) == old @debt(place) }
+
+  // All the news is gathered before anyone acts on it, so word takes a day to cross each wire.
+  news = Place.all.map(place => @news_for(place))
+  for done, place in Place.all {
+    invariant every other: Place {
+      if Int(other) < done {
+        @at(other).has_only_ordered_since(old @at(other))
+      } else {
+        @at(other) == old @at(other)
+      }
+    }
+
+    @place_order(place, news[Int(place)])
+  }
 }
 
 fn Chain.place_order(edit self, place: Place, news: News) { @sites[Int(place)].place_order(news) }

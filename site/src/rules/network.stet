@@ -45,7 +45,16 @@ pub const usual_sales = 20
 pub fn Place.usual_trade(self) -> Size { @tier.shops_served * usual_sales }
 pub fn Place.usual_stock(self) -> Size { @usual_trade() * office.cover_days }
 
-pub fn Place.buyers(self) -> List<Place> { Place.all.filter(buyer => supplier_of(buyer) == self) }
+pub fn Place.buyers(self) -> List<Place> {
+  claim every buyer: Place { result.has(buyer) == (supplier_of(buyer) == self) }
+  claim every later in 0..result.size {
+    every earlier in 0..later { result[earlier] != result[later] }
+  }
+
+  claim if @tier == :shop { result.is_empty() }
+
+  Place.all.filter(buyer => supplier_of(buyer) == self)
+}
 
 // The buyers whose roads lead from one place to the other, in either direction. It's empty unless
 // one of the two is upstream of the other.

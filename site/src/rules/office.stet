@@ -71,6 +71,11 @@ fn wanted_for(forecast: Hundredths, trip: Hundredths) -> Crates {
   (forecast * (trip + (cover_days - 1) * 100) + 5_000) / 10_000
 }
 
+// Crates may have come and gone, but what it believes is the same.
+pub spec fn Office.has_heard_nothing_since(self, before: Office) -> Bool {
+  self == Office { ..before, stock: @stock, on_order: @on_order }
+}
+
 pub fn Office.receive(edit self, crates: Crates) {
   require crates <= @on_order
 

@@ -65,8 +65,17 @@ pub fn Road.post(edit self, order: Crates) {
   @slips.send(order)
 }
 
+// All that has changed is that some of the debt has set out on one new truck.
+pub spec fn Road.has_shipped_since(self, before: Road) -> Bool {
+  @owed <= before.owed
+    and @trucks.parcels == before.trucks.parcels + lane.setting_out(before.owed - @owed)
+    and @trucks.load == before.trucks.load + before.owed - @owed
+    and (@grade, @slips, @opened) == (before.grade, before.slips, before.opened)
+}
+
 pub fn Road.ship(edit self, crates: Crates) {
   require crates <= @owed
+  claim @has_shipped_since(old self) and @owed == old @owed - crates
   claim @outstanding() == old @outstanding()
 
   @owed -= crates
@@ -74,15 +83,20 @@ pub fn Road.ship(edit self, crates: Crates) {
   @trucks.send(crates)
 }
 
+// Each end has got just what was within a day of it, and the rest has gone a day's journey.
+pub spec fn Road.has_traveled_since(self, before: Road) -> Bool {
+  @grade == before.grade
+    and @opened == before.orders_due()
+    and @owed == before.owed + @opened
+    and @trucks.load == before.trucks.load - before.crates_due()
+    and @slips.parcels == before.slips.moved_on(@grade.slip_pace())
+    and @trucks.parcels == before.trucks.moved_on(@grade.crate_pace())
+}
+
 // Moves the traffic on by a day, and returns the crates that reach the buyer.
 pub fn Road.travel(edit self) -> Crates {
   claim @outstanding() + result == old @outstanding()
-  claim @owed == old @owed + @opened
-
-  // Each end gets just what was within a day of it, and the rest goes a day's journey.
-  claim @opened == old @orders_due() and result == old @crates_due()
-  claim @slips.parcels == old @slips.moved_on(@grade.slip_pace())
-  claim @trucks.parcels == old @trucks.moved_on(@grade.crate_pace())
+  claim @has_traveled_since(old self) and result == old @crates_due()
 
   @opened = @slips.advance(@grade.slip_pace())
   @owed += @opened

@@ -12,6 +12,7 @@ pub type Till {
 }
   // No customer is ever turned away.
   claim @asked == @sold + @waiting
+  claim @today <= @asked
 
 // If it `is_wired`, a wire along its road tells its supplier of the demand that it hears.
 pub type Site {
@@ -34,7 +35,30 @@ pub fn Site.steady(grade: Grade, daily: Crates) -> Site {
 // Every crate that has ever been sent to this site.
 spec fn Site.crates(self) -> Int { @road.trucks.load + @office.stock + @till.sold }
 
+// The traffic has gone a day's journey, and nothing else has happened.
+pub spec fn Site.has_taken_deliveries_since(self, before: Site) -> Bool {
+  @road.has_traveled_since(before.road)
+    and @office.stock == before.office.stock + before.road.crates_due()
+    and @office.has_heard_nothing_since(before.office)
+    and (@till, @is_wired) == (before.till, before.is_wired)
+}
+
+// Crates may have left its shelves or set out on its road, but no news has come.
+pub spec fn Site.has_only_traded_since(self, before: Site) -> Bool {
+  @road.has_shipped_since(before.road)
+    and @office.has_heard_nothing_since(before.office)
+    and @is_wired == before.is_wired
+}
+
+// No crate has moved, and no debt has changed.
+pub spec fn Site.has_only_ordered_since(self, before: Site) -> Bool {
+  (@office.stock, @till, @is_wired) == (before.office.stock, before.till, before.is_wired)
+    and (@road.grade, @road.owed, @road.trucks)
+      == (before.road.grade, before.road.owed, before.road.trucks)
+}
+
 pub fn Site.take_deliveries(edit self) {
+  claim @has_taken_deliveries_since(old self)
   claim @crates() == old @crates()
 
   @office.receive(@road.travel())
