@@ -1,5 +1,6 @@
 // The whole supply chain, and what happens in a day.
 import ./debts { customers_at, handed_over, orders_due_at, stays_owed }
+import ./knowledge { knowledge_at, word_from }
 import ./lane { Crates }
 import ./network { Place, supplier_of }
 import ./office { News }
@@ -36,7 +37,7 @@ pub proof fn the_ledger_balances(chain: Chain) {
 }
 
 // All that a place has been asked for and hasn't handed over.
-spec fn Chain.debt(self, place: Place) -> Int {
+pub spec fn Chain.debt(self, place: Place) -> Int {
   @at(place).till.waiting + place.buyers().sum(buyer => @at(buyer).road.owed)
 }
 
@@ -76,9 +77,30 @@ pub fn Chain.pass_day(edit self, demand: [Crates]) {
   // No crate sits beside a debt.
   claim every place: Place { @at(place).office.stock == 0 or @debt(place) == 0 }
 
+  // Each site's forecast, books and order come from what has reached it, and from nothing else.
+  claim every place: Place {
+    known = knowledge_at(place, old self, demand)
+    @at(place).office == known.books().after_ordering(known.news())
+  }
+
   @move_traffic()
   @fill_orders(demand)
-  @place_orders()
+  news = @gather_news()
+  prove every buyer: Place { @heard_from(buyer) == word_from(buyer, old self) }
+  prove every place: Place {
+    place.buyers().sum(buyer => @heard_from(buyer))
+      == place.buyers().sum(buyer => word_from(buyer, old self))
+  }
+
+  prove every place: Place {
+    news[Int(place)] == knowledge_at(place, old self, demand).news()
+  }
+
+  prove every place: Place {
+    @at(place).office == knowledge_at(place, old self, demand).books()
+  }
+
+  @place_orders(news)
   prove every buyer: Place { stays_owed(old @at(buyer).road, @at(buyer).road) }
 }
 
@@ -144,7 +166,9 @@ fn Chain.serve(edit self, seller: Place, demand: [Crates]) {
   proved require demand.size == Place.all.size
   claim has_served(old self, self, seller, customers_at(seller, demand))
   claim every place: Place { only_touched_by(seller, place, old @at(place), @at(place)) }
-  claim every place: Place { place == seller or @debt(place) == old @debt(place) }
+  claim every place: Place { place == seller or @debt(place) == old @debt(place) } by {
+    debts.same_debt(place, old self, self)
+  }
 
   if seller.tier == :shop {
     @serve_customers(seller, demand[Int(seller)])
@@ -232,16 +256,20 @@ fn Chain.manufacture(edit self, factory: Place) {
   @made += batch
 }
 
-fn Chain.place_orders(edit self) {
-  claim every place: Place { @at(place).has_only_ordered_since(old @at(place)) }
-  claim every place: Place { @debt(place) == old @debt(place) }
+fn Chain.place_orders(edit self, news: [News]) {
+  proved require news.size == Place.all.size
+  claim every place: Place {
+    @at(place).has_only_ordered_since(old @at(place), news[Int(place)])
+  }
 
-  // All the news is gathered before anyone acts on it, so word takes a day to cross each wire.
-  news = Place.all.map(place => @news_for(place))
+  claim every place: Place { @debt(place) == old @debt(place) } by {
+    debts.same_debt(place, old self, self)
+  }
+
   for done, place in Place.all {
     invariant every other: Place {
       if Int(other) < done {
-        @at(other).has_only_ordered_since(old @at(other))
+        @at(other).has_only_ordered_since(old @at(other), news[Int(other)])
       } else {
         @at(other) == old @at(other)
       }
@@ -251,20 +279,41 @@ fn Chain.place_orders(edit self) {
   }
 }
 
-fn Chain.place_order(edit self, place: Place, news: News) { @sites[Int(place)].place_order(news) }
+fn Chain.place_order(edit self, place: Place, news: News) {
+  claim @at(place).has_only_ordered_since(old @at(place), news)
+  claim every other: Place { other == place or @at(other) == old @at(other) }
 
-// A supplier still has to fill a wired buyer's slips, but it forecasts from the wire instead.
+  @sites[Int(place)].place_order(news)
+}
+
+// All the news is gathered before anyone acts on it, so word takes a day to cross each wire.
+fn Chain.gather_news(self) -> List<News> {
+  claim result.size == Place.all.size
+  claim every place: Place { @is_news_for(place, result[Int(place)]) }
+
+  Place.all.map(place => @news_for(place))
+}
+
+spec fn Chain.is_news_for(self, place: Place, news: News) -> Bool {
+  news.demand == @at(place).till.today + place.buyers().sum(buyer => @heard_from(buyer))
+    and news.owes == @debt(place)
+    and news.round_trip == @at(place).road.grade.round_trip()
+}
+
 fn Chain.news_for(self, place: Place) -> News {
-  from_buyers = place.buyers().sum(buyer => {
-    site = @at(buyer)
-    if site.is_wired { site.office.heard } else { site.road.opened }
-  })
+  claim @is_news_for(place, result)
 
   News {
-    demand: @at(place).till.today + from_buyers,
+    demand: @at(place).till.today + place.buyers().sum(buyer => @heard_from(buyer)),
     owes: @owed_by(place),
     round_trip: @at(place).road.grade.round_trip(),
   }
+}
+
+// A supplier still has to fill a wired buyer's slips, but it forecasts from the wire instead.
+fn Chain.heard_from(self, buyer: Place) -> Crates {
+  site = @at(buyer)
+  if site.is_wired { site.office.heard } else { site.road.opened }
 }
 
 // All that a supplier can know of a buyer: the slips that it opened today, what it still owes, and
@@ -282,4 +331,7 @@ pub proof fn news_is_only_what_has_arrived(a: Chain, b: Chain, place: Place) {
   require a.at(place).till == b.at(place).till and a.at(place).road.grade == b.at(place).road.grade
   require every buyer in place.buyers() { look_alike_to_supplier(a.at(buyer), b.at(buyer)) }
   claim a.news_for(place) == b.news_for(place)
+
+  sum_same(place.buyers(), buyer => a.heard_from(buyer), buyer => b.heard_from(buyer))
+  sum_same(place.buyers(), buyer => a.at(buyer).road.owed, buyer => b.at(buyer).road.owed)
 }

@@ -48,3 +48,9 @@ pub proof fn opened_slips_add_up(buyers: [Place], before: Chain, after: Chain) {
     == buyers.sum(buyer => before.at(buyer).road.owed)
       + buyers.sum(buyer => before.at(buyer).road.orders_due())
 }
+
+pub proof fn same_debt(place: Place, before: Chain, after: Chain) {
+  require after.at(place).till == before.at(place).till
+  require every buyer in place.buyers() { after.at(buyer).road.owed == before.at(buyer).road.owed }
+  claim after.debt(place) == before.debt(place)
+}

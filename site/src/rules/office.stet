@@ -71,9 +71,9 @@ fn wanted_for(forecast: Hundredths, trip: Hundredths) -> Crates {
   (forecast * (trip + (cover_days - 1) * 100) + 5_000) / 10_000
 }
 
-// Crates may have come and gone, but what it believes is the same.
-pub spec fn Office.has_heard_nothing_since(self, before: Office) -> Bool {
-  self == Office { ..before, stock: @stock, on_order: @on_order }
+// The same office after crates have come and gone, but no news has.
+pub spec fn Office.with_counts(self, stock: Crates, on_order: Crates) -> Office {
+  Office { ..self, stock, on_order }
 }
 
 pub fn Office.receive(edit self, crates: Crates) {
@@ -108,4 +108,12 @@ pub fn Office.place_order(edit self, news: News) -> Crates {
 
   @on_order += @plan.order()
   @plan.order()
+}
+
+pub spec fn Office.after_ordering(self, news: News) -> Office {
+  opaque
+
+  var office = self
+  _ = office.place_order(news)
+  office
 }

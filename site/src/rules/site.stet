@@ -39,20 +39,22 @@ spec fn Site.crates(self) -> Int { @road.trucks.load + @office.stock + @till.sol
 pub spec fn Site.has_taken_deliveries_since(self, before: Site) -> Bool {
   @road.has_traveled_since(before.road)
     and @office.stock == before.office.stock + before.road.crates_due()
-    and @office.has_heard_nothing_since(before.office)
+    and @office.on_order == before.office.on_order - before.road.crates_due()
+    and @office == before.office.with_counts(@office.stock, @office.on_order)
     and (@till, @is_wired) == (before.till, before.is_wired)
 }
 
 // Crates may have left its shelves or set out on its road, but no news has come.
 pub spec fn Site.has_only_traded_since(self, before: Site) -> Bool {
   @road.has_shipped_since(before.road)
-    and @office.has_heard_nothing_since(before.office)
+    and @office == before.office.with_counts(@office.stock, before.office.on_order)
     and @is_wired == before.is_wired
 }
 
-// No crate has moved, and no debt has changed.
-pub spec fn Site.has_only_ordered_since(self, before: Site) -> Bool {
-  (@office.stock, @till, @is_wired) == (before.office.stock, before.till, before.is_wired)
+// It has posted the order that this news calls for. No crate has moved, and no debt has changed.
+pub spec fn Site.has_only_ordered_since(self, before: Site, news: News) -> Bool {
+  @office == before.office.after_ordering(news)
+    and (@office.stock, @till, @is_wired) == (before.office.stock, before.till, before.is_wired)
     and (@road.grade, @road.owed, @road.trucks)
       == (before.road.grade, before.road.owed, before.road.trucks)
 }
@@ -89,6 +91,7 @@ pub fn Site.release(edit self, crates: Crates) { @office.release(crates) }
 pub fn Site.load_truck(edit self, crates: Crates) { @road.ship(crates) }
 
 pub fn Site.place_order(edit self, news: News) {
+  claim @has_only_ordered_since(old self, news)
   claim @crates() == old @crates()
 
   // The order allows for everything that's really outstanding.
