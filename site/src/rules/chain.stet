@@ -15,6 +15,12 @@ pub type Chain { sites: List<Site>, pub readonly made: Int } where sites.size ==
       + @sites.sum(site => site.till.sold)
   // Only a shop has customers.
   claim every place: Place { place.tier == :shop or @sites[Int(place)].till.asked == 0 }
+  // Between days, nothing that the visitor does can move a crate, a slip, a debt or any news.
+  claim every pub method except [pass_day] {
+    every place: Place {
+      @sites[Int(place)].has_stood_still_since(old @sites[Int(place)])
+    }
+  }
 
 // A chain that has only ever known ordinary days.
 pub fn Chain.new() -> Chain {
@@ -82,6 +88,25 @@ pub fn Chain.pass_day(edit self, demand: [Crates]) {
     known = knowledge_at(place, old self, demand)
     @at(place).office == known.books().after_ordering(known.news())
   }
+
+  // The order allows for the site's real stock and debts, and for all that it has already ordered.
+  claim every place: Place {
+    (site, plan) = (@at(place), @at(place).office.plan)
+    (plan.stock, plan.owes) == (site.office.stock, @debt(place))
+      and plan.on_order + plan.order() == site.road.outstanding()
+  }
+
+  // Every slip and truck goes one day's journey. A new one has the whole road to go, and a new slip
+  // asks for just the site's order.
+  claim every place: Place {
+    @at(place).road.is_a_day_on_from(old @at(place).road, @at(place).office.plan.order())
+  }
+
+  // No wire goes up or comes down by itself.
+  claim every place: Place { @at(place).is_wired == old @at(place).is_wired }
+
+  // Each till records its own customers.
+  claim every place: Place { @at(place).till.today == customers_at(place, demand) }
 
   @move_traffic()
   @fill_orders(demand)

@@ -104,5 +104,14 @@ pub fn Road.travel(edit self) -> Crates {
   @trucks.advance(@grade.crate_pace())
 }
 
+// A whole day has passed, in which the buyer posted this order.
+pub spec fn Road.is_a_day_on_from(self, before: Road, order: Crates) -> Bool {
+  shipped = before.owed + before.orders_due() - @owed
+  @grade == before.grade
+    and @slips.parcels == before.slips.moved_on(@grade.slip_pace()) + lane.setting_out(order)
+    and 0 <= shipped <= @trucks.load
+    and @trucks.parcels == before.trucks.moved_on(@grade.crate_pace()) + lane.setting_out(shipped)
+}
+
 // The traffic stays where it is, and goes on at the new pace.
 pub fn Road.rebuild(edit self) { @grade = rebuilt(@grade) }

@@ -54,6 +54,9 @@ pub spec fn Site.has_only_traded_since(self, before: Site) -> Bool {
 // It has posted the order that this news calls for. No crate has moved, and no debt has changed.
 pub spec fn Site.has_only_ordered_since(self, before: Site, news: News) -> Bool {
   @office == before.office.after_ordering(news)
+    and (@office.plan.stock, @office.plan.owes) == (@office.stock, news.owes)
+    and @office.plan.on_order + @office.plan.order() == @road.outstanding()
+    and @road.slips.parcels == before.road.slips.parcels + lane.setting_out(@office.plan.order())
     and (@office.stock, @till, @is_wired) == (before.office.stock, before.till, before.is_wired)
     and (@road.grade, @road.owed, @road.trucks)
       == (before.road.grade, before.road.owed, before.road.trucks)
@@ -99,6 +102,13 @@ pub fn Site.place_order(edit self, news: News) {
   claim @road.slips.load == old @road.slips.load + @office.plan.order()
 
   @road.post(@office.place_order(news))
+}
+
+// Its wire or its road's grade may have changed.
+pub spec fn Site.has_stood_still_since(self, before: Site) -> Bool {
+  (@office, @till) == (before.office, before.till)
+    and (@road.slips, @road.owed, @road.trucks)
+      == (before.road.slips, before.road.owed, before.road.trucks)
 }
 
 pub fn Site.rebuild_road(edit self) { @road.rebuild() }
