@@ -80,6 +80,9 @@ pub fn Chain.pass_day(edit self, demand: [Crates]) {
     @at(place).office.stock == on_hand - handed_over(place, old self, self)
   }
 
+  // A factory's works start on all that they've been asked for.
+  claim every place: Place { place.tier != :factory or @at(place).road.owed == 0 }
+
   // No crate sits beside a debt.
   claim every place: Place { @at(place).office.stock == 0 or @debt(place) == 0 }
 
@@ -157,6 +160,7 @@ spec fn has_served(before: Chain, after: Chain, place: Place, customers: Int) ->
   spare = before.at(place).office.stock - before.debt(place) - customers
   after.at(place).office.stock == max(spare, 0)
     and after.debt(place) == max(-spare, 0)
+    and (place.tier != :factory or after.at(place).road.owed == 0)
     and after.at(place).till.today == customers
     and after.at(place).till.asked == before.at(place).till.asked + customers
 }
@@ -245,7 +249,7 @@ fn Chain.serve_buyers(edit self, supplier: Place) {
 }
 
 fn fair_share(stock: Crates, owed: Crates, owed_to_all: Crates) -> Crates {
-  require owed <= owed_to_all
+  proved require owed <= owed_to_all
   claim result <= stock and result <= owed
   claim if stock >= owed_to_all { result == owed }
 
@@ -265,6 +269,7 @@ fn fair_share(stock: Crates, owed: Crates, owed_to_all: Crates) -> Crates {
 
 fn Chain.ship(edit self, supplier: Place, buyer: Place, crates: Crates) {
   proved require supplier_of(buyer) == supplier
+  proved require crates <= @at(supplier).office.stock and crates <= @at(buyer).road.owed
   claim @debt(supplier) == old @debt(supplier) - crates
 
   @sites[Int(supplier)].release(crates)

@@ -77,14 +77,14 @@ pub spec fn Office.with_counts(self, stock: Crates, on_order: Crates) -> Office 
 }
 
 pub fn Office.receive(edit self, crates: Crates) {
-  require crates <= @on_order
+  proved require crates <= @on_order
 
   @on_order -= crates
   @stock += crates
 }
 
 pub fn Office.release(edit self, crates: Crates) {
-  require crates <= @stock
+  proved require crates <= @stock
 
   @stock -= crates
 }
@@ -94,6 +94,15 @@ pub fn Office.place_order(edit self, news: News) -> Crates {
   claim result == @plan.order()
   claim (@plan.stock, @plan.on_order, @plan.owes) == (old @stock, old @on_order, news.owes)
   claim @on_order == old @on_order + result and @stock == old @stock
+
+  // Its wire will carry the demand that it heard, and not its order.
+  claim @heard == news.demand
+
+  // The forecast goes a fifth of the way toward that demand, to within a hundredth of a crate.
+  claim (5 * @forecast - (4 * old @forecast + 100 * news.demand)).abs() < 5
+
+  // Rounding never takes it away from the demand, or past it.
+  claim min(old @forecast, 100 * news.demand) <= @forecast <= max(old @forecast, 100 * news.demand)
 
   @heard = news.demand
   @forecast += (news.demand * 100 - @forecast) / memory_days

@@ -74,7 +74,7 @@ pub spec fn Road.has_shipped_since(self, before: Road) -> Bool {
 }
 
 pub fn Road.ship(edit self, crates: Crates) {
-  require crates <= @owed
+  proved require crates <= @owed
   claim @has_shipped_since(old self) and @owed == old @owed - crates
   claim @outstanding() == old @outstanding()
 

@@ -88,10 +88,18 @@ pub fn Site.serve_customers(edit self, demand: Crates) {
 }
 
 // Takes crates off the shelves, for a buyer's truck.
-pub fn Site.release(edit self, crates: Crates) { @office.release(crates) }
+pub fn Site.release(edit self, crates: Crates) {
+  proved require crates <= @office.stock
+
+  @office.release(crates)
+}
 
 // Starts some of the crates that this site is owed on their way to it.
-pub fn Site.load_truck(edit self, crates: Crates) { @road.ship(crates) }
+pub fn Site.load_truck(edit self, crates: Crates) {
+  proved require crates <= @road.owed
+
+  @road.ship(crates)
+}
 
 pub fn Site.place_order(edit self, news: News) {
   claim @has_only_ordered_since(old self, news)
