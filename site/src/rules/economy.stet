@@ -25,6 +25,24 @@ pub type Economy {
   pub has_surprises: Bool = true,
   surprise_count: Size = 0,
 }
+  // The comparison is fair.
+  claim every place: Place {
+    @untouched.at(place).till.today == @chain.at(place).till.today
+  }
+  claim every place: Place {
+    site = @untouched.at(place)
+    not site.is_wired and site.road.grade == if place.tier == :factory { :line } else { :track }
+  }
+  // A factory has no supplier to be wired to, and its production line can't be shortened.
+  claim every place: Place {
+    if place.tier == :factory {
+      not @chain.at(place).is_wired and @chain.at(place).road.grade == :line
+    }
+  }
+  // A rush, a wire or roadworks tell no site anything, and move no crate, until a day passes.
+  claim every pub method except [pass_day] {
+    every place: Place { @chain.at(place).has_stood_still_since(old @chain.at(place)) }
+  }
 
 pub fn Economy.new(seed: u64) -> Economy { Economy { customers: Customers(seed) } }
 

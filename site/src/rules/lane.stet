@@ -16,7 +16,7 @@ pub type Lane { pub readonly parcels: List<Parcel>, pub readonly load: Crates }
 // A lane onto which the same parcel has been sent every day, for a journey of this many days.
 pub fn Lane.steady(crates: Crates, days: Steps) -> Lane {
   parcels = List.filled_by(days, day => Parcel { crates, steps_left: (day + 1) * length / days })
-  Lane { load: parcels.sum(parcel => parcel.crates), parcels }
+  Lane { load: crates * days, parcels }
 }
 
 // The total of the parcels that are within a day of the end.

@@ -60,6 +60,8 @@ pub type Office {
 
 // An office that has heard the same demand every day.
 pub fn Office.steady(daily: Crates, round_trip: Size, on_order: Crates) -> Office {
+  claim result.on_order == on_order
+
   (forecast, trusted_trip, stock) = (daily * 100, round_trip * 100, daily * cover_days)
   wanted = wanted_for(forecast, trusted_trip)
   plan = Plan { forecast: daily, wanted, stock, on_order: on_order - daily, owes: 0 }

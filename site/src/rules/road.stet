@@ -43,6 +43,8 @@ pub type Road {
 
 // A road that has carried the same trade every day.
 pub fn Road.steady(grade: Grade, daily: Crates) -> Road {
+  claim result.grade == grade and result.owed == 0
+
   Road {
     grade,
     slips: Lane.steady(daily, grade.slip_days),
