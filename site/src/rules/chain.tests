@@ -69,6 +69,51 @@ test "news takes three days for each track, and one for each wire" {
   expect upstream.filter_map(place => first_hears(wired(), place)) == [0, 1, 2, 3]
 }
 
+// A shop, its depot, its warehouse and its factory.
+fn line_from(shop: Int) -> List<Place> {
+  [shop, 8 + shop / 2, 12 + shop / 4, 14 + shop / 4].map(at => Place.all[at])
+}
+
+test "word of a queue at any shop takes just as long as its roads and wires say" {
+  line = line_from(each(0..8))
+  (wires, roadworks) = (each(0..8), each([0, 1, 2], [1, 2, 0], [2, 0, 1]))
+  var calm = Chain(), arrivals: List<Int> = [0]
+  for tier, clicks in roadworks {
+    is_wired = ((wires >> tier) & 1) == 1
+    calm.set_wire(line[tier], is_wired)
+    for _ in 0..clicks { calm.rebuild_road(line[tier]) }
+    arrivals.push(arrivals[tier] + if is_wired { 1 } else { 3 - clicks })
+  }
+
+  var rushed = copy calm
+  for day in 0..=arrivals[3] {
+    calm.pass_day(demand_with(0))
+    rushed.pass_day(demand_with(200, at: line[0]))
+    expect rushed.at(line[0]).till.waiting > 0
+    for tier, place in line {
+      expect (rushed.at(place).office == calm.at(place).office) == (day < arrivals[tier])
+    }
+  }
+}
+
+test "a depot knows nothing of the queue at its shop, even over a wire" {
+  var chain = Chain()
+  chain.set_wire(:last_stop, each(false, true))
+  chain.pass_day(demand_with(200, at: :last_stop))
+  chain.pass_day(demand_with(0))
+  expect (chain.at(:last_stop).till.waiting, chain.at(:fen_depot).office.plan.owes) == (140, 0)
+}
+
+test "a line of wires brings a shop's own figure to the factory, with those who had to wait" {
+  var chain = wired(), heard = List<Int>()
+  for extra in [200, 0, 0, 0, 0] {
+    chain.pass_day(demand_with(extra))
+    heard.push(chain.at(:north_factory).office.heard)
+  }
+
+  expect heard == [80, 80, 80, 280, 80]
+}
+
 test "a depot that runs out shares what it has, and owes the rest" {
   var chain = Chain()
   chain.pass_day(demand_with(200))
