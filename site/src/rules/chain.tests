@@ -54,7 +54,7 @@ test "a rush swells at every step upstream, and then dies away" {
 
 test "the other firm never feels it" { expect swing(Chain(), :south_factory) == 0 }
 
-test "wires and highways each tame the whip" {
+test "wires tame the whip, and so do highways once they have settled" {
   var quick = Chain()
   for buyer in upstream + upstream { quick.rebuild_road(buyer) }
   for _ in 0..250 { quick.pass_day(demand_with(0)) }
@@ -62,6 +62,99 @@ test "wires and highways each tame the whip" {
   wild = swing(Chain(), :north_factory)
   expect swing(wired(), :north_factory) < wild / 4
   expect swing(quick, :north_factory) < wild * 2 / 3
+}
+
+fn with_roadworks(take chain: Chain, clicks: Size, buyers: [Place] = upstream[..3]) -> Chain {
+  for _ in 0..clicks {
+    for buyer in buyers { chain.rebuild_road(buyer) }
+  }
+
+  chain
+}
+
+fn after_calm(take chain: Chain, days: Size) -> Chain {
+  for _ in 0..days { chain.pass_day(demand_with(0)) }
+  chain
+}
+
+// What the North Factory goes through in 200 days of steady demand. Its usual order is 80, and it's
+// `unsettled` until the last day on which that's out by more than a tenth.
+data Jolt {
+  highest_order: Int = 80,
+  lowest_order: Int = 80,
+  most_owed: Int = 0,
+  most_stock: Int = 240,
+  days_unsettled: Int = 0,
+}
+
+fn jolt_of(take chain: Chain) -> Jolt {
+  var jolt = Jolt {}
+  for day in 1..=200 {
+    chain.pass_day(demand_with(0))
+    office = chain.at(:north_factory).office
+    jolt.highest_order = max(jolt.highest_order, office.plan.order())
+    jolt.lowest_order = min(jolt.lowest_order, office.plan.order())
+    jolt.most_owed = max(jolt.most_owed, chain.owed_by(:north_factory))
+    jolt.most_stock = max(jolt.most_stock, office.stock)
+    if (office.plan.order() - 80).abs() > 8 { jolt.days_unsettled = day }
+  }
+
+  jolt
+}
+
+test "a new highway lands three days of slips at once, and the supplier takes them for demand" {
+  chain = after_calm(with_roadworks(Chain(), 2), 1)
+  expect upstream.map(place => chain.at(place).office.heard)
+    == [20, 3 * 20 + 20, 3 * 40 + 40, 3 * 80]
+}
+
+test "building three highways cracks the whip harder than a rush does" {
+  jolt = jolt_of(with_roadworks(Chain(), 2))
+  expect jolt == Jolt {
+    highest_order: 217,
+    lowest_order: 10,
+    most_owed: 163,
+    most_stock: 650,
+    days_unsettled: 24,
+  }
+
+  expect swing(Chain(), :north_factory) == 191
+}
+
+test "the jolt is smaller for paving or with wires, and larger for every road at once" {
+  (chain, highest, lowest, owed) = each(
+    (with_roadworks(Chain(), 1), 144, 40, 0),
+    (with_roadworks(wired(), 2), 120, 74, 0),
+    (with_roadworks(Chain(), 2, buyers: Place.all), 406, 0, 626),
+  )
+  jolt = jolt_of(chain)
+  expect (jolt.highest_order, jolt.lowest_order, jolt.most_owed) == (highest, lowest, owed)
+}
+
+test "turning highways back into tracks leaves a gap in the slips, and jolts the factory too" {
+  chain = with_roadworks(after_calm(with_roadworks(Chain(), 2), 250), 1)
+  expect after_calm(chain, 1).at(:north_factory).office.heard == 0
+  jolt = jolt_of(chain)
+  expect (jolt.highest_order, jolt.lowest_order) == (121, 0)
+}
+
+test "every site's order is back to normal within 150 days of any roadworks on one line" {
+  var chain = Chain()
+  for buyer in upstream[..3] { chain = with_roadworks(chain, each(0..3), buyers: [buyer]) }
+  chain = after_calm(chain, 149)
+  for _ in 0..20 {
+    chain.pass_day(demand_with(0))
+    for place in Place.all {
+      expect (chain.at(place).office.plan.order(), chain.owed_by(place)) == (place.usual_trade(), 0)
+    }
+  }
+}
+
+test "new highways take months to tame a rush" {
+  swings = [0, 20, 60, 120, 250].map(
+    days => swing(after_calm(with_roadworks(Chain(), 2), days), :north_factory)
+  )
+  expect swings == [217, 175, 148, 122, 122]
 }
 
 test "news takes three days for each track, and one for each wire" {

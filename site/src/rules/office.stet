@@ -11,8 +11,8 @@ pub const cover_days = 3
 // Each day's order makes up a quarter of any shortfall.
 pub const catch_up_days = 4
 
-// A site comes to trust a rebuilt road slowly, by this many hundredths of a day each day. If it cut
-// its pipeline at once, the roadworks would crack the whip harder than a rush does.
+// A site comes to trust a rebuilt road slowly, by this many hundredths of a day each day, so that
+// it doesn't cut its pipeline all at once, on top of the jolt that the roadworks give.
 const trust_per_day = 4
 
 type Hundredths = Int where it >= 0

@@ -115,5 +115,6 @@ pub spec fn Road.is_a_day_on_from(self, before: Road, order: Crates) -> Bool {
     and @trucks.parcels == before.trucks.moved_on(@grade.crate_pace()) + lane.setting_out(shipped)
 }
 
-// The traffic stays where it is, and goes on at the new pace.
+// The traffic stays where it is, and goes on at the new pace. So on a quicker road, several days'
+// slips arrive together, and a supplier with no wire takes that for a leap in demand.
 pub fn Road.rebuild(edit self) { @grade = rebuilt(@grade) }
