@@ -290,6 +290,39 @@ test "pointing at a site shows the sum behind its order, and at a road shows wha
   expect tab.count(css("aside")) == 0
 }
 
+test "in a shortage, the cards and the plate show what's owed, and to whom" {
+  set_time_limit(8m)
+  tab = open_undrawn()
+  var expected = Economy.opening()
+  for _ in 0..3 {
+    click_on_map(tab, wide_map.center(:corner_shop))
+    expect expected.start_rush(:corner_shop)
+  }
+
+  wait(6s)
+  for _ in 0..7 { expected.pass_day() }
+  (office, road) = (expected.chain.at(:hill_depot).office, expected.chain.at(:corner_shop).road)
+  (plan, debt) = (office.plan, expected.chain.owed_by(:hill_depot))
+  expect tab.is_visible("Day 177") and 0 < road.owed < debt
+  expect tab.texts(css(".labels button"))[8] == "Hill Depot owes {debt}"
+
+  point_on_map(tab, wide_map.center(:hill_depot))
+  gap = plan.wanted + debt - plan.on_order
+  expect card(tab) == [
+    office.heard,
+    plan.forecast,
+    plan.wanted,
+    debt,
+    0,
+    plan.on_order,
+    gap,
+    plan.forecast + gap / 4,
+  ]
+
+  point_on_map(tab, wide_map.course(:corner_shop, 1).at(0.5))
+  expect card(tab) == [road.slips.load, road.owed, road.trucks.load]
+}
+
 fn card(tab: BrowserTab) -> List<Int> {
   tab.texts(css("aside dd")).filter_map(figure => figure.to_int())
 }
@@ -335,6 +368,9 @@ test "the keyboard can start a rush, rebuild a road, wire it and open the help" 
   expect tab.texts(css("aside h2")) == ["Paved road to Hill Stores"]
   point_on_map(tab, wide_map.wire(:hill_stores).at(0.5))
   expect tab.texts(css("aside h2")) == ["Wire from Hill Stores"]
+  tab.press("w")
+  point_on_map(tab, wide_map.wire(:hill_stores).at(0.45))
+  expect not tab.is_visible("Wire from Hill Stores")
 
   tab.press("?")
   expect tab.has_text(css("dialog"), "This is the bullwhip effect.")

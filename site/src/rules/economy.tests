@@ -24,6 +24,43 @@ test "only a shop can have a rush, and only three at once" {
   expect not economy.start_rush(:last_stop)
 }
 
+test "rushes at one shop add up, each ends on its own day, and a refused one does nothing" {
+  var calm = Economy(7), rushed = Economy(7), extras = List<Int>()
+  for day in 0..21 {
+    if day is 0 | 2 | 3 | 10 { expect rushed.start_rush(:last_stop) }
+    if day == 9 {
+      expect not rushed.start_rush(:last_stop) and rushed.days_since_rush() == 6
+    }
+
+    calm.pass_day()
+    rushed.pass_day()
+    extras.push(rushed.chain.at(:last_stop).till.today - calm.chain.at(:last_stop).till.today)
+  }
+
+  expect extras == [10, 10, 20][..] + [30; 9] + [20] + [10; 7] + [0]
+}
+
+test "with no rush, a shop's demand is within one crate of 20" (seed: u64) {
+  var economy = Economy(seed)
+  for _ in 0..10 {
+    economy.pass_day()
+    for shop in Place.all[..8] { expect 19 <= economy.chain.at(shop).till.today <= 21 }
+  }
+}
+
+test "each rush puts off the next surprise by 80 days, and surprises take turns between the firms" {
+  var economy = Economy(7), surprises = List<(Int, Place)>()
+  run(edit economy, 50)
+  expect economy.start_rush(:corner_shop)
+  run(edit economy, 1)
+  for day in 51..300 {
+    economy.pass_day()
+    if economy.ripple is some(ripple) and ripple.age == 1 { surprises.push((day, ripple.shop)) }
+  }
+
+  expect surprises == [(130, :elm_grocer), (210, :last_stop), (290, :hill_stores)]
+}
+
 test "a surprise comes after a long calm, unless they're turned off" {
   var economy = Economy(7)
   economy.has_surprises = each(true, false)
@@ -31,6 +68,65 @@ test "a surprise comes after a long calm, unless they're turned off" {
   expect economy.customers.rushes_at(:elm_grocer) == 0
   run(edit economy, 1)
   expect (economy.customers.rushes_at(:elm_grocer) == 1) == economy.has_surprises
+}
+
+fn wired_buyers(economy: Economy) -> List<Place> {
+  Place.all.filter(place => economy.chain.at(place).is_wired)
+}
+
+fn is_at_or_below(low: Place, high: Place) -> Bool {
+  low == high or (network.supplier_of(low) is some(next) and is_at_or_below(next, high))
+}
+
+test "a wire between any two places goes along just the roads between them" {
+  (from, to) = (Place.all[each(0..16)], Place.all[each(0..16)])
+  between = Place.all.filter(buyer => [(from, to), (to, from)].any(((low, high)) => {
+    is_at_or_below(low, buyer) and is_at_or_below(buyer, high) and buyer != high
+  }))
+
+  var economy = Economy(7)
+  expect economy.string_wire(from, to) == (between.size > 0)
+  expect wired_buyers(economy) == between
+}
+
+test "wiring a road twice leaves its wire up, and a cut takes down just one" {
+  var economy = Economy(7)
+  expect economy.string_wire(:last_stop, :south_factory)
+  expect economy.string_wire(:fen_grocer, :south_warehouse)
+  expect wired_buyers(economy) == [:fen_grocer, :last_stop, :fen_depot, :south_warehouse]
+  economy.cut_wire(:fen_depot)
+  expect wired_buyers(economy) == [:fen_grocer, :last_stop, :south_warehouse]
+}
+
+test "each day moves the chain on once, and the history has that day's figures" {
+  var economy = Economy(7), chain = Chain()
+  for _ in 0..3 {
+    expect economy.start_rush(:corner_shop) and economy.start_rush(:last_stop)
+  }
+
+  for _ in 0..70 {
+    economy.pass_day()
+    demand = Place.all.map(place => economy.chain.at(place).till.today)
+    chain.pass_day(demand)
+    expect economy.chain == chain
+
+    // On an ordinary day, each stage asks for 160 crates.
+    orders = Place.all.map(place => chain.at(place).office.plan.order())
+    totals = [
+      demand.sum(),
+      orders[..8].sum(),
+      orders[8..12].sum(),
+      orders[12..14].sum(),
+      orders[14..].sum(),
+    ]
+    for stage in Stage.all {
+      expect economy.history.surges(stage).last() == totals[Int(stage)] - 160
+    }
+
+    today = economy.history.days[economy.day - 1]
+    expect today.net_stock
+      == Place.all.map(place => chain.at(place).office.stock - chain.owed_by(place))
+  }
 }
 
 test "the untouched history is what would have happened without wires or roadworks" {
@@ -60,4 +156,9 @@ test "history doesn't grow for ever" {
   var economy = Economy(7)
   run(edit economy, 600)
   expect (economy.history.days.size, economy.history.surges(:shops).size) == (480, 60)
+
+  // It's the oldest day that goes.
+  before = copy economy.history.days
+  run(edit economy, 1)
+  expect economy.history.days[..479] == before[1..]
 }
