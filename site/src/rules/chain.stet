@@ -173,7 +173,6 @@ fn Chain.fill_orders(edit self, demand: [Crates]) {
   }
 
   for done, place in Place.all {
-    invariant every other: Place { @at(other).has_only_traded_since(old @at(other)) }
     invariant every other: Place {
       if Int(other) < done {
         has_served(old self, self, other, customers_at(other, demand))

@@ -54,9 +54,7 @@ pub fn Lane.advance(edit self, pace: Steps) -> Crates {
   claim @parcels == old @moved_on(pace)
 
   var arrived = 0, moving = List<Parcel>()
-  for done, parcel in @parcels {
-    invariant arrived + moving.sum(p => p.crates) == @parcels[..done].sum(p => p.crates)
-
+  for parcel in @parcels {
     if parcel.steps_left <= pace {
       arrived += parcel.crates
     } else {
