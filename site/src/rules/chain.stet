@@ -1,5 +1,5 @@
 // The whole supply chain, and what happens in a day.
-import ./debts { customers_at, handed_over, orders_due_at, stays_owed }
+import ./debts { customers_at, handed_over, loaded, orders_due_at, part_of, stays_owed }
 import ./knowledge { knowledge_at, word_from }
 import ./lane { Crates }
 import ./network { Place, supplier_of }
@@ -78,6 +78,17 @@ pub fn Chain.pass_day(edit self, demand: [Crates]) {
   claim every place: Place {
     on_hand = old @at(place).office.stock + old @at(place).road.crates_due()
     @at(place).office.stock == on_hand - handed_over(place, old self, self)
+  }
+
+  // A shortage is shared by the debts alone. This gives the first buyer's part, and the claims
+  // above leave the rest for the second.
+  claim every place: Place {
+    if place.buyers().first() is some(buyer) {
+      road = old @at(buyer).road
+      on_hand = old @at(place).office.stock + old @at(place).road.crates_due()
+      owed_to_all = old @debt(place) + orders_due_at(place, old self)
+      loaded(road, @at(buyer).road) == part_of(on_hand, road.owed + road.orders_due(), owed_to_all)
+    }
   }
 
   // A factory's works start on all that they've been asked for.
@@ -160,9 +171,17 @@ spec fn has_served(before: Chain, after: Chain, place: Place, customers: Int) ->
   spare = before.at(place).office.stock - before.debt(place) - customers
   after.at(place).office.stock == max(spare, 0)
     and after.debt(place) == max(-spare, 0)
+    and has_shared(before, after, place)
     and (place.tier != :factory or after.at(place).road.owed == 0)
     and after.at(place).till.today == customers
     and after.at(place).till.asked == before.at(place).till.asked + customers
+}
+
+spec fn has_shared(before: Chain, after: Chain, supplier: Place) -> Bool {
+  first = supplier.buyers().first() else return true
+  owed = before.at(first).road.owed
+  owed - after.at(first).road.owed
+    == part_of(before.at(supplier).office.stock, owed, before.debt(supplier))
 }
 
 fn Chain.fill_orders(edit self, demand: [Crates]) {
@@ -228,6 +247,7 @@ fn Chain.serve_buyers(edit self, supplier: Place) {
   // It hands over all that it can, and its debt falls by just as much as its stock.
   claim @at(supplier).office.stock == max(stock - old @debt(supplier), 0)
   claim @debt(supplier) == max(old @debt(supplier) - stock, 0)
+  claim has_shared(old self, self, supplier)
   claim every place: Place { only_touched_by(supplier, place, old @at(place), @at(place)) }
   claim @at(supplier).road == old @at(supplier).road
 
@@ -237,6 +257,12 @@ fn Chain.serve_buyers(edit self, supplier: Place) {
     invariant every place: Place { only_touched_by(supplier, place, old @at(place), @at(place)) }
     invariant @at(supplier).road == old @at(supplier).road
     invariant every k in done..buyers.size { @at(buyers[k]).road == old @at(buyers[k]).road }
+    invariant if done == 0 {
+      @at(supplier).office.stock == stock
+    } else {
+      has_shared(old self, self, supplier)
+    }
+
     invariant unserved == buyers[done..].sum(other => old @at(other).road.owed)
     invariant @at(supplier).office.stock - @debt(supplier) == stock - old @debt(supplier)
     invariant max(@at(supplier).office.stock - unserved, 0) == max(stock - old @debt(supplier), 0)
@@ -253,6 +279,7 @@ fn fair_share(stock: Crates, owed: Crates, owed_to_all: Crates) -> Crates {
   claim if stock >= owed_to_all { result == owed }
 
   // In a shortage it's the buyer's part of the stock, rounded down.
+  claim result == part_of(stock, owed, owed_to_all)
   claim if stock < owed_to_all {
     result * owed_to_all <= stock * owed < (result + 1) * owed_to_all
   }

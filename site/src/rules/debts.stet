@@ -21,7 +21,7 @@ pub spec fn handed_over(place: Place, before: Chain, after: Chain) -> Int {
   sold + place.buyers().sum(buyer => loaded(before.at(buyer).road, after.at(buyer).road))
 }
 
-spec fn loaded(before: Road, after: Road) -> Int {
+pub spec fn loaded(before: Road, after: Road) -> Int {
   after.trucks.load - (before.trucks.load - before.crates_due())
 }
 
@@ -29,6 +29,11 @@ spec fn loaded(before: Road, after: Road) -> Int {
 pub spec fn stays_owed(before: Road, after: Road) -> Bool {
   loaded(before, after) >= 0
     and after.owed == before.owed + before.orders_due() - loaded(before, after)
+}
+
+// All that a buyer is owed, or in a shortage its part of the stock, rounded down.
+pub spec fn part_of(stock: Int, owed: Int, owed_to_all: Int) -> Int {
+  if 0 <= stock < owed_to_all { stock * owed / owed_to_all } else { owed }
 }
 
 pub proof fn debts_add_up(buyers: [Place], before: Chain, after: Chain) {

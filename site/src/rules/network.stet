@@ -52,6 +52,7 @@ pub fn Place.buyers(self) -> List<Place> {
   }
 
   claim if @tier == :shop { result.is_empty() }
+  claim result.size <= 2
 
   Place.all.filter(buyer => supplier_of(buyer) == self)
 }
