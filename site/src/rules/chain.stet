@@ -297,6 +297,7 @@ fn Chain.ship(edit self, supplier: Place, buyer: Place, crates: Crates) {
   proved require supplier_of(buyer) == supplier
   proved require crates <= @at(supplier).office.stock and crates <= @at(buyer).road.owed
   claim @debt(supplier) == old @debt(supplier) - crates
+  claim @at(supplier).road == old @at(supplier).road
 
   @sites[Int(supplier)].release(crates)
   @sites[Int(buyer)].load_truck(crates)
@@ -306,6 +307,8 @@ fn Chain.ship(edit self, supplier: Place, buyer: Place, crates: Crates) {
 fn Chain.manufacture(edit self, factory: Place) {
   proved require factory.tier == :factory
   claim every place: Place { @debt(place) == old @debt(place) }
+  claim every place: Place { place == factory or @at(place) == old @at(place) }
+  claim @at(factory).road.owed == 0
 
   batch = @at(factory).road.owed
   @sites[Int(factory)].load_truck(batch)

@@ -33,6 +33,8 @@ pub spec fn stays_owed(before: Road, after: Road) -> Bool {
 
 // All that a buyer is owed, or in a shortage its part of the stock, rounded down.
 pub spec fn part_of(stock: Int, owed: Int, owed_to_all: Int) -> Int {
+  opaque
+
   if 0 <= stock < owed_to_all { stock * owed / owed_to_all } else { owed }
 }
 

@@ -52,7 +52,7 @@ pub fn Place.buyers(self) -> List<Place> {
   }
 
   claim if @tier == :shop { result.is_empty() }
-  claim result.size <= 2
+  claim result.size <= 2 and not result.has(self)
 
   Place.all.filter(buyer => supplier_of(buyer) == self)
 }
