@@ -38,6 +38,9 @@ pub fn Plan.order(self) -> Crates {
   // One that has four days too much stops ordering.
   claim if counted_on >= @wanted + 4 * @forecast { result == 0 }
 
+  // It's the forecast plus a quarter of the gap, to within a crate, unless that's less than none.
+  claim (4 * result - max(4 * @forecast + @wanted - counted_on, 0)).abs() < 4
+
   max(@forecast + @shortfall() / catch_up_days, 0)
 }
 
@@ -106,6 +109,16 @@ pub fn Office.place_order(edit self, news: News) -> Crates {
   // Rounding never takes it away from the demand, or past it.
   claim min(old @forecast, 100 * news.demand) <= @forecast <= max(old @forecast, 100 * news.demand)
 
+  // It orders from that forecast, to the nearest crate.
+  claim (100 * @plan.forecast - @forecast).abs() <= 50
+
+  // Its trust goes 0.04 of a day toward the real round trip, or all the way if that's nearer.
+  claim @trusted_trip == (100 * news.round_trip).clamp(old @trusted_trip - 4, old @trusted_trip + 4)
+
+  // To the nearest crate, it wants its forecast for each day of that trip but today, and for three
+  // days more. So what it has, owes or has ordered makes no difference to what it wants.
+  claim (10_000 * @plan.wanted - @forecast * (@trusted_trip - 100 + 300)).abs() <= 5_000
+
   @heard = news.demand
   @forecast += (news.demand * 100 - @forecast) / memory_days
   @trusted_trip += (news.round_trip * 100 - @trusted_trip).clamp(-trust_per_day, trust_per_day)
@@ -127,4 +140,17 @@ pub spec fn Office.after_ordering(self, news: News) -> Office {
   var office = self
   _ = office.place_order(news)
   office
+}
+
+// Late deliveries never make a site order the same crates again: however its crates are split
+// between its shelves and its road, it orders the same, and with more of them it orders no more.
+pub proof fn no_crate_is_ordered_twice(one: Office, other: Office, news: News) {
+  require other == one.with_counts(other.stock, other.on_order)
+  require one.stock + one.on_order <= other.stock + other.on_order
+  claim order_from(other, news) <= order_from(one, news)
+}
+
+fn order_from(office: Office, news: News) -> Crates {
+  var ordering = copy office
+  ordering.place_order(news)
 }
