@@ -1,6 +1,7 @@
 // The chain, its customers and its history, a day at a time.
 import ./chain { Chain }
 import ./customers { Customers }
+import ./debts { handed_over, orders_due_at }
 import ./history { History }
 import ./network { Place }
 import ./ripple { Ripple }
@@ -63,6 +64,25 @@ pub fn Economy.opening() -> Economy {
 pub fn Economy.days_since_rush(self) -> Int { @ripple?.age else @day }
 
 pub fn Economy.pass_day(edit self) {
+  // The chain on show moves on by one day and nothing else, so no crate, slip or debt is dropped
+  // between its days.
+  claim every place: Place {
+    (before, after) = (old @chain.at(place), @chain.at(place))
+    after.road.is_a_day_on_from(before.road, after.office.plan.order())
+      and after.is_wired == before.is_wired
+  }
+
+  claim every place: Place {
+    asked = @chain.at(place).till.today + orders_due_at(place, old @chain)
+    @chain.debt(place) == old @chain.debt(place) + asked - handed_over(place, old @chain, @chain)
+  }
+
+  claim every place: Place {
+    before = old @chain.at(place)
+    on_hand = before.office.stock + before.road.crates_due()
+    @chain.at(place).office.stock == on_hand - handed_over(place, old @chain, @chain)
+  }
+
   if @has_surprises and @days_since_rush() >= days_between_surprises {
     _ = @start_rush(surprised_shops[@surprise_count % surprised_shops.size])
     @surprise_count += 1
