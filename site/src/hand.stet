@@ -3,6 +3,7 @@ import shading { Vec2, vec2 }
 import extra/gestures
 import ./map/lens { Lens }
 import ./map/target { Pull, Target, target_at }
+import ./panels/labels
 import ./rules/network { Place }
 import ./session
 
@@ -27,8 +28,11 @@ task follow_window {
 
 fn point_of(event: PointerEvent) -> Vec2 { @lens.to_map(vec2(F32(event.x), F32(event.y))) }
 
-fn aim(event: PointerEvent) {
-  @target = target_at(
+fn aim(event: PointerEvent) { @target = target_under(event) }
+
+fn target_under(event: PointerEvent) -> Target? {
+  if labels.place_under(event) is some(place) { return :site(place) }
+  target_at(
     @lens.atlas(),
     session.economy.chain,
     point_of(event),

@@ -1,4 +1,5 @@
 // A name plate under each site. It's a button too, so that a keyboard can reach the site.
+import page
 import shading { vec2 }
 import ../hand
 import ../map/atlas { plaza_radius }
@@ -14,12 +15,23 @@ pub view Labels() {
   </div>
 }
 
+// The site whose plate is under the pointer. A plate's size depends on its text, so this asks the
+// browser. Later plates cover earlier ones.
+pub fn place_under(event: PointerEvent) -> Place? {
+  Place.all.last_where(place => {
+    plate = page.rect("#plate-{place.name}") else return false
+    0.0 <= event.client_x - plate.x <= plate.width
+      and 0.0 <= event.client_y - plate.y <= plate.height
+  })
+}
+
 view Label(place: Place) {
   radius = plaza_radius(place.tier)
   foot = hand.lens.to_pixel(hand.lens.atlas().center(place) + vec2(0, radius))
   owes = session.economy.chain.owed_by(place)
 
   <button
+    id="plate-{place.name}"
     class="plain"
     style.left="{foot.x}px"
     style.top="{foot.y}px"
