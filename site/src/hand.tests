@@ -1,5 +1,5 @@
-import shading { vec2 }
-import test_tabs { css }
+import shading { Vec2, vec2 }
+import test_tabs { BrowserTab, css }
 import ./looking { open_undrawn }
 import ./map/lens { Lens }
 import ./rules/network { Place }
@@ -26,4 +26,23 @@ test "every part of every name plate stands for its own site" {
       expect tab.texts(css("aside h2")) == [Place.all[k].title]
     }
   }
+}
+
+const phone = Lens { window: vec2(390, 760) }
+
+fn pixel_of(place: Place) -> Vec2 { phone.to_pixel(phone.atlas().center(place)) }
+
+// Taps whatever is on top at this pixel.
+fn tap_at(tab: BrowserTab, pixel: Vec2) {
+  tab.finger_down(css("body"), F64(pixel.x), F64(pixel.y))
+  tab.finger_up()
+}
+
+test "a tap on a card starts no rush at the shop that it hides" {
+  set_time_limit(8m)
+  tab = open_undrawn(phone)
+  tap_at(tab, pixel_of(:north_warehouse))
+  expect tab.texts(css("aside h2")) == ["North Warehouse"]
+  tap_at(tab, pixel_of(:last_stop))
+  expect tab.has_text(css(".peaks"), "the rush at Mill Pantry")
 }
