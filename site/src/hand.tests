@@ -46,3 +46,16 @@ test "a tap on a card starts no rush at the shop that it hides" {
   tap_at(tab, pixel_of(:last_stop))
   expect tab.has_text(css(".peaks"), "the rush at Mill Pantry")
 }
+
+test "a tap anywhere on a card puts it away, and does nothing else" {
+  set_time_limit(8m)
+  tab = open_undrawn(phone)
+  before = tab.screen()
+  for spot in 0..12 {
+    tap_at(tab, pixel_of(:north_warehouse))
+    card = tab.bounding_box(css("aside"))
+    share = vec2(F32(spot % 3) + 0.3, F32(spot / 3) + 0.5) / vec2(3, 4)
+    tap_at(tab, vec2(F32(card.x), F32(card.y)) + vec2(F32(card.width), F32(card.height)) * share)
+    expect tab.screen() == before
+  }
+}
