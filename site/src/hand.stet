@@ -17,6 +17,10 @@ pub var pull: Pull? = none
 
 var pointers = gestures.Pointers.new()
 var pressed_site: Place? = none
+var uses_finger = false
+
+// A finger leaves its card up when it lifts. A mouse's card is always about what's beneath it.
+pub live has_left_card = @uses_finger and @pointers.count() == 0
 
 task follow_window {
   loop {
@@ -28,7 +32,10 @@ task follow_window {
 
 fn point_of(event: PointerEvent) -> Vec2 { @lens.to_map(vec2(F32(event.x), F32(event.y))) }
 
-fn aim(event: PointerEvent) { @target = target_under(event) }
+fn aim(event: PointerEvent) {
+  @target = target_under(event)
+  @uses_finger = event.touch
+}
 
 fn target_under(event: PointerEvent) -> Target? {
   if labels.place_under(event) is some(place) { return :site(place) }
@@ -100,6 +107,7 @@ fn pan(motion: gestures.Motion) {
   )
 }
 
+pub fn put_card_away() { @target = none }
 pub fn choose(chosen: Target) { @target = chosen }
 
 pub fn tap() {

@@ -13,6 +13,7 @@ aside {
 }
 .left { right: auto; left: 10px; }
 .top { bottom: auto; top: 10px; }
+.solid { pointer-events: auto; }
 
 h2 { margin: 0; font-size: 14px; color: var(--paper); }
 dl { display: block; margin: 5px 0 0; padding-top: 5px; border-top: 1px solid var(--hairline); }

@@ -15,8 +15,10 @@ pub view Inspector() {
     aria-label="Details"
     class.left={center.x > 0.5}
     class.top={center.y > 0.42}
+    class.solid={hand.has_left_card}
     style.margin-top="{hand.lens.header_height()}px"
     style.margin-bottom="{hand.lens.charts_height()}px"
+    on.pointerup={hand.put_card_away()}
   >
     match target {
       :site(_) => <SiteCard place={place}/>
