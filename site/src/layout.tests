@@ -1,0 +1,32 @@
+// Whether the page's text fits its window.
+import shading { vec2 }
+import test_tabs { BrowserTab, css, wait }
+import ./looking { open_undrawn }
+import ./map/lens { Lens }
+
+with test_tabs
+
+test "on a phone that's on its side, the top of a shop's card is in the window" {
+  set_time_limit(8m)
+  tab = open_undrawn(Lens { window: vec2(800, 360) })
+  tab.focus(css("#plate-corner_shop"))
+  expect tab.bounding_box(css("aside")).y >= 0.0
+}
+
+// After these roadworks, a caption has two figures of three digits each.
+fn lengthen_captions(tab: BrowserTab) {
+  for plate in ["#plate-corner_shop", "#plate-hill_depot", "#plate-north_warehouse"] {
+    for _ in 0..2 { tab.press_in(css(plate), "r") }
+  }
+
+  tab.click("4×")
+  wait(4s)
+  expect tab.texts(css(".captions p"))[3].ends_with("if left alone")
+}
+
+test "on a tablet, a chart's caption doesn't run into the next" {
+  set_time_limit(8m)
+  tab = open_undrawn(Lens { window: vec2(960, 600) })
+  lengthen_captions(tab)
+  expect not tab.overflows_horizontally(css(".captions > div"))
+}
