@@ -30,3 +30,26 @@ test "on a tablet, a chart's caption doesn't run into the next" {
   lengthen_captions(tab)
   expect not tab.overflows_horizontally(css(".captions > div"))
 }
+
+// These include both sides of each size at which the styles change.
+const widths: List<Int> = [320, 390, 640, 900, 901, 1024, 1100, 1101, 1280, 1920]
+const heights: List<Int> = [340, 420, 540, 541, 700, 701, 1080]
+
+test "in a window of any size, the text fits, and a card shows whole below the controls" {
+  set_time_limit(8m)
+  tab = open_undrawn()
+  lengthen_captions(tab)
+  tab.click("Pause")
+  for width in widths {
+    for height in heights {
+      tab.resize(width, height)
+      expect not tab.overflows_horizontally(css("header, .commentary, .captions > div"))
+      for plate in ["#plate-corner_shop", "#plate-last_stop"] {
+        tab.focus(css(plate))
+        card = tab.bounding_box(css("aside"))
+        expect card.y >= tab.bounding_box(css("header")).height and card.x >= 0.0
+        expect card.y + card.height <= F64(height) and card.x + card.width <= F64(width)
+      }
+    }
+  }
+}
