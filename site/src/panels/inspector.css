@@ -1,7 +1,7 @@
 aside {
   position: fixed;
   right: 10px;
-  bottom: 56px;
+  bottom: calc(var(--charts-height) + 56px);
   width: 236px;
   padding: 10px 12px;
   font-size: 12.5px;
@@ -23,3 +23,8 @@ dd { margin: 0; color: var(--paper); }
 .verdict dt, .verdict dd { font-size: 14px; font-weight: 600; color: var(--crate); }
 p { margin: 4px 0 0; color: var(--quiet); }
 .hint { color: var(--signal); }
+
+/* A low window has no room for a card between its controls and its charts. */
+@media (max-height: 540px) {
+  aside, .top { top: auto; bottom: 4px; padding-block: 6px; font-size: 11px; line-height: 1.25; }
+}

@@ -17,7 +17,7 @@ pub view Inspector() {
     class.top={center.y > 0.42}
     class.solid={hand.has_left_card}
     style.margin-top="{hand.lens.header_height()}px"
-    style.margin-bottom="{hand.lens.charts_height()}px"
+    style.--charts-height="{hand.lens.charts_height()}px"
     on.pointerup={hand.put_card_away()}
   >
     match target {
