@@ -73,3 +73,10 @@ test "zooming holds the point under the pointer, and zooming out shows the whole
   lens.follow(pointer, vec2(900, 0), 0.01)
   expect lens == Lens {}
 }
+
+test "on a phone that's on its side, the map can't be dragged out of sight" {
+  var lens = Lens { window: vec2(800, 360) }
+  lens.follow(vec2(400, 170), Vec2.zero(), 5)
+  for _ in 0..3 { lens.follow(vec2(750, 170), vec2(700, 0), 1) }
+  expect lens.to_pixel(Vec2.zero()).x < lens.window.x
+}
