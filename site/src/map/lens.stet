@@ -80,3 +80,29 @@ test "on a phone that's on its side, the map can't be dragged out of sight" {
   for _ in 0..3 { lens.follow(vec2(750, 170), vec2(700, 0), 1) }
   expect lens.to_pixel(Vec2.zero()).x < lens.window.x
 }
+
+data Gesture { x: u8, y: u8, dx: i16, dy: i16, percent: u16 }
+
+test "whatever the window and the gestures, some of the map is where its middle was" (
+  width: u16,
+  height: u16,
+  gestures: List<Gesture>,
+) {
+  var lens = Lens { window: vec2(F32(width % 4000 + 1), F32(height % 4000 + 1)) }
+  size = lens.atlas().size()
+  middle = lens.to_pixel(size / 2)
+  for gesture in gestures {
+    pixel = lens.window * vec2(F32(gesture.x), F32(gesture.y)) / 255
+    lens.follow(pixel, vec2(F32(gesture.dx), F32(gesture.dy)), F32(gesture.percent) / 100)
+    seen = lens.to_map(middle)
+    expect 0 <= seen.x <= size.x and 0 <= seen.y <= size.y
+  }
+}
+
+test "zooming in on any corner of the map holds it still" {
+  var lens = Lens { window: each(vec2(800, 360), vec2(390, 800), vec2(1024, 1000)) }
+  corner = lens.atlas().size() * vec2(F32(each(0, 1)), F32(each(0, 1)))
+  pixel = lens.to_pixel(corner)
+  lens.follow(pixel, Vec2.zero(), 5)
+  expect (lens.to_pixel(corner) - pixel).length() < 0.1
+}
