@@ -42,11 +42,11 @@ fn Lens.origin(self) -> Vec2 {
 }
 
 // Follows a gesture that has `moved` to a pixel, and spread by `growth`. The map can only be
-// dragged as far as it has outgrown its room, so it can't be lost.
+// dragged as far as it has grown, so it can't be lost.
 pub fn Lens.follow(edit self, pixel: Vec2, moved: Vec2, growth: F32) {
   held = @to_map(pixel - moved)
   @zoom = (@zoom * growth).clamp(1, most_zoom)
-  slack = @room() * ((@zoom - 1) / 2)
+  slack = @atlas().size() * (@scale() - @scale() / @zoom) / 2
   @pan = (@pan + pixel - @to_pixel(held)).max(slack * -1).min(slack)
 }
 
