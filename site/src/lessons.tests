@@ -1,0 +1,32 @@
+import test_tabs { BrowserTab, css, wait }
+import ./looking { click_on_map, open_undrawn, pull_on_map, wide_map }
+import ./rules/network { Place }
+
+with test_tabs
+
+fn click_on(tab: BrowserTab, place: Place) { click_on_map(tab, wide_map.center(place)) }
+
+fn wire(tab: BrowserTab, from: Place, to: Place) {
+  pull_on_map(tab, wide_map.center(from), wide_map.center(to))
+  tab.pointer_up()
+}
+
+fn let_a_rush_play_out(tab: BrowserTab) {
+  tab.click("4×")
+  wait(8s)
+}
+
+fn advises(tab: BrowserTab, lesson: Lesson) -> Bool {
+  tab.texts(css(".advice")) == [advice_for(lesson)]
+}
+
+test "a rush that's refused doesn't count as a rush over a wire" {
+  set_time_limit(8m)
+  tab = open_undrawn()
+  for _ in 0..3 { click_on(tab, :corner_shop) }
+  wire(tab, :corner_shop, :north_factory)
+  click_on(tab, :corner_shop)
+  expect tab.has_text(css(".toast"), "Corner Shop is as busy as it can be.")
+  let_a_rush_play_out(tab)
+  expect advises(tab, :wired_rush)
+}
