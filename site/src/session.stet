@@ -2,7 +2,7 @@
 import widgets/toasts
 import ./lessons
 import ./rules/economy { Economy }
-import ./rules/network { Place }
+import ./rules/network { Place, supplier_of }
 
 pub table Speed | label: Str | days_a_second: F32 {
   slow          | "½×"       | 0.625
@@ -34,7 +34,11 @@ pub fn pass_time(seconds: F32) {
 }
 
 pub fn start_rush(shop: Place) {
-  if not @economy.start_rush(shop) { toasts.show("{shop.title} is as busy as it can be.") }
+  if not @economy.start_rush(shop) {
+    toasts.show("{shop.title} is as busy as it can be.")
+    return
+  }
+
   lessons.finish(:rush)
   if @economy.chain.at(shop).is_wired { lessons.finish(:wired_rush) }
 }
@@ -47,11 +51,19 @@ pub fn rebuild_road(buyer: Place) {
 pub fn cut_wire(buyer: Place) { @economy.cut_wire(buyer) }
 
 pub fn string_wire(from: Place, to: Place) {
-  if @economy.string_wire(from, to) {
-    lessons.finish(:wire)
-  } else {
+  if not @economy.string_wire(from, to) {
     toasts.show("{to.title} isn't upstream or downstream of {from.title}.")
+    return
   }
+
+  if Place.all.any(place => place.tier == :shop and is_wired_to_factory(place)) {
+    lessons.finish(:wire)
+  }
+}
+
+fn is_wired_to_factory(place: Place) -> Bool {
+  supplier = supplier_of(place) else return true
+  @economy.chain.at(place).is_wired and is_wired_to_factory(supplier)
 }
 
 pub fn toggle_pause() { @is_paused = not @is_paused }
