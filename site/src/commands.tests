@@ -1,0 +1,22 @@
+import test_tabs { BrowserTab, css }
+import ./looking { open_undrawn, point_on_map, wide_map }
+
+with test_tabs
+
+fn plate(place: Place) -> Text { css("#plate-{place.name}") }
+fn card_title(tab: BrowserTab) -> Text { tab.texts(css("aside h2")).join("") }
+
+fn hold(tab: BrowserTab, key: Str, repeats: Size) {
+  tab.key_down(key)
+  for _ in 0..repeats { tab.key_repeat(key) }
+  tab.key_up(key)
+}
+
+test "holding R a moment too long rebuilds a road just once" {
+  set_time_limit(8m)
+  tab = open_undrawn()
+  tab.focus(plate(:hill_stores))
+  hold(tab, "r", 2)
+  point_on_map(tab, wide_map.course(:hill_stores, 0).at(0.5))
+  expect card_title(tab) == "Paved road to Hill Stores"
+}
