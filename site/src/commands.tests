@@ -1,4 +1,4 @@
-import test_tabs { BrowserTab, css }
+import test_tabs { BrowserTab, css, wait }
 import ./looking { open_undrawn, point_on_map, wide_map }
 
 with test_tabs
@@ -19,4 +19,21 @@ test "holding R a moment too long rebuilds a road just once" {
   hold(tab, "r", 2)
   point_on_map(tab, wide_map.course(:hill_stores, 0).at(0.5))
   expect card_title(tab) == "Paved road to Hill Stores"
+}
+
+test "holding a key does just what one press does" {
+  set_time_limit(8m)
+  key = each("enter", "w", "p")
+  screens = [0, 1].map(repeats => {
+    tab = open_undrawn()
+    tab.focus(plate(:hill_stores))
+    hold(tab, key, Size(repeats))
+    wait(1s)
+    point_on_map(tab, wide_map.wire(:hill_stores).at(0.5))
+    screen = tab.screen()
+    tab.close()
+    screen
+  })
+
+  expect screens[0] == screens[1]
 }
