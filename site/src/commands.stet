@@ -20,6 +20,7 @@ pub fn set_help(is_shown: Bool) { @shows_help = is_shown }
 
 pub fn press(event: KeyEvent) {
   pressed = @listener.press(event, all) else return
+  if event.repeat { return }
   chosen = hand.target.map(target => target.place())
   match pressed {
     :rebuild_road => if chosen is some(buyer) { session.rebuild_road(buyer) }
