@@ -37,3 +37,12 @@ test "holding a key does just what one press does" {
 
   expect screens[0] == screens[1]
 }
+
+test "a card goes away when Tab leaves the last site" {
+  set_time_limit(8m)
+  tab = open_undrawn()
+  tab.focus(plate(:south_factory))
+  expect card_title(tab) == "South Factory"
+  tab.press("tab")
+  expect card_title(tab) == ""
+}
