@@ -37,6 +37,4 @@ fn toggle_wire(buyer: Place) {
   } else {
     session.string_wire(buyer, supplier)
   }
-
-  hand.choose(:site(buyer))
 }

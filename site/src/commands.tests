@@ -1,4 +1,4 @@
-import test_tabs { BrowserTab, css, wait }
+import test_tabs { BrowserTab, css, role, wait }
 import ./looking { click_on_map, open_undrawn, point_on_map, wide_map }
 
 with test_tabs
@@ -64,7 +64,7 @@ test "whatever the order of moves, the card is for the site that's pointed at, o
         focused = :elm_grocer
       }
       :focus_on_controls => {
-        tab.focus("Pause")
+        tab.focus(role(:button, "Pause"))
         focused = none
       }
       :point_at_depot => {

@@ -12,7 +12,17 @@ const reach_pixels: F32 = 18
 pub var lens = Lens {}
 
 // What the pointer is over, or what a finger last touched.
-pub var target: Target? = none
+var pointed: Target? = none
+
+// What the keyboard is on, for as long as a site's plate has the focus.
+var chosen: Target? = none
+
+// What the card and the keys are about. If its wire has come down, that's the wire's buyer.
+pub live target = (@pointed else @chosen).map(subject => match subject {
+  :wire(buyer) if not session.economy.chain.at(buyer).is_wired => Target.site(buyer)
+  else => subject
+})
+
 pub var pull: Pull? = none
 
 var pointers = gestures.Pointers.new()
@@ -33,7 +43,7 @@ task follow_window {
 fn point_of(event: PointerEvent) -> Vec2 { @lens.to_map(vec2(F32(event.x), F32(event.y))) }
 
 fn aim(event: PointerEvent) {
-  @target = target_under(event)
+  @pointed = target_under(event)
   @uses_finger = event.touch
 }
 
@@ -54,7 +64,7 @@ pub fn press(event: PointerEvent) {
 
   // A second finger turns the gesture into a pinch.
   @pull = none
-  @pressed_site = if @pointers.count() == 1 and @target is some(:site(place)) {
+  @pressed_site = if @pointers.count() == 1 and @pointed is some(:site(place)) {
     place
   } else {
     none
@@ -75,13 +85,13 @@ pub fn move(event: PointerEvent) {
 }
 
 pub fn lift(event: PointerEvent) {
-  if @pointers.lift(event) { tap() }
-  if @pull is some(pull) and @target is some(:site(to)) and to != pull.from {
+  if @pointers.lift(event) and @pointed is some(touched) { tap(touched) }
+  if @pull is some(pull) and @pointed is some(:site(to)) and to != pull.from {
     session.string_wire(pull.from, to)
   }
 
   // On a phone, a site's card would hide the effect of a rush or a wire.
-  if event.touch and (@pull is not none or @pressed_site?.tier == :shop) { @target = none }
+  if event.touch and (@pull is not none or @pressed_site?.tier == :shop) { @pointed = none }
   @pull = none
 }
 
@@ -91,7 +101,7 @@ pub fn cancel(event: PointerEvent) {
 }
 
 pub fn leave(event: PointerEvent) {
-  if not event.touch { @target = none }
+  if not event.touch { @pointed = none }
 }
 
 pub fn turn_wheel(event: PointerEvent) {
@@ -107,17 +117,23 @@ fn pan(motion: gestures.Motion) {
   )
 }
 
-pub fn put_card_away() { @target = none }
-pub fn choose(chosen: Target) { @target = chosen }
+pub fn put_card_away() { @pointed = none }
 
-pub fn tap() {
-  touched = @target else return
+// The keyboard takes over from a pointer that's lying still.
+pub fn choose(subject: Target) {
+  @chosen = subject
+  @pointed = none
+}
+
+pub fn lose_focus() { @chosen = none }
+
+pub fn tap(touched: Target) {
   match touched {
     :site(place) => if place.tier == :shop { session.start_rush(place) }
     :road(buyer) => session.rebuild_road(buyer)
     :wire(buyer) => {
       session.cut_wire(buyer)
-      @target = none
+      @pointed = none
     }
   }
 }

@@ -36,10 +36,8 @@ view Label(place: Place) {
     style.left="{foot.x}px"
     style.top="{foot.y}px"
     on.focus={hand.choose(:site(place))}
-    on.click={
-      hand.choose(:site(place))
-      hand.tap()
-    }
+    on.blur={hand.lose_focus()}
+    on.click={hand.tap(:site(place))}
   >
     <span class.sr-only={hand.lens.scale() < least_scale_for_names}>"{place.title} "</span>
     if owes > 0 {
