@@ -91,3 +91,10 @@ test "a click on the map works while a site has the focus, and takes the focus a
   click_on_map(tab, wide_map.center(:last_stop))
   expect tab.has_text(css(".peaks"), "the rush at Last Stop")
 }
+
+test "the keyboard can find out what's on a road" {
+  set_time_limit(8m)
+  tab = open_undrawn()
+  tab.press_in(plate(:quay_depot), "c")
+  expect card_title(tab) == "Winding track to Quay Depot"
+}
