@@ -1,5 +1,6 @@
+import shading { Vec2 }
 import test_tabs { BrowserTab, css, role, wait }
-import ./looking { click_on_map, open_undrawn, point_on_map, wide_map }
+import ./looking { click_on_map, desk, open_undrawn, point_on_map, wide_map }
 
 with test_tabs
 
@@ -97,4 +98,59 @@ test "the keyboard can find out what's on a road" {
   tab = open_undrawn()
   tab.press_in(plate(:quay_depot), "c")
   expect card_title(tab) == "Winding track to Quay Depot"
+}
+
+test "the keyboard can show every card that the pointer can" {
+  set_time_limit(8m)
+  tab = open_undrawn()
+  for place in Place.all {
+    tab.press_in(plate(place), "w")
+    var spots: List<Vec2> = [wide_map.center(place), wide_map.course(place, 1).at(0.5)]
+    if place.tier != :factory { spots.push(wide_map.wire(place).at(0.5)) }
+
+    var by_key = List<List<Text>>()
+    for _ in spots {
+      by_key.push(tab.texts(css("aside")))
+      tab.press("c")
+    }
+
+    expect card_title(tab) == place.title
+    for k, spot in spots {
+      point_on_map(tab, spot)
+      expect tab.texts(css("aside")) == by_key[k]
+    }
+  }
+}
+
+test "the keyboard can zoom and move the map, and Tab keeps its site in sight" {
+  set_time_limit(8m)
+  tab = open_undrawn()
+  at_first = tab.bounding_boxes(css(".labels button"))
+  tab.focus(plate(:corner_shop))
+  for _ in 0..12 { tab.press("+") }
+  zoomed = tab.bounding_boxes(css(".labels button"))
+  expect ((zoomed[15].y - zoomed[0].y) / (at_first[15].y - at_first[0].y)).is_near(5.0, 0.01)
+
+  for place in Place.all {
+    box = tab.bounding_box(plate(place))
+    expect card_title(tab) == place.title
+    expect 0.0 < box.x and box.x + box.width < F64(desk.window.x)
+    expect F64(desk.header_height()) < box.y
+      and box.y + box.height < F64(desk.window.y - desk.charts_height())
+    tab.press("tab")
+  }
+
+  before = tab.bounding_box(plate(:south_factory))
+  tab.press("left")
+  expect tab.bounding_box(plate(:south_factory)).x > before.x + 50.0
+  tab.press("0")
+  expect tab.bounding_boxes(css(".labels button")) == at_first
+}
+
+test "the help says all that the charts' tooltips do" {
+  set_time_limit(8m)
+  tab = open_undrawn()
+  tip = tab.attribute(css(".captions > div:first-child"), "data-tip") else panic("it has a tip")
+  tab.press("?")
+  expect tab.has_text(css("dialog"), tip)
 }
