@@ -1,14 +1,15 @@
-// The keys. With Tab to choose a site, they do all that the pointer can do to the chain.
+// The keys. With Tab to choose a site, they do and show all that the pointer can.
 import widgets/shortcuts { Command }
 import ./hand
 import ./rules/network { Place, supplier_of }
 import ./session
 
-pub type Action = rebuild_road | toggle_wire | pause | help
+pub type Action = rebuild_road | toggle_wire | next_card | pause | help
 
 pub const all: List<Command<Action>> = [
   Command { id: :rebuild_road, label: "Rebuild the chosen site's road", keys: "r" },
   Command { id: :toggle_wire, label: "Wire it to its supplier, or cut that wire", keys: "w" },
+  Command { id: :next_card, label: "Show its road's card, and then its wire's", keys: "c" },
   Command { id: :pause, label: "Pause or play", keys: "p" },
   Command { id: :help, label: "Show this page", keys: "?" },
 ]
@@ -19,12 +20,14 @@ var listener = shortcuts.Listener()
 pub fn set_help(is_shown: Bool) { @shows_help = is_shown }
 
 pub fn press(event: KeyEvent) {
+  hand.steer(event)
   pressed = @listener.press(event, all) else return
   if event.repeat { return }
   chosen = hand.target.map(target => target.place())
   match pressed {
     :rebuild_road => if chosen is some(buyer) { session.rebuild_road(buyer) }
     :toggle_wire => if chosen is some(buyer) { toggle_wire(buyer) }
+    :next_card => hand.choose_next()
     :pause => session.toggle_pause()
     :help => set_help(true)
   }

@@ -154,3 +154,16 @@ test "the help says all that the charts' tooltips do" {
   tab.press("?")
   expect tab.has_text(css("dialog"), tip)
 }
+
+test "a wire's card gives way to its buyer's when the wire is cut" {
+  set_time_limit(8m)
+  tab = open_undrawn()
+  tab.focus(plate(:quay_depot))
+  titles = ["w", "c", "c", "w", "c", "c"].map(key => {
+    tab.press(key)
+    card_title(tab)
+  })
+
+  (site, road) = ("Quay Depot", "Winding track to Quay Depot")
+  expect titles == [site, road, "Wire from Quay Depot", site, road, site]
+}

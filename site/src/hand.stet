@@ -1,4 +1,4 @@
-// Turns what the pointer does into changes to the world and to the view of it.
+// Turns what the pointer and the focus do into changes to the world and to the view of it.
 import shading { Vec2, vec2 }
 import extra/gestures
 import ./map/lens { Lens }
@@ -17,11 +17,9 @@ var pointed: Target? = none
 // What the keyboard is on, for as long as a site's plate has the focus.
 var chosen: Target? = none
 
-// What the card and the keys are about. If its wire has come down, that's the wire's buyer.
-pub live target = (@pointed else @chosen).map(subject => match subject {
-  :wire(buyer) if not session.economy.chain.at(buyer).is_wired => Target.site(buyer)
-  else => subject
-})
+// What the card and the keys are about.
+pub live target =
+  (@pointed else @chosen).map(subject => subject.as_it_stands(session.economy.chain))
 
 pub var pull: Pull? = none
 
@@ -123,9 +121,34 @@ pub fn put_card_away() { @pointed = none }
 pub fn choose(subject: Target) {
   @chosen = subject
   @pointed = none
+  keep_choice_in_sight()
 }
 
 pub fn lose_focus() { @chosen = none }
+
+// Goes from the chosen site to its road, then to its wire if it has one, and back.
+pub fn choose_next() {
+  subject = @chosen else return
+  choose(match subject.as_it_stands(session.economy.chain) {
+    :site(place) => :road(place)
+    :road(buyer) if session.economy.chain.at(buyer).is_wired => :wire(buyer)
+    :road(buyer) | :wire(buyer) => :site(buyer)
+  })
+}
+
+// The arrows, +, - and 0 move the map wherever the focus is, since no control has a use for them.
+pub fn steer(key: KeyEvent) {
+  (width, height) = (F64(@lens.window.x), F64(@lens.window.y))
+  motion = gestures.key(KeyEvent { ..key, target_is_self: true }, width, height) else return
+  key.prevent_default()
+  pan(motion)
+  if motion.scale != 1.0 { keep_choice_in_sight() }
+}
+
+fn keep_choice_in_sight() {
+  subject = @chosen else return
+  @lens.center_on(@lens.atlas().foot(subject.place()))
+}
 
 pub fn tap(touched: Target) {
   match touched {

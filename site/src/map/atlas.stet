@@ -57,6 +57,9 @@ pub fn Atlas.center(self, place: Place) -> Vec2 {
   @orient(vec2(plot_of(place).x, plot_of(place).y))
 }
 
+// Where a site's name plate hangs.
+pub fn Atlas.foot(self, place: Place) -> Vec2 { @center(place) + vec2(0, plaza_radius(place.tier)) }
+
 // Where a factory's production line starts.
 pub fn Atlas.works(self, factory: Place) -> Vec2 { @center(factory) + @orient(vec2(272, 0)) }
 

@@ -13,6 +13,11 @@ pub fn Target.place(self) -> Place {
   }
 }
 
+// A wire that has come down gives way to its buyer.
+pub fn Target.as_it_stands(self, chain: Chain) -> Target {
+  if self is :wire(buyer) and not chain.at(buyer).is_wired { :site(buyer) } else { self }
+}
+
 // A wire that's being drawn from a site.
 pub data Pull { from: Place, to: Vec2 }
 

@@ -3,6 +3,8 @@ import ../hand
 import ../rules/history { Stage, swing }
 import ../session
 
+pub const meaning_of_swing: Text = "A swing is the busiest day less the quietest, in crates, over the last {history.recent_days} days."
+
 pub view Captions() {
   <section
     class="captions"
@@ -20,10 +22,7 @@ view Caption(stage: Stage) {
   live real = swing(session.economy.history.surges(stage))
   live untouched = swing(session.economy.history.untouched_surges(stage))
 
-  <div
-    data-tip="The busiest day less the quietest, in crates, over the last {history.recent_days} days"
-    data-tip-side="top"
-  >
+  <div data-tip={meaning_of_swing} data-tip-side="top">
     <h2>{stage.title}</h2>
     <p>
       "Swing " <strong>"{@real}"</strong>

@@ -2,6 +2,7 @@
 import widgets/dialog
 import widgets/shortcuts
 import ../commands
+import ./captions { meaning_of_swing }
 
 pub view Help(on.close) {
   <dialog.Dialog aria-label="How to read the map" on.close={on.close()}>
@@ -29,10 +30,14 @@ pub view Help(on.close) {
       <li>
         <b>"Charts"</b>
         " show demand above and below the usual, for both firms together. A pale line "
-        "shows what the same customers would have caused without your wires and roads."
+        "shows what the same customers would have caused without your wires and roads. "
+        {meaning_of_swing}
       </li>
     </ul>
-    <p>"Scroll or pinch to zoom. Tab chooses a site, and Enter starts a rush at a shop."</p>
+    <p>
+      "Scroll, pinch or press + and - to zoom, and the arrows to move the map. "
+      "Tab chooses a site, and Enter starts a rush at a shop."
+    </p>
     <shortcuts.Sheet commands={commands.all}/>
     <footer><button class="primary" on.click={on.close()}>"Back to the map"</button></footer>
   </dialog.Dialog>

@@ -1,8 +1,6 @@
 // A name plate under each site. It's a button too, so that a keyboard can reach the site.
 import page
-import shading { vec2 }
 import ../hand
-import ../map/atlas { plaza_radius }
 import ../rules/network { Place }
 import ../session
 
@@ -26,8 +24,7 @@ pub fn place_under(event: PointerEvent) -> Place? {
 }
 
 view Label(place: Place) {
-  radius = plaza_radius(place.tier)
-  foot = hand.lens.to_pixel(hand.lens.atlas().center(place) + vec2(0, radius))
+  foot = hand.lens.to_pixel(hand.lens.atlas().foot(place))
   owes = session.economy.chain.owed_by(place)
 
   <button
