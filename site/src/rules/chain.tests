@@ -102,22 +102,75 @@ fn jolt_of(take chain: Chain) -> Jolt {
   jolt
 }
 
-test "a new highway lands three days of slips at once, and the supplier takes them for demand" {
-  chain = after_calm(with_roadworks(Chain(), 2), 1)
-  expect upstream.map(place => chain.at(place).office.heard)
-    == [20, 3 * 20 + 20, 3 * 40 + 40, 3 * 80]
+// The crates that set out for a buyer on the latest day.
+fn shipped_to(chain: Chain, buyer: Place) -> Int {
+  chain.at(buyer).road.trucks.parcels
+    .filter(load => load.steps_left == lane.length)
+    .sum(load => load.crates)
 }
 
-test "building three highways cracks the whip harder than a rush does" {
-  jolt = jolt_of(with_roadworks(Chain(), 2))
-  expect jolt == Jolt {
-    highest_order: 217,
-    lowest_order: 10,
-    most_owed: 163,
-    most_stock: 650,
-    days_unsettled: 24,
+test "a new highway lands three days of slips at once, and all are filled, but only one is heard" {
+  chain = after_calm(with_roadworks(Chain(), 2, buyers: [:corner_shop]), 1)
+  expect (shipped_to(chain, :corner_shop), chain.owed_by(:hill_depot)) == (60, 0)
+  expect chain.at(:hill_depot).office.heard == 40
+
+  whole_line = after_calm(with_roadworks(Chain(), 2), 1)
+  expect upstream.map(place => whole_line.at(place).office.heard) == [20, 40, 80, 80]
+}
+
+test "on a morning with no slip, a supplier ships nothing and hears the last order again" {
+  var chain = after_calm(with_roadworks(Chain(), 2, buyers: [:corner_shop]), 300)
+  chain.rebuild_road(:corner_shop)
+  for shipped in [0, 0, 20] {
+    chain.pass_day(demand_with(0))
+    expect (shipped_to(chain, :corner_shop), chain.at(:hill_depot).office.heard) == (shipped, 40)
+  }
+}
+
+test "of several slips that arrive together, a supplier hears the one that was posted last" {
+  var chain = Chain()
+  for order in [29, 34, 37] {
+    chain.pass_day(demand_with(10))
+    expect chain.at(:corner_shop).office.plan.order() == order
   }
 
+  chain = with_roadworks(chain, 2, buyers: [:corner_shop])
+  chain.pass_day(demand_with(10))
+  expect shipped_to(chain, :corner_shop) + chain.at(:corner_shop).road.owed == 100
+  expect chain.at(:hill_depot).office.heard == 37 + 20
+}
+
+test "an order of none is heard as none, on the morning when its slip arrives" {
+  var chain = Chain(), ordered = Map<Int, Int>(), heard = Map<Int, Int>()
+  for day in 1..=40 {
+    chain.pass_day(demand_with(if day <= 10 { 30 } else { 0 }))
+    ordered[day] = chain.at(:north_warehouse).office.plan.order()
+    heard[day] = chain.at(:north_factory).office.heard
+  }
+
+  for k, order in [53][..] + [0; 17] + [19] {
+    expect (ordered[19 + k], heard[22 + k]) == (order, order)
+  }
+}
+
+test "a supplier notes each order while a wire is up, and hears the newest once it's cut" {
+  var chain = after_calm(with_roadworks(Chain(), 2, buyers: [:corner_shop]), 300)
+  chain.set_wire(:corner_shop, true)
+  chain.pass_day(demand_with(10))
+  expect chain.at(:corner_shop).office.plan.order() == 26
+  chain.pass_day(demand_with(10))
+  expect chain.at(:hill_depot).office.heard == 30 + 20
+
+  // The road is a track again, so no slip comes on the morning after the cut.
+  chain.set_wire(:corner_shop, false)
+  chain.rebuild_road(:corner_shop)
+  chain.pass_day(demand_with(10))
+  expect (shipped_to(chain, :corner_shop), chain.at(:hill_depot).office.heard) == (0, 26 + 20)
+}
+
+test "building three highways swings the factory less than a rush does, and leaves no debt" {
+  jolt = jolt_of(with_roadworks(Chain(), 2))
+  expect (jolt.lowest_order, jolt.highest_order, jolt.most_owed) == (43, 127, 0)
   expect swing(Chain(), :north_factory) == 191
 }
 

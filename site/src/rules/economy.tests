@@ -143,6 +143,17 @@ test "the untouched history is what would have happened without wires or roadwor
   expect swing(improved.history.surges(:factories)) < swing(plain.history.surges(:factories)) / 2
 }
 
+test "without roadworks, 400 days of surprises and wires come to just these figures" {
+  var economy = Economy.opening()
+  expect economy.string_wire(:corner_shop, :north_warehouse)
+  run(edit economy, 90)
+  economy.cut_wire(:hill_depot)
+  run(edit economy, 310)
+  expect (economy.chain.made, economy.chain.stored(), economy.chain.sold())
+    == (96_535, 2_533, 91_979)
+  expect economy.history.days.sum(day => day.net_stock.sum(stock => stock * stock)) == 200_049_541
+}
+
 test "one rush brings the factory both a famine and a flood" {
   var economy = Economy(7)
   expect economy.start_rush(:corner_shop)
