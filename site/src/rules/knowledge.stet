@@ -36,7 +36,17 @@ pub spec fn knowledge_at(place: Place, last_night: Chain, demand: [Crates]) -> K
 
 pub spec fn word_from(buyer: Place, last_night: Chain) -> Int {
   site = last_night.at(buyer)
-  if site.is_wired { site.office.heard } else { site.road.orders_due() }
+  if site.is_wired { site.office.heard } else { site.road.newest_order_due() }
+}
+
+// However many slips arrive together, and whatever is still in the post, the word from a buyer with
+// no wire is the figure on one slip that has arrived: today's, or the one that was already noted.
+pub proof fn only_one_order_is_heard(buyer: Place, last_night: Chain) {
+  require not last_night.at(buyer).is_wired
+  spec (road, word) = (last_night.at(buyer).road, word_from(buyer, last_night))
+  claim word == road.opened or any slip in road.slips.parcels {
+    slip.steps_left <= road.grade.slip_pace() and slip.crates == word
+  }
 }
 
 // What would be left if every order were filled. It's negative if the site is short.

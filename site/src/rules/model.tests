@@ -11,10 +11,11 @@ const first_factory = 14
 const suppliers: List<Int> = [8, 8, 9, 9, 10, 10, 11, 11, 12, 12, 13, 13, 14, 15]
 const usual_trades: List<Int> = [20, 20, 20, 20, 20, 20, 20, 20, 40, 40, 40, 40, 80, 80, 80, 80]
 
-// `gone` is in sixtieths of the road.
-data Traveler { crates: Int, gone: Int }
+// `gone` is in sixtieths of the road, and `sent_on` is the day on which it set out.
+data Traveler { crates: Int, gone: Int, sent_on: Int }
 
 // `forecast` and `trusted_trip` are in hundredths, and `owed` is what its supplier owes it.
+// `opened` has every slip of its own that has reached its supplier.
 data PlainSite {
   stock: Int,
   forecast: Int,
@@ -23,6 +24,7 @@ data PlainSite {
   slip_days: Int,
   crate_days: Int,
   slips: List<Traveler>,
+  opened: List<Traveler>,
   trucks: List<Traveler>,
   owed: Int = 0,
   waiting: Int = 0,
@@ -30,7 +32,7 @@ data PlainSite {
   is_wired: Bool = false,
 }
 
-data PlainChain { sites: List<PlainSite>, made: Int, sold: Int = 0 }
+data PlainChain { sites: List<PlainSite>, made: Int, sold: Int = 0, day: Int = 0 }
 
 fn plain_chain() -> PlainChain {
   sites = List.filled_by(16, at => {
@@ -45,8 +47,10 @@ fn plain_chain() -> PlainChain {
       slips: List.filled_by(slip_days, day => Traveler {
         crates: daily,
         gone: day * 60 / slip_days,
+        sent_on: -day,
       }),
-      trucks: List.filled_by(4, day => Traveler { crates: daily, gone: day * 15 }),
+      opened: [Traveler { crates: daily, gone: 60, sent_on: -slip_days }],
+      trucks: List.filled_by(4, day => Traveler { crates: daily, gone: day * 15, sent_on: -day }),
     }
   })
 
@@ -55,10 +59,10 @@ fn plain_chain() -> PlainChain {
 
 fn total(travelers: [Traveler]) -> Int { travelers.sum(traveler => traveler.crates) }
 
-// Returns the crates that arrive.
-fn walk(edit travelers: List<Traveler>, days: Int) -> Int {
+// Returns those that arrive.
+fn walk(edit travelers: List<Traveler>, days: Int) -> List<Traveler> {
   for edit traveler in travelers { traveler.gone += 60 / days }
-  arrived = total(travelers.filter(traveler => traveler.gone >= 60))
+  arrived = travelers.filter(traveler => traveler.gone >= 60)
   travelers.retain(traveler => traveler.gone < 60)
   arrived
 }
@@ -79,14 +83,17 @@ fn PlainChain.rebuild_road(edit self, at: Int) {
 }
 
 fn PlainChain.pass_day(edit self, demand: [Crates]) {
+  @day += 1
   var heard = List.filled(16, 0)
   for at in 0..16 {
     edit site = @sites[at]
     opened = walk(edit site.slips, site.slip_days)
-    site.owed += opened
-    site.stock += walk(edit site.trucks, site.crate_days)
+    site.owed += total(opened)
+    site.opened.extend(opened)
+    site.stock += total(walk(edit site.trucks, site.crate_days))
+    newest = site.opened.max_by(slip => slip.sent_on) else panic("it began with one")
     if at < first_factory {
-      heard[suppliers[at]] += if site.is_wired { site.heard } else { opened }
+      heard[suppliers[at]] += if site.is_wired { site.heard } else { newest.crates }
     }
   }
 
@@ -127,7 +134,7 @@ fn PlainChain.share_out(edit self, supplier: Int) {
 
 fn PlainChain.send(edit self, buyer: Int, crates: Int) {
   @sites[buyer].owed -= crates
-  @sites[buyer].trucks.push(Traveler { crates, gone: 0 })
+  @sites[buyer].trucks.push(Traveler { crates, gone: 0, sent_on: @day })
 }
 
 fn PlainChain.order(edit self, at: Int, heard: Int) {
@@ -136,14 +143,14 @@ fn PlainChain.order(edit self, at: Int, heard: Int) {
   site.heard = heard
   site.forecast += (100 * heard - site.forecast) / 5
   trip = 100 * (site.slip_days + site.crate_days)
-  if site.trusted_trip > trip { site.trusted_trip -= 4 }
-  if site.trusted_trip < trip { site.trusted_trip += 4 }
+  if site.trusted_trip > trip { site.trusted_trip -= 10 }
+  if site.trusted_trip < trip { site.trusted_trip += 10 }
 
   // The pipeline is the round trip, less the day that today's order covers.
   wanted = (site.forecast * (site.trusted_trip - 100 + 300) + 5_000) / 10_000
   counted_on = site.stock + total(site.slips) + site.owed + total(site.trucks) - debt
   site.order = max((site.forecast + 50) / 100 + (wanted - counted_on) / 4, 0)
-  site.slips.push(Traveler { crates: site.order, gone: 0 })
+  site.slips.push(Traveler { crates: site.order, gone: 0, sent_on: @day })
 }
 
 // Some roadworks and wiring, and then a few days on which each shop has its own number of

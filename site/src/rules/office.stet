@@ -112,8 +112,8 @@ pub fn Office.place_order(edit self, news: News) -> Crates {
   // It orders from that forecast, to the nearest crate.
   claim (100 * @plan.forecast - @forecast).abs() <= 50
 
-  // Its trust goes 0.04 of a day toward the real round trip, or all the way if that's nearer.
-  claim @trusted_trip == (100 * news.round_trip).clamp(old @trusted_trip - 4, old @trusted_trip + 4)
+  // Its trust goes 0.1 of a day toward the real round trip, or all the way if that's nearer.
+  claim @trusted_trip == (100 * news.round_trip).clamp(old @trusted_trip - 10, old @trusted_trip + 10)
 
   // To the nearest crate, it wants its forecast for each day of that trip but today, and for three
   // days more. So what it has, owes or has ordered makes no difference to what it wants.

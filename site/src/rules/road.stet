@@ -61,6 +61,13 @@ pub spec fn Road.outstanding(self) -> Int { @slips.load + @owed + @trucks.load }
 pub spec fn Road.orders_due(self) -> Int { @slips.due(@grade.slip_pace()) }
 pub spec fn Road.crates_due(self) -> Int { @trucks.due(@grade.crate_pace()) }
 
+// The newest order that will have reached the supplier by then. Slips are kept in the order in which
+// they were posted.
+pub spec fn Road.newest_order_due(self) -> Crates {
+  arriving = @slips.parcels.filter(slip => slip.steps_left <= @grade.slip_pace())
+  arriving.last()?.crates else @opened
+}
+
 pub fn Road.post(edit self, order: Crates) {
   claim @outstanding() == old @outstanding() + order
 
