@@ -13,15 +13,16 @@ test "on a phone that's on its side, the top of a shop's card is in the window" 
   expect tab.bounding_box(css("aside")).y >= 0.0
 }
 
-// After these roadworks, a caption has two figures of three digits each.
+// After these roadworks and rushes, a caption has two figures of three digits each.
 fn lengthen_captions(tab: BrowserTab) {
   for plate in ["#plate-corner_shop", "#plate-hill_depot", "#plate-north_warehouse"] {
     for _ in 0..2 { tab.press_in(css(plate), "r") }
   }
 
+  for _ in 0..3 { tab.press_in(css("#plate-corner_shop"), "enter") }
   tab.click("4×")
   wait(4s)
-  expect tab.texts(css(".captions p"))[3].ends_with("if left alone")
+  expect tab.texts(css(".captions p"))[3].size == "Swing 123, or 456 if left alone".size
 }
 
 test "on a tablet, a chart's caption doesn't run into the next" {

@@ -111,7 +111,7 @@ pub fn Chain.pass_day(edit self, demand: [Crates]) {
   }
 
   // Every slip and truck goes one day's journey. A new one has the whole road to go, and a new slip
-  // asks for just the site's order.
+  // asks for just the site's order. The newest order to arrive is noted, with a wire or without.
   claim every place: Place {
     @at(place).road.is_a_day_on_from(old @at(place).road, @at(place).office.plan.order())
   }
@@ -369,16 +369,16 @@ fn Chain.news_for(self, place: Place) -> News {
   }
 }
 
-// A supplier still has to fill a wired buyer's slips, but it forecasts from the wire instead.
+// A supplier has to fill every slip, but it forecasts from just the newest, or else from the wire.
 fn Chain.heard_from(self, buyer: Place) -> Crates {
   site = @at(buyer)
-  if site.is_wired { site.office.heard } else { site.road.opened }
+  if site.is_wired { site.office.heard } else { site.road.newest_order }
 }
 
-// All that a supplier can know of a buyer: the slips that it opened today, what it still owes, and
+// All that a supplier can know of a buyer: the newest order to reach it, what it still owes, and
 // what comes over the wire if there is one.
 spec fn look_alike_to_supplier(a: Site, b: Site) -> Bool {
-  a.road.opened == b.road.opened
+  a.road.newest_order == b.road.newest_order
     and a.road.owed == b.road.owed
     and a.is_wired == b.is_wired
     and (not a.is_wired or a.office.heard == b.office.heard)

@@ -168,34 +168,41 @@ test "a supplier notes each order while a wire is up, and hears the newest once 
   expect (shipped_to(chain, :corner_shop), chain.at(:hill_depot).office.heard) == (0, 26 + 20)
 }
 
-test "building three highways swings the factory less than a rush does, and leaves no debt" {
+test "building three highways swings the factory less than a rush does" {
   jolt = jolt_of(with_roadworks(Chain(), 2))
-  expect (jolt.lowest_order, jolt.highest_order, jolt.most_owed) == (43, 127, 0)
+  expect jolt == Jolt {
+    highest_order: 127,
+    lowest_order: 43,
+    most_owed: 0,
+    most_stock: 368,
+    days_unsettled: 57,
+  }
+
   expect swing(Chain(), :north_factory) == 191
 }
 
 test "the jolt is smaller for paving or with wires, and larger for every road at once" {
   (chain, highest, lowest, owed) = each(
-    (with_roadworks(Chain(), 1), 144, 40, 0),
-    (with_roadworks(wired(), 2), 120, 74, 0),
-    (with_roadworks(Chain(), 2, buyers: Place.all), 406, 0, 626),
+    (with_roadworks(Chain(), 1), 100, 47, 0),
+    (with_roadworks(wired(), 2), 120, 66, 0),
+    (with_roadworks(Chain(), 2, buyers: Place.all), 186, 0, 128),
   )
   jolt = jolt_of(chain)
   expect (jolt.highest_order, jolt.lowest_order, jolt.most_owed) == (highest, lowest, owed)
 }
 
-test "turning highways back into tracks leaves a gap in the slips, and jolts the factory too" {
+test "turning highways back into tracks leaves a gap in the slips, but not in what's heard" {
   chain = with_roadworks(after_calm(with_roadworks(Chain(), 2), 250), 1)
-  expect after_calm(chain, 1).at(:north_factory).office.heard == 0
+  expect after_calm(chain, 1).at(:north_factory).office.heard == 80
   jolt = jolt_of(chain)
-  expect (jolt.highest_order, jolt.lowest_order) == (121, 0)
+  expect (jolt.highest_order, jolt.lowest_order, jolt.most_owed) == (114, 45, 0)
 }
 
-test "every site's order is back to normal within 150 days of any roadworks on one line" {
+test "every site's order is back to normal within 82 days of any roadworks on one line" {
   var chain = Chain()
   for buyer in upstream[..3] { chain = with_roadworks(chain, each(0..3), buyers: [buyer]) }
-  chain = after_calm(chain, 149)
-  for _ in 0..20 {
+  chain = after_calm(chain, 81)
+  for _ in 0..90 {
     chain.pass_day(demand_with(0))
     for place in Place.all {
       expect (chain.at(place).office.plan.order(), chain.owed_by(place)) == (place.usual_trade(), 0)
@@ -203,11 +210,20 @@ test "every site's order is back to normal within 150 days of any roadworks on o
   }
 }
 
-test "new highways take months to tame a rush" {
-  swings = [0, 20, 60, 120, 250].map(
-    days => swing(after_calm(with_roadworks(Chain(), 2), days), :north_factory)
-  )
-  expect swings == [217, 175, 148, 122, 122]
+test "no site ever owes a crate because the three roads were paved or made highways" {
+  var chain = with_roadworks(Chain(), each(1, 2))
+  for _ in 0..200 {
+    chain.pass_day(demand_with(0))
+    expect Place.all.all(place => chain.owed_by(place) == 0)
+  }
+}
+
+test "new highways calm a rush at once, and more as they're trusted" {
+  (clicks, days, lowest, highest) =
+    each((0, 0, 0, 191), (2, 0, 0, 161), (2, 20, 0, 139), (2, 60, 18, 141), (2, 250, 18, 141))
+  orders =
+    orders_in_rush(after_calm(with_roadworks(Chain(), clicks), days), :north_factory).sorted()
+  expect (orders[0], orders[orders.size - 1]) == (lowest, highest)
 }
 
 test "news takes three days for each track, and one for each wire" {

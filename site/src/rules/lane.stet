@@ -7,9 +7,10 @@ pub const length = 12
 
 pub type Steps = Int where 1 <= it <= length
 
-// A load of crates, or a slip that asks for that many.
+// A load of crates, or a slip that asks for that many, which may be none.
 pub data Parcel { crates: Crates, steps_left: Steps }
 
+// Its parcels are in the order in which they were sent.
 pub type Lane { pub readonly parcels: List<Parcel>, pub readonly load: Crates }
   claim @load == @parcels.sum(parcel => parcel.crates)
 
@@ -34,15 +35,13 @@ pub spec fn Lane.moved_on(self, pace: Steps) -> [Parcel] {
 }
 
 // What sets out when this many crates are sent. It has the whole lane to go.
-pub spec fn setting_out(crates: Crates) -> [Parcel] {
-  if crates > 0 { [Parcel { crates, steps_left: length }] } else { [] }
-}
+pub spec fn setting_out(crates: Crates) -> [Parcel] { [Parcel { crates, steps_left: length }] }
 
 pub fn Lane.send(edit self, crates: Crates) {
   claim @load == old @load + crates
   claim @parcels == old @parcels + setting_out(crates)
 
-  if crates > 0 { @parcels.push(Parcel { crates, steps_left: length }) }
+  @parcels.push(Parcel { crates, steps_left: length })
   @load += crates
 }
 

@@ -13,7 +13,7 @@ pub const catch_up_days = 4
 
 // A site comes to trust a rebuilt road slowly, by this many hundredths of a day each day, so that
 // it doesn't cut its pipeline all at once, on top of the jolt that the roadworks give.
-const trust_per_day = 4
+const trust_per_day = 10
 
 type Hundredths = Int where it >= 0
 
@@ -113,7 +113,8 @@ pub fn Office.place_order(edit self, news: News) -> Crates {
   claim (100 * @plan.forecast - @forecast).abs() <= 50
 
   // Its trust goes 0.1 of a day toward the real round trip, or all the way if that's nearer.
-  claim @trusted_trip == (100 * news.round_trip).clamp(old @trusted_trip - 10, old @trusted_trip + 10)
+  claim @trusted_trip
+    == (100 * news.round_trip).clamp(old @trusted_trip - 10, old @trusted_trip + 10)
 
   // To the nearest crate, it wants its forecast for each day of that trip but today, and for three
   // days more. So what it has, owes or has ordered makes no difference to what it wants.

@@ -25,12 +25,11 @@ test "a site whose deliveries are late doesn't order the same crates again" {
   expect office.place_order(News { demand: 20, owes: 20, round_trip: 7 }) == 20
 }
 
-test "a shorter road shrinks the pipeline gently" {
+test "a shorter road shrinks the pipeline gently, and a highway is trusted in 40 days" {
   var office = steady_shop()
   expect trade(edit office, 20, 20, round_trip: 3) == 20
-  for _ in 0..100 {
+  for day in 2..=101 {
     _ = office.place_order(News { demand: 20, owes: 0, round_trip: 3 })
+    expect office.plan.wanted == if day < 40 { 180 - 2 * day } else { 100 }
   }
-
-  expect office.plan.wanted == 100
 }

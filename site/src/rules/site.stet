@@ -58,8 +58,8 @@ pub spec fn Site.has_only_ordered_since(self, before: Site, news: News) -> Bool 
     and @office.plan.on_order + @office.plan.order() == @road.outstanding()
     and @road.slips.parcels == before.road.slips.parcels + lane.setting_out(@office.plan.order())
     and (@office.stock, @till, @is_wired) == (before.office.stock, before.till, before.is_wired)
-    and (@road.grade, @road.owed, @road.trucks)
-      == (before.road.grade, before.road.owed, before.road.trucks)
+    and (@road.grade, @road.newest_order, @road.owed, @road.trucks)
+      == (before.road.grade, before.road.newest_order, before.road.owed, before.road.trucks)
 }
 
 pub fn Site.take_deliveries(edit self) {
@@ -115,8 +115,8 @@ pub fn Site.place_order(edit self, news: News) {
 // Its wire or its road's grade may have changed.
 pub spec fn Site.has_stood_still_since(self, before: Site) -> Bool {
   (@office, @till) == (before.office, before.till)
-    and (@road.slips, @road.owed, @road.trucks)
-      == (before.road.slips, before.road.owed, before.road.trucks)
+    and (@road.slips, @road.newest_order, @road.owed, @road.trucks)
+      == (before.road.slips, before.road.newest_order, before.road.owed, before.road.trucks)
 }
 
 pub fn Site.rebuild_road(edit self) { @road.rebuild() }

@@ -20,6 +20,7 @@ fn fade_at_gates(progress: F32) -> F32 { smoothstep(0, 0.07, min(progress, 1 - p
 
 pub fn add_traffic(edit sketch: Sketch, course: Course, road: Road, usual: Int, phase: F32) {
   for slip in road.slips.parcels {
+    if slip.crates == 0 { continue }
     add_slip(
       edit sketch,
       course,
