@@ -8,7 +8,7 @@ pub table advice_for(lesson: Lesson) -> Str {
   :wire       => "Nobody erred, but only the shop saw its sales. Drag a wire from a shop to its factory."
   :wired_rush => "Now start a rush at a shop that has a wire, and compare the peaks."
   :road       => "Delay feeds the whip too. Click a road to shorten it, and again for a highway."
-  :roam       => "A shortened road lands its slips together, which cracks the whip too. Let it settle, then rush both firms and compare."
+  :roam       => "A shorter road calms the chain as its buyer learns to trust it. Give it 40 days, then rush both firms and compare."
 }
 
 var done = Set<Lesson>()
