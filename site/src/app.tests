@@ -137,6 +137,34 @@ test "clicks on a track pave it, and then straighten it into a highway" {
   expect shows_near(tab, wide_map.course(:quay_depot, 1).at(0.55), dirt)
 }
 
+test "a highway's traffic stays as far along when it becomes a track, and goes on from there" {
+  set_time_limit(8m)
+  tab = open_undrawn()
+  (highway, track) = (wide_map.course(:north_warehouse, 0), wide_map.course(:north_warehouse, 1))
+  (on_truck, beside_road) = (vec2(0, -12), vec2(0, 20))
+  for _ in 0..2 { click_on_map(tab, highway.at(0.5)) }
+
+  // It's then 0.81 of the way through a day. Slips take one day, and trucks take two.
+  wait(2250ms)
+  tab.click("Pause")
+  skip(tab, 100ms)
+  expect shows_near(tab, highway.at(0.81) + beside_road, paper)
+  expect shows_near(tab, highway.at(1 - 0.81 / 2) + on_truck, wood)
+
+  click_on_map(tab, highway.at(0.3))
+  skip(tab, 800ms)
+  expect tab.texts(css("aside h2")) == ["Winding track to North Warehouse"]
+  expect shows_near(tab, track.at(0.81) + beside_road, paper)
+  expect shows_near(tab, track.at(1 - 0.81 / 2) + on_truck, wood)
+
+  // A day later, the slip has 1.19 of its 2.19 days to go, and the truck has 2.19 of its 3.19.
+  tab.click("Play")
+  skip(tab, 800ms)
+  expect shows_near(tab, track.at(0.9) + beside_road, paper)
+  expect shows_near(tab, track.at(0.41) + on_truck, wood)
+  expect not shows_near(tab, track.at(0.81) + beside_road, paper)
+}
+
 test "the wheel zooms in on what's under the pointer, by up to five times" {
   set_time_limit(8m)
   tab = open_world()
