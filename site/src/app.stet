@@ -49,7 +49,7 @@ task play {
     graphics.resize_to_display(canvas)
     scene.draw(canvas, hand.lens, Instant {
       economy: session.economy,
-      phase: session.phase,
+      playback: session.playback,
       target: hand.target,
       pull: hand.pull,
       invites_rush: lessons.current == :rush,

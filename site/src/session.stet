@@ -1,6 +1,7 @@
 // The world that's on show, and its clock.
 import widgets/toasts
 import ./lessons
+import ./playback { Playback }
 import ./rules/economy { Economy }
 import ./rules/network { Place, supplier_of }
 
@@ -16,21 +17,20 @@ const days_to_watch = 36
 pub var economy = Economy.opening()
 pub var speed = Speed.normal
 pub var is_paused = false
-
-// How much of the day has gone, from 0 to 1. The rules move a day at a time, and the picture glides
-// between.
-pub var phase: F32 = 0
+pub var playback = Playback()
 
 pub fn pass_time(seconds: F32) {
   if @is_paused { return }
-  @phase += seconds * @speed.days_a_second
-  while @phase >= 1 {
-    @economy.pass_day()
-    @phase -= 1
+  var phase = @playback.phase + seconds * @speed.days_a_second
+  while phase >= 1 {
+    @playback.pass_day(edit @economy)
+    phase -= 1
     if lessons.current == :watch and @economy.days_since_rush() >= days_to_watch {
       lessons.finish(:watch)
     }
   }
+
+  @playback.glide_to(phase)
 }
 
 pub fn start_rush(shop: Place) {
@@ -74,6 +74,6 @@ pub fn start_over() {
   has_surprises = @economy.has_surprises
   @economy = Economy.opening()
   @economy.has_surprises = has_surprises
-  @phase = 0
+  @playback = Playback()
   lessons.start_over()
 }

@@ -43,6 +43,7 @@ pub spec fn word_from(buyer: Place, last_night: Chain) -> Int {
 // no wire is the figure on one slip that has arrived: today's, or the one that was already noted.
 pub proof fn only_one_order_is_heard(buyer: Place, last_night: Chain) {
   require not last_night.at(buyer).is_wired
+
   spec (road, word) = (last_night.at(buyer).road, word_from(buyer, last_night))
   claim word == road.newest_order or any slip in road.slips.parcels {
     slip.steps_left <= road.grade.slip_pace() and slip.crates == word

@@ -6,6 +6,7 @@ import shading { Camera2d, Vec2, exp, mix }
 import ../map/atlas { Atlas, Course, plaza_radius, winding_of }
 import ../map/lens { Lens }
 import ../map/target { Pull, Target }
+import ../playback { Playback }
 import ../rules/economy { Economy }
 import ../rules/network { Place }
 import ./buildings
@@ -23,7 +24,7 @@ import ./wires
 // All that one frame shows.
 pub data Instant {
   economy: read Economy,
-  phase: F32,
+  playback: read Playback,
   target: Target?,
   pull: Pull?,
   invites_rush: Bool,
@@ -33,7 +34,7 @@ pub data Instant {
 fn Instant.net_stock(self, place: Place) -> F32 {
   days = @economy.history.days
   (yesterday, today) = (days[days.size - 2], days[days.size - 1])
-  mix(F32(yesterday.net_stock[Int(place)]), F32(today.net_stock[Int(place)]), @phase)
+  mix(F32(yesterday.net_stock[Int(place)]), F32(today.net_stock[Int(place)]), @playback.phase)
 }
 
 // What the picture keeps from one frame to the next. Each road's winding eases toward its grade's,
@@ -69,7 +70,7 @@ pub fn Scene.draw(self, canvas: HTMLCanvasElement, lens: Lens, now: Instant) {
   frame = graphics.Frame.new(canvas)
   pixel = lens.camera().size.y / F32(frame.height)
   (atlas, time) = (@atlas, @time)
-  rings = Rings(atlas, now.economy, now.phase)
+  rings = Rings(atlas, now.economy, now.playback.phase)
   frame.render_to_screen(ink.rgb(), (edit pass) => {
     pass.camera = lens.camera()
     pass.fill(fragment => land.color_at(atlas, fragment.position_2d(), time, pixel))
@@ -79,7 +80,7 @@ pub fn Scene.draw(self, canvas: HTMLCanvasElement, lens: Lens, now: Instant) {
     @figures(now, rings).draw(edit pass, pixel)
 
     pass.camera = Camera2d { top_left: Vec2.zero(), size: lens.window }
-    strip = charts.strip(lens, now.economy.history, now.phase, @chart_range)
+    strip = charts.strip(lens, now.economy.history, now.playback.phase, @chart_range)
     strip.draw(edit pass, pixel * lens.scale())
   })
 }
@@ -119,8 +120,9 @@ fn Scene.figures(self, now: Instant, rings: Rings) -> Sketch {
   }
 
   for place in Place.all {
-    road = now.economy.chain.at(place).road
-    traffic.add_traffic(edit figures, @course(place), road, place.usual_trade(), now.phase)
+    (grade, moving) =
+      (now.economy.chain.at(place).road.grade, now.playback.traffic_to(place, now.economy.chain))
+    traffic.add_traffic(edit figures, @course(place), grade, moving, place.usual_trade())
     if place.tier == :factory { buildings.add_works(edit figures, @atlas.works(place)) }
     if place.tier == :shop { @add_public(edit figures, now, place) }
   }
@@ -132,7 +134,12 @@ fn Scene.figures(self, now: Instant, rings: Rings) -> Sketch {
 fn Scene.add_wires(self, edit figures: Sketch, now: Instant) {
   for buyer in Place.all {
     if not now.economy.chain.at(buyer).is_wired { continue }
-    wires.add_wire(edit figures, @atlas.wire(buyer), now.phase, is_lit: now.target == :wire(buyer))
+    wires.add_wire(
+      edit figures,
+      @atlas.wire(buyer),
+      now.playback.phase,
+      is_lit: now.target == :wire(buyer),
+    )
   }
 
   if now.pull is some(pull) { wires.add_pull(edit figures, @atlas, pull, @time) }
@@ -148,6 +155,12 @@ fn Scene.add_public(self, edit figures: Sketch, now: Instant, shop: Place) {
     shoppers.add_ripples(edit figures, @atlas.center(shop), @time)
   }
 
-  shoppers.add_shoppers(edit figures, @atlas, shop, rushes, F32(now.economy.day) + now.phase)
+  shoppers.add_shoppers(
+    edit figures,
+    @atlas,
+    shop,
+    rushes,
+    F32(now.economy.day) + now.playback.phase,
+  )
   shoppers.add_queue(edit figures, @atlas, shop, now.economy.chain.at(shop).till.waiting)
 }

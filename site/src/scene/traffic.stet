@@ -1,8 +1,8 @@
 // Slips flutter up each road, and crates come down it.
-import shading { direction, mix, sin, smoothstep, vec2 }
+import shading { direction, sin, smoothstep, vec2 }
 import ../map/atlas { Course }
-import ../rules/lane { Parcel }
-import ../rules/road { Road }
+import ../playback { Traffic }
+import ../rules/road { Grade }
 import ./crates
 import ./palette { ink, lamp, paint, paper, surge }
 import ./sketch { Sketch, Stand, faded }
@@ -11,32 +11,28 @@ const cab = paint(0xd9e4e8)
 const chassis = paint(0x71828e)
 const handwriting = paint(0x5a6f8c)
 
-// How far through its journey a parcel is, from 0 to 1, at this phase of the day.
-fn progress_of(parcel: Parcel, pace: Int, phase: F32) -> F32 {
-  1 - mix(F32(parcel.steps_left), F32(max(parcel.steps_left - pace, 0)), phase) / lane.length
-}
-
 fn fade_at_gates(progress: F32) -> F32 { smoothstep(0, 0.07, min(progress, 1 - progress)) }
 
-pub fn add_traffic(edit sketch: Sketch, course: Course, road: Road, usual: Int, phase: F32) {
-  for slip in road.slips.parcels {
-    if slip.crates == 0 { continue }
-    add_slip(
-      edit sketch,
-      course,
-      slip.crates,
-      usual,
-      progress_of(slip, road.grade.slip_pace(), phase),
-    )
+pub fn add_traffic(
+  edit sketch: Sketch,
+  course: Course,
+  grade: Grade,
+  traffic: Traffic,
+  usual: Int,
+) {
+  for slip in traffic.slips {
+    if slip.crates > 0 {
+      add_slip(edit sketch, course, slip.crates, usual, 1 - slip.ahead)
+    }
   }
 
-  for load in road.trucks.parcels {
-    progress = progress_of(load, road.grade.crate_pace(), phase)
+  for load in traffic.trucks {
+    progress = 1 - load.ahead
 
     // A truck leans only partway into the bends, or a tall load would thrash about.
     across = (course.heading(1 - progress) + course.bearing() * 1.5).normalize_or_zero()
     stand = Stand { foot: course.at(1 - progress), across, opacity: fade_at_gates(progress) }
-    if road.grade == :line {
+    if grade == :line {
       add_smoke(edit sketch, course, load.crates, progress)
     } else {
       add_truck(edit sketch, stand, crates.stack_width(load.crates))

@@ -1,9 +1,10 @@
 import ../map/atlas { Atlas }
+import ../playback { Traveler }
 
-test "a slip for an order of none isn't drawn" {
-  var road = Road.steady(:highway, 20), before = Sketch {}, after = Sketch {}
-  add_traffic(edit before, Atlas {}.course(:corner_shop, 0), road, 20, 0.5)
-  road.post(0)
-  add_traffic(edit after, Atlas {}.course(:corner_shop, 0), road, 20, 0.5)
-  expect before.shapes.size > 0 and after == before
+test "a slip is drawn unless it's for an order of none" {
+  crates = Size(each(0, 1))
+  var sketch = Sketch {}
+  traffic = Traffic { slips: [Traveler { crates, ahead: 0.5 }], trucks: [] }
+  add_traffic(edit sketch, Atlas {}.course(:corner_shop, 0), :highway, traffic, 20)
+  expect sketch.shapes.is_empty() == (crates == 0)
 }
