@@ -163,6 +163,12 @@ test "a highway's traffic stays as far along when it becomes a track, and goes o
   expect shows_near(tab, track.at(0.9) + beside_road, paper)
   expect shows_near(tab, track.at(0.41) + on_truck, wood)
   expect not shows_near(tab, track.at(0.81) + beside_road, paper)
+
+  // Starting over forgets all that. An eighth of a day later, the first slip is at 2.13 of 3 days.
+  tab.click("Start over")
+  skip(tab, 100ms)
+  expect shows_near(tab, track.at(2.13 / 3) + beside_road, paper)
+  expect not shows_near(tab, track.at(0.91) + beside_road, paper)
 }
 
 test "the wheel zooms in on what's under the pointer, by up to five times" {

@@ -1,7 +1,10 @@
 // A world and its picture. Time is in sixtieths of a day.
 data Show { economy: Economy, playback: Playback, time: Int = 0 }
 
-fn opening_show() -> Show { Show { economy: Economy.opening(), playback: Playback() } }
+fn opening_show() -> Show {
+  economy = Economy.opening()
+  Show { playback: Playback(economy.chain), economy }
+}
 
 // Something that's drawn, with the days that the rules give it until it arrives.
 data Sighting { ahead: F32, days_left: F32 }
@@ -10,7 +13,7 @@ data Sighting { ahead: F32, days_left: F32 }
 fn Show.lanes(self) -> List<List<Sighting>> {
   var lanes = List<List<Sighting>>()
   for buyer in Place.all {
-    (road, traffic) = (@economy.chain.at(buyer).road, @playback.traffic_to(buyer, @economy.chain))
+    (road, traffic) = (@economy.chain.at(buyer).road, @playback.traffic_to(buyer))
     lanes.push(sightings(traffic.slips, road.slips, road.grade.slip_pace(), @playback.phase))
     lanes.push(sightings(traffic.trucks, road.trucks, road.grade.crate_pace(), @playback.phase))
   }
@@ -45,7 +48,7 @@ fn expect_went_on(before: Sighting, after: Sighting) {
 
 fn Show.glide_to(edit self, phase: F32) {
   before = @lanes()
-  @playback.glide_to(phase)
+  @playback.glide_to(phase, @economy.chain)
   for way, seen in @lanes() {
     for k, sighting in seen {
       expect_went_on(before[way][k], sighting)
@@ -77,7 +80,7 @@ test "the South Warehouse's slip and trucks go on from where they were when its 
   var show = opening_show()
   for _ in 0..2 { show.rebuild_road(:south_warehouse) }
   show.play(20 * 60 + 54)
-  traffic = show.playback.traffic_to(:south_warehouse, show.economy.chain)
+  traffic = show.playback.traffic_to(:south_warehouse)
   expect traffic.slips.size == 1 and traffic.slips[0].crates > 0 and traffic.trucks.size == 2
   show.rebuild_road(:south_warehouse)
   for _ in 0..4 * 60 { show.play(1) }

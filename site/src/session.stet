@@ -17,7 +17,7 @@ const days_to_watch = 36
 pub var economy = Economy.opening()
 pub var speed = Speed.normal
 pub var is_paused = false
-pub var playback = Playback()
+pub var playback = Playback(@economy.chain)
 
 pub fn pass_time(seconds: F32) {
   if @is_paused { return }
@@ -30,7 +30,7 @@ pub fn pass_time(seconds: F32) {
     }
   }
 
-  @playback.glide_to(phase)
+  @playback.glide_to(phase, @economy.chain)
 }
 
 pub fn start_rush(shop: Place) {
@@ -74,6 +74,6 @@ pub fn start_over() {
   has_surprises = @economy.has_surprises
   @economy = Economy.opening()
   @economy.has_surprises = has_surprises
-  @playback = Playback()
+  @playback = Playback(@economy.chain)
   lessons.start_over()
 }

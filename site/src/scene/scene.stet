@@ -120,8 +120,7 @@ fn Scene.figures(self, now: Instant, rings: Rings) -> Sketch {
   }
 
   for place in Place.all {
-    (grade, moving) =
-      (now.economy.chain.at(place).road.grade, now.playback.traffic_to(place, now.economy.chain))
+    (grade, moving) = (now.economy.chain.at(place).road.grade, now.playback.traffic_to(place))
     traffic.add_traffic(edit figures, @course(place), grade, moving, place.usual_trade())
     if place.tier == :factory { buildings.add_works(edit figures, @atlas.works(place)) }
     if place.tier == :shop { @add_public(edit figures, now, place) }
