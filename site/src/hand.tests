@@ -1,6 +1,6 @@
 import shading { Vec2, vec2 }
-import test_tabs { BrowserTab, css }
-import ./looking { open_undrawn }
+import test_tabs { BrowserTab, css, role }
+import ./looking { open_undrawn, point_at_pixel, scale_on_page }
 import ./map/lens { Lens }
 import ./rules/network { Place }
 
@@ -26,6 +26,20 @@ test "every part of every name plate stands for its own site" {
       expect tab.texts(css("aside h2")) == [Place.all[k].title]
     }
   }
+}
+
+test "making the window a little lower keeps the zoom, and what's in the middle" {
+  set_time_limit(8m)
+  tab = open_undrawn(Lens { window: vec2(1440, 900) })
+  for _ in 0..2 { tab.scroll_by(css("canvas"), 0.0, -240.0) }
+  tab.press_in(role(:button, "Pause"), "up")
+
+  // The map is 830 high. Its view is from 66 to 694 pixels down, and then from 66 to 678.
+  (zoom, middle) = (scale_on_page(tab) * 830 / 628, point_at_pixel(tab, vec2(720, 380)))
+  expect zoom > 1.3 and middle.y < 400
+  tab.resize(1440, 880)
+  expect (scale_on_page(tab) * 830 / 612).is_near(zoom, 0.001)
+  expect (point_at_pixel(tab, vec2(720, 372)) - middle).length() < 0.5
 }
 
 const phone = Lens { window: vec2(390, 760) }

@@ -3,6 +3,7 @@ import shading { Vec2, vec2 }
 import test_tabs { BrowserTab, TestColor, css, open_blank_tab, wait }
 import ./map/atlas { Atlas }
 import ./map/lens { Lens }
+import ./rules/network { Place }
 
 pub const desk = Lens { window: vec2(1200, 780) }
 pub const wide_map = Atlas {}
@@ -60,6 +61,23 @@ pub fn is_blue(color: TestColor) -> Bool { color.b > 150 and color.b > color.r *
 
 pub fn is_straw(color: TestColor) -> Bool {
   color.r > 100 and color.r > color.b and (color.r - color.g).abs() < 35
+}
+
+// The page's pixels for each unit of the wide map, going by its name plates.
+pub fn scale_on_page(tab: BrowserTab) -> F32 {
+  (first, last) = (foot_on_page(tab, :corner_shop), foot_on_page(tab, :south_factory))
+  (last - first).length() / (wide_map.foot(:south_factory) - wide_map.foot(:corner_shop)).length()
+}
+
+// The point of the wide map that the page has at this pixel.
+pub fn point_at_pixel(tab: BrowserTab, pixel: Vec2) -> Vec2 {
+  wide_map.foot(:corner_shop) + (pixel - foot_on_page(tab, :corner_shop)) / scale_on_page(tab)
+}
+
+// This is how labels.css hangs a plate in a large window.
+fn foot_on_page(tab: BrowserTab, place: Place) -> Vec2 {
+  plate = tab.bounding_box(css("#plate-{place.name}"))
+  vec2(F32(plate.x + plate.width * 0.5), F32(plate.y + plate.height * 0.45))
 }
 
 pub fn point_on_map(tab: BrowserTab, point: Vec2) {
