@@ -33,7 +33,7 @@ pub live has_left_card = @uses_finger and @pointers.count() == 0
 task follow_window {
   loop {
     (width, height) = Window.size()
-    @lens = Lens { window: vec2(F32(max(width, 1)), F32(max(height, 1))) }
+    @lens.resize(vec2(F32(max(width, 1)), F32(max(height, 1))))
     await Window.wait_for(["resize"])
   }
 }

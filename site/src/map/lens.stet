@@ -56,6 +56,8 @@ pub fn Lens.center_on(edit self, point: Vec2) {
   @follow(middle, middle - @to_pixel(point), 1)
 }
 
+pub fn Lens.resize(edit self, window: Vec2) { self = Lens { window } }
+
 pub fn Lens.to_pixel(self, point: Vec2) -> Vec2 { @origin() + point * @scale() }
 pub fn Lens.to_map(self, pixel: Vec2) -> Vec2 { (pixel - @origin()) / @scale() }
 
@@ -89,19 +91,46 @@ test "on a phone that's on its side, the map can't be dragged out of sight" {
 
 data Gesture { x: u8, y: u8, dx: i16, dy: i16, percent: u16 }
 
+fn Lens.follow_gesture(edit self, gesture: Gesture) {
+  pixel = @window * vec2(F32(gesture.x), F32(gesture.y)) / 255
+  @follow(pixel, vec2(F32(gesture.dx), F32(gesture.dy)), F32(gesture.percent) / 100)
+}
+
+fn window_of(width: u16, height: u16) -> Vec2 {
+  vec2(F32(width % 4000 + 1), F32(height % 4000 + 1))
+}
+
 test "whatever the window and the gestures, some of the map is where its middle was" (
   width: u16,
   height: u16,
   gestures: List<Gesture>,
 ) {
-  var lens = Lens { window: vec2(F32(width % 4000 + 1), F32(height % 4000 + 1)) }
+  var lens = Lens { window: window_of(width, height) }
   size = lens.atlas().size()
   middle = lens.to_pixel(size / 2)
   for gesture in gestures {
-    pixel = lens.window * vec2(F32(gesture.x), F32(gesture.y)) / 255
-    lens.follow(pixel, vec2(F32(gesture.dx), F32(gesture.dy)), F32(gesture.percent) / 100)
+    lens.follow_gesture(gesture)
     seen = lens.to_map(middle)
     expect 0 <= seen.x <= size.x and 0 <= seen.y <= size.y
+  }
+}
+
+// The point of the wide map that's where the middle of the whole map would be.
+fn Lens.subject(self) -> Vec2 {
+  @atlas().orient(@to_map(Lens { window: @window }.to_pixel(@atlas().size() / 2)))
+}
+
+test "whatever the gestures, a window of any new size keeps the zoom and what's in the middle" (
+  moves: List<(Gesture, u16, u16)>,
+) {
+  var lens = Lens {}
+  for (gesture, width, height) in moves {
+    lens.follow_gesture(gesture)
+    (zoom, subject) = (lens.zoom, lens.subject())
+    lens.resize(window_of(width, height))
+    expect (lens.window, lens.zoom) == (window_of(width, height), zoom)
+    expect (lens.subject() - subject).length() < 0.05
+    expect zoom > 1 or lens == Lens { window: lens.window }
   }
 }
 
