@@ -50,13 +50,20 @@ pub fn Lens.follow(edit self, pixel: Vec2, moved: Vec2, growth: F32) {
   @pan = (@pan + pixel - @to_pixel(held)).max(slack * -1).min(slack)
 }
 
-// Brings a point as near to the middle of the room as the map can be dragged.
+// The pixel in the middle of the room.
+fn Lens.middle(self) -> Vec2 { vec2(0, @map_top()) + @room() / 2 }
+
+// Brings a point as near to the middle as the map can be dragged.
 pub fn Lens.center_on(edit self, point: Vec2) {
-  middle = vec2(0, @map_top()) + @room() / 2
-  @follow(middle, middle - @to_pixel(point), 1)
+  @follow(@middle(), @middle() - @to_pixel(point), 1)
 }
 
-pub fn Lens.resize(edit self, window: Vec2) { self = Lens { window } }
+// Keeps the zoom and what's in the middle, even if the map turns between wide and tall.
+pub fn Lens.resize(edit self, window: Vec2) {
+  held = @atlas().orient(@to_map(@middle()))
+  @window = window
+  @center_on(@atlas().orient(held))
+}
 
 pub fn Lens.to_pixel(self, point: Vec2) -> Vec2 { @origin() + point * @scale() }
 pub fn Lens.to_map(self, pixel: Vec2) -> Vec2 { (pixel - @origin()) / @scale() }
