@@ -1,6 +1,9 @@
-import shading { Vec2 }
+import shading { Vec2, vec2 }
 import test_tabs { BrowserTab, css, role, wait }
-import ./looking { click_on_map, desk, open_undrawn, point_on_map, wide_map }
+import ./looking {
+  click_on_map, desk, open_undrawn, point_at_pixel, point_on_map, scale_on_page, wide_map,
+}
+import ./map/lens { Lens }
 
 with test_tabs
 
@@ -145,6 +148,21 @@ test "the keyboard can zoom and move the map, and Tab keeps its site in sight" {
   expect tab.bounding_box(plate(:south_factory)).x > before.x + 50.0
   tab.press("0")
   expect tab.bounding_boxes(css(".labels button")) == at_first
+}
+
+test "the keyboard zooms in on the North Warehouse's building, which stays there in a lower window" {
+  set_time_limit(8m)
+  tab = open_undrawn(Lens { window: vec2(1440, 900) })
+  building = wide_map.center(:north_warehouse)
+  tab.focus(plate(:north_warehouse))
+  for _ in 0..5 { tab.press("+") }
+
+  // The map is 830 high. Its view is from 66 to 694 pixels down, and then from 66 to 678.
+  zoom = scale_on_page(tab) * 830 / 628
+  expect (point_at_pixel(tab, vec2(720, 380)) - building).length() < 0.5
+  tab.resize(1440, 880)
+  expect (point_at_pixel(tab, vec2(720, 372)) - building).length() < 0.5
+  expect (scale_on_page(tab) * 830 / 612).is_near(zoom, 0.001)
 }
 
 test "the help says all that the charts' tooltips do" {
