@@ -165,6 +165,30 @@ test "the keyboard zooms in on the North Warehouse's building, which stays there
   expect (scale_on_page(tab) * 830 / 612).is_near(zoom, 0.001)
 }
 
+test "however the keyboard comes to a site, it's as near to the middle as the map can be dragged" {
+  set_time_limit(8m)
+  tab = open_undrawn(Lens { window: vec2(1440, 900) })
+  tab.focus(plate(:corner_shop))
+  for place in Place.all {
+    expect_in_middle(tab, place)
+
+    // Each site is left a little more zoomed in than the last, until that's at its limit.
+    for keys in [["+", "+"], ["left", "-"], ["down", "c"]] {
+      for key in keys { tab.press(key) }
+      expect_in_middle(tab, place)
+    }
+
+    tab.press("tab")
+  }
+}
+
+// The map can be dragged only as far as it has grown.
+fn expect_in_middle(tab: BrowserTab, place: Place) {
+  margin = wide_map.size() / 2 / (scale_on_page(tab) * 830 / 628)
+  nearest = wide_map.center(place).max(margin).min(wide_map.size() - margin)
+  expect (point_at_pixel(tab, vec2(720, 380)) - nearest).length() < 0.5
+}
+
 test "the help says all that the charts' tooltips do" {
   set_time_limit(8m)
   tab = open_undrawn()
