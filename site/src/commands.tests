@@ -138,8 +138,13 @@ test "the keyboard can zoom and move the map, and Tab keeps its site in sight" {
     box = tab.bounding_box(plate(place))
     expect card_title(tab) == place.title
     expect 0.0 < box.x and box.x + box.width < F64(desk.window.x)
-    expect F64(desk.header_height()) < box.y
-      and box.y + box.height < F64(desk.window.y - desk.charts_height())
+    (top, bottom) = (desk.header_height(), desk.window.y - desk.charts_height())
+    expect point_at_pixel(tab, vec2(0, top)).y
+      < wide_map.center(place).y
+      < point_at_pixel(tab, vec2(0, bottom)).y
+
+    // At this zoom, a larger site's rim is beyond the view, and its plate hangs there.
+    if place.tier is :shop | :depot { expect F64(top) < box.y and box.y + box.height < F64(bottom) }
     tab.press("tab")
   }
 

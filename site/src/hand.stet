@@ -147,7 +147,7 @@ pub fn steer(key: KeyEvent) {
 
 fn keep_choice_in_sight() {
   subject = @chosen else return
-  @lens.center_on(@lens.atlas().foot(subject.place()))
+  @lens.center_on(@lens.atlas().center(subject.place()))
 }
 
 pub fn tap(touched: Target) {
