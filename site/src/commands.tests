@@ -170,6 +170,17 @@ test "the keyboard zooms in on the North Warehouse's building, which stays there
   expect (scale_on_page(tab) * 830 / 612).is_near(zoom, 0.001)
 }
 
+test "the card of a site that's in the middle keeps to its side while the window is resized" {
+  set_time_limit(8m)
+  tab = open_undrawn(Lens { window: vec2(1440, 900) })
+  tab.focus(plate(:north_warehouse))
+  for _ in 0..5 { tab.press("+") }
+  for less in 0..20 {
+    tab.resize(1440 - less, 900 - less)
+    expect tab.bounding_box(css("aside")).x > 720.0
+  }
+}
+
 test "however the keyboard comes to a site, it's as near to the middle as the map can be dragged" {
   set_time_limit(8m)
   tab = open_undrawn(Lens { window: vec2(1440, 900) })
@@ -192,6 +203,9 @@ fn expect_in_middle(tab: BrowserTab, place: Place) {
   margin = wide_map.size() / 2 / (scale_on_page(tab) * 830 / 628)
   nearest = wide_map.center(place).max(margin).min(wide_map.size() - margin)
   expect (point_at_pixel(tab, vec2(720, 380)) - nearest).length() < 0.5
+
+  // Its card is on the right, unless the site had to stop to the right of the middle.
+  expect (tab.bounding_box(css("aside")).x < 720.0) == (wide_map.center(place).x > nearest.x)
 }
 
 test "the help says all that the charts' tooltips do" {
