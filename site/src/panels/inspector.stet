@@ -10,8 +10,8 @@ pub view Inspector() {
   place = target.place()
   center = hand.lens.to_pixel(hand.lens.atlas().center(place)) / hand.lens.window
 
-  // The card keeps to the corner that's farthest from its subject. The keyboard puts a site right in
-  // the middle, so the card changes sides a little past that, where rounding can't make it hop.
+  // The card keeps to the corner that's farthest from its subject. The keyboard puts a site right
+  // in the middle, so the card changes sides a little past that, where rounding can't make it hop.
   <aside
     aria-label="Details"
     class.left={center.x > 0.501}
