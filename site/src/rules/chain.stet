@@ -1,5 +1,6 @@
 // The whole supply chain, and what happens in a day.
 import ./debts { customers_at, handed_over, loaded, orders_due_at, part_of, stays_owed }
+import ./habits { Choice }
 import ./knowledge { knowledge_at, word_from }
 import ./lane { Crates }
 import ./network { Place, supplier_of }
@@ -59,6 +60,11 @@ pub fn Chain.set_wire(edit self, buyer: Place, is_wired: Bool) {
   @sites[Int(buyer)].is_wired = is_wired
 }
 
+pub fn Chain.choose_habit(edit self, place: Place, choice: Choice) {
+  edit site = @sites[Int(place)]
+  site.habits = site.habits.after(choice)
+}
+
 // `demand` has what the public asks for at each place, and only the shops' entries are read.
 pub fn Chain.pass_day(edit self, demand: [Crates]) {
   require demand.size == Place.all.size
@@ -100,7 +106,7 @@ pub fn Chain.pass_day(edit self, demand: [Crates]) {
   // Each site's forecast, books and order come from what has reached it, and from nothing else.
   claim every place: Place {
     known = knowledge_at(place, old self, demand)
-    @at(place).office == known.books().after_ordering(known.news())
+    @at(place).office == known.books().after_ordering(known.news(), known.habits)
   }
 
   // The order allows for the site's real stock and debts, and for all that it has already ordered.
@@ -116,8 +122,9 @@ pub fn Chain.pass_day(edit self, demand: [Crates]) {
     @at(place).road.is_a_day_on_from(old @at(place).road, @at(place).office.plan.order())
   }
 
-  // No wire goes up or comes down by itself.
+  // No wire goes up or comes down by itself, and no habit changes.
   claim every place: Place { @at(place).is_wired == old @at(place).is_wired }
+  claim every place: Place { @at(place).habits == old @at(place).habits }
 
   // Each till records its own customers.
   claim every place: Place { @at(place).till.today == customers_at(place, demand) }
@@ -384,8 +391,8 @@ spec fn look_alike_to_supplier(a: Site, b: Site) -> Bool {
     and (not a.is_wired or a.office.heard == b.office.heard)
 }
 
-// Two chains may differ in everything else, such as slips still in the post or sales at a shop with
-// no wire, and a place gets the same news in both.
+// Two chains may differ in everything else, such as slips still in the post, habits or sales at a
+// shop with no wire, and a place gets the same news in both.
 pub proof fn news_is_only_what_has_arrived(a: Chain, b: Chain, place: Place) {
   require a.at(place).till == b.at(place).till and a.at(place).road.grade == b.at(place).road.grade
   require every buyer in place.buyers() { look_alike_to_supplier(a.at(buyer), b.at(buyer)) }

@@ -1,3 +1,5 @@
+import ./habits { Cover, Pace }
+
 const upstream: List<Place> = [:corner_shop, :hill_depot, :north_warehouse, :north_factory]
 
 fn demand_with(extra: Crates, at: Place = :corner_shop) -> List<Crates> {
@@ -287,7 +289,77 @@ test "a depot that runs out shares what it has, and owes the rest" {
   expect (chain.at(:hill_depot).office.stock, chain.owed_by(:hill_depot)) == (0, 60)
 }
 
-type Meddling = rush(Place, u8) | rebuild(Place) | wire(Place, Bool) | closed_day
+fn with_habit(take chain: Chain, choice: Choice) -> Chain {
+  chain.choose_habit(:corner_shop, choice)
+  chain
+}
+
+test "a shop's pace sets how hard it orders in a rush" {
+  orders = Pace.all.map(pace => orders_in_rush(with_habit(Chain(), :pace(pace)), :corner_shop))
+  expect orders.map(daily => (daily[0], daily[1], daily[2]))
+    == [(43, 49, 47), (29, 34, 37), (23, 26, 28)]
+}
+
+test "a new pace counts from the next order, and leaves the last one as it was placed" {
+  var chain = Chain()
+  chain.pass_day(demand_with(10))
+  chain.choose_habit(:corner_shop, :pace(:patient))
+  placed = chain.at(:corner_shop).office.plan
+  expect (placed.order(), placed.pace) == (29, :usual)
+  chain.pass_day(demand_with(10))
+  next = chain.at(:corner_shop).office.plan
+  expect (next.order(), next.pace) == (27, :patient)
+}
+
+// What the Corner Shop wants on each of the coming days, with no rush.
+fn wants(edit chain: Chain, days: Size) -> List<Int> {
+  var wanted = List<Int>()
+  for _ in 0..days {
+    chain.pass_day(demand_with(0))
+    wanted.push(chain.at(:corner_shop).office.plan.wanted)
+  }
+
+  wanted
+}
+
+test "the cover that a site aims for moves 0.1 of a day at a time, from wherever it stands" {
+  var chain = with_habit(Chain(), :cover(:five_days))
+  expect wants(edit chain, 5) == [182, 184, 186, 188, 190]
+  chain.choose_habit(:corner_shop, :cover(:one_day))
+  expect wants(edit chain, 24) == List.filled_by(24, k => 188 - 2 * k)
+  expect wants(edit chain, 50) == [140; 50]
+}
+
+test "cover and trust in a road move at the same time" {
+  var chain = with_roadworks(with_habit(Chain(), :cover(:five_days)), 2, buyers: [:corner_shop])
+  expect wants(edit chain, 20) == [180; 20]
+  expect wants(edit chain, 19) == List.filled_by(19, k => 178 - 2 * k)
+  expect wants(edit chain, 50) == [140; 50]
+}
+
+test "a depot learns of its shop's new habit only when a different slip arrives" {
+  var plain = Chain()
+  plain.set_wire(:corner_shop, each(false, true))
+
+  // A tenth of a day's cover is lost in the rounding of the first order.
+  (choice, first_day) =
+    each((Choice.pace(:hasty), 0), (:pace(:patient), 0), (:cover(:five_days), 1))
+  var changed = with_habit(plain, choice)
+  for day in 0..=first_day + 3 {
+    plain.pass_day(demand_with(10))
+    changed.pass_day(demand_with(10))
+    orders = [plain, changed].map(chain => chain.at(:corner_shop).office.plan.order())
+    expect (orders[0] == orders[1]) == (day < first_day)
+    expect (changed.at(:hill_depot).office == plain.at(:hill_depot).office) == (day < first_day + 3)
+  }
+}
+
+type Meddling =
+  | rush(Place, u8)
+  | rebuild(Place)
+  | wire(Place, Bool)
+  | habit(Place, Choice)
+  | closed_day
 
 test "whatever is done, no crate sits beside a debt, and every debt is paid in the end" (
   meddlings: List<Meddling>,
@@ -299,6 +371,7 @@ test "whatever is done, no crate sits beside a debt, and every debt is paid in t
       :rush(place, extra) => demand = demand_with(extra, at: place)
       :rebuild(place) => chain.rebuild_road(place)
       :wire(place, is_wired) => chain.set_wire(place, is_wired)
+      :habit(place, choice) => chain.choose_habit(place, choice)
       :closed_day => demand.fill(0)
     }
 

@@ -2,6 +2,7 @@
 import ./chain { Chain }
 import ./customers { Customers }
 import ./debts { handed_over, orders_due_at }
+import ./habits { Choice, first_habits }
 import ./history { History }
 import ./network { Place }
 import ./ripple { Ripple }
@@ -14,8 +15,8 @@ const surprised_shops: List<Place> = [
   :elm_grocer, :last_stop, :hill_stores, :quay_market, :ferry_kiosk, :fen_grocer,
 ]
 
-// `untouched` has the same customers as `chain`, but never gets a wire or a better road. It shows
-// what those are worth. `ripple` follows the latest rush.
+// `untouched` has the same customers as `chain`, but never gets a wire, a better road or a new
+// habit. It shows what those are worth. `ripple` follows the latest rush.
 pub type Economy {
   pub readonly chain: Chain = Chain(),
   untouched: Chain = Chain(),
@@ -34,13 +35,15 @@ pub type Economy {
     site = @untouched.at(place)
     not site.is_wired and site.road.grade == if place.tier == :factory { :line } else { :track }
   }
+  claim every place: Place { @untouched.at(place).habits == first_habits }
   // A factory has no supplier to be wired to, and its production line can't be shortened.
   claim every place: Place {
     if place.tier == :factory {
       not @chain.at(place).is_wired and @chain.at(place).road.grade == :line
     }
   }
-  // A rush, a wire or roadworks tell no site anything, and move no crate, until a day passes.
+  // A rush, a wire, roadworks or a habit tell no site anything, and move no crate, until a day
+  // passes.
   claim every pub method except [pass_day] {
     every place: Place { @chain.at(place).has_stood_still_since(old @chain.at(place)) }
   }
@@ -113,3 +116,7 @@ pub fn Economy.string_wire(edit self, from: Place, to: Place) -> Bool {
 }
 
 pub fn Economy.cut_wire(edit self, buyer: Place) { @chain.set_wire(buyer, false) }
+
+pub fn Economy.choose_habit(edit self, place: Place, choice: Choice) {
+  @chain.choose_habit(place, choice)
+}

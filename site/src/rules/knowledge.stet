@@ -2,6 +2,7 @@
 // kept apart from `Chain.news_for` on purpose, so that one slip can't change both.
 import ./chain { Chain }
 import ./debts { customers_at, orders_due_at }
+import ./habits { Habits }
 import ./lane { Crates }
 import ./network { Place }
 import ./office { News, Office }
@@ -17,6 +18,7 @@ pub spec data Knowledge {
   asked: Int,
   heard: Int,
   grade: Grade,
+  habits: Habits,
 }
 
 // This has nothing from further along a road than a day's journey, and nothing from inside another
@@ -31,6 +33,7 @@ pub spec fn knowledge_at(place: Place, last_night: Chain, demand: [Crates]) -> K
     asked: customers_at(place, demand) + orders_due_at(place, last_night),
     heard: customers_at(place, demand) + place.buyers().sum(buyer => word_from(buyer, last_night)),
     grade: last_night.at(place).road.grade,
+    habits: last_night.at(place).habits,
   }
 }
 

@@ -1,6 +1,7 @@
 // A slow, plain chain, written from README.md. It shares no arithmetic with the real one, and has
 // no running totals: whatever it needs, it counts from the parcels and the debts.
 import ./chain { Chain }
+import ./habits { Choice }
 import ./lane { Crates }
 import ./network { Place }
 
@@ -14,8 +15,8 @@ const usual_trades: List<Int> = [20, 20, 20, 20, 20, 20, 20, 20, 40, 40, 40, 40,
 // `gone` is in sixtieths of the road, and `sent_on` is the day on which it set out.
 data Traveler { crates: Int, gone: Int, sent_on: Int }
 
-// `forecast` and `trusted_trip` are in hundredths, and `owed` is what its supplier owes it.
-// `opened` has every slip of its own that has reached its supplier.
+// `forecast`, `trusted_trip` and both covers are in hundredths, and `owed` is what its supplier
+// owes it. `opened` has every slip of its own that has reached its supplier.
 data PlainSite {
   stock: Int,
   forecast: Int,
@@ -30,6 +31,10 @@ data PlainSite {
   waiting: Int = 0,
   order: Int = 0,
   is_wired: Bool = false,
+  forecast_parts: Int = 5,
+  gap_parts: Int = 4,
+  chosen_cover: Int = 300,
+  aimed_cover: Int = 300,
 }
 
 data PlainChain { sites: List<PlainSite>, made: Int, sold: Int = 0, day: Int = 0 }
@@ -80,6 +85,18 @@ fn PlainChain.rebuild_road(edit self, at: Int) {
   edit site = @sites[at]
   site.slip_days = if site.slip_days == 1 { 3 } else { site.slip_days - 1 }
   site.crate_days = site.slip_days + 1
+}
+
+fn PlainChain.choose_habit(edit self, at: Int, choice: Choice) {
+  edit site = @sites[at]
+  match choice {
+    :pace(:hasty) => (site.forecast_parts, site.gap_parts) = (3, 2)
+    :pace(:usual) => (site.forecast_parts, site.gap_parts) = (5, 4)
+    :pace(:patient) => (site.forecast_parts, site.gap_parts) = (10, 8)
+    :cover(:one_day) => site.chosen_cover = 100
+    :cover(:three_days) => site.chosen_cover = 300
+    :cover(:five_days) => site.chosen_cover = 500
+  }
 }
 
 fn PlainChain.pass_day(edit self, demand: [Crates]) {
@@ -141,21 +158,30 @@ fn PlainChain.order(edit self, at: Int, heard: Int) {
   debt = @debt(at)
   edit site = @sites[at]
   site.heard = heard
-  site.forecast += (100 * heard - site.forecast) / 5
+  site.forecast += (100 * heard - site.forecast) / site.forecast_parts
   trip = 100 * (site.slip_days + site.crate_days)
   if site.trusted_trip > trip { site.trusted_trip -= 10 }
   if site.trusted_trip < trip { site.trusted_trip += 10 }
+  if site.aimed_cover > site.chosen_cover { site.aimed_cover -= 10 }
+  if site.aimed_cover < site.chosen_cover { site.aimed_cover += 10 }
 
   // The pipeline is the round trip, less the day that today's order covers.
-  wanted = (site.forecast * (site.trusted_trip - 100 + 300) + 5_000) / 10_000
+  wanted = (site.forecast * (site.trusted_trip - 100 + site.aimed_cover) + 5_000) / 10_000
   counted_on = site.stock + total(site.slips) + site.owed + total(site.trucks) - debt
-  site.order = max((site.forecast + 50) / 100 + (wanted - counted_on) / 4, 0)
+  site.order = max((site.forecast + 50) / 100 + (wanted - counted_on) / site.gap_parts, 0)
   site.slips.push(Traveler { crates: site.order, gone: 0, sent_on: @day })
 }
 
-// Some roadworks and wiring, and then a few days on which each shop has its own number of
+// Some roadworks, habits and wiring, and then a few days on which each shop has its own number of
 // customers.
-data Spell { rebuilt: List<Place>, wired: [Bool; 14], customers: [u8; 8], days: Days }
+data Spell {
+  rebuilt: List<Place>,
+  chosen: List<(Place, Choice)> = [],
+  wired: [Bool; 14],
+  customers: [u8; 8],
+  days: Days,
+}
+
 type Days = Int where 1 <= it <= 12
 type Spells = List<Spell> where it.size <= 10
 
@@ -165,6 +191,11 @@ fn compare(spells: [Spell]) {
     for place in spell.rebuilt {
       chain.rebuild_road(place)
       plain.rebuild_road(Int(place))
+    }
+
+    for (place, choice) in spell.chosen {
+      chain.choose_habit(place, choice)
+      plain.choose_habit(Int(place), choice)
     }
 
     for at, is_wired in spell.wired {
@@ -200,11 +231,16 @@ test "the chain agrees with a plain model, whatever is done to it" (spells: Spel
 
 // Generated spells are too short and busy for a glut to clear, or for a road to be trusted.
 test "the chain agrees with a plain model through a long calm after each upheaval" {
+  choices: List<Choice> =
+    each([], [:pace(:hasty), :cover(:one_day), :pace(:patient), :cover(:five_days), :pace(:usual)])
   var spells = List<Spell>(), wired = [false; 14]
   for upheaval in 0..3 {
     for at in 0..14 { wired[at] = at % 3 == upheaval }
     spells.push(Spell {
       rebuilt: Place.all,
+      chosen: Place.all.filter_map(
+        place => choices.get((Int(place) + upheaval) % 5).map(choice => (place, choice))
+      ),
       wired,
       customers: [50, 20, 0, 31, 19, 20, 40, 90],
       days: 10,

@@ -1,5 +1,5 @@
 // Who supplies whom. There are two firms of the same shape, so that one can be the other's control.
-import ./office
+import ./habits { first_habits }
 
 pub table Tier | plural: Str  | shops_served: Size {
   shop         | "Shops"      | 1
@@ -43,7 +43,7 @@ pub table supplier_of(place: Place) -> Place? {
 pub const usual_sales = 20
 
 pub fn Place.usual_trade(self) -> Size { @tier.shops_served * usual_sales }
-pub fn Place.usual_stock(self) -> Size { @usual_trade() * office.cover_days }
+pub fn Place.usual_stock(self) -> Size { @usual_trade() * first_habits.cover.days }
 
 pub fn Place.buyers(self) -> List<Place> {
   claim every buyer: Place { result.has(buyer) == (supplier_of(buyer) == self) }

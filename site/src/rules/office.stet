@@ -1,19 +1,14 @@
 // How a site decides what to order. This module can't see the roads or any other site, so all that
-// an office knows is its own books and the day's `News`.
+// an office knows is its own books, its own habits and the day's `News`.
+import ./habits { Habits, Pace, first_habits }
 import ./lane { Crates }
-
-// A forecast moves a fifth of the way toward each day's demand.
-const memory_days = 5
-
-// A site likes to have this many days of demand on its shelves.
-pub const cover_days = 3
-
-// Each day's order makes up a quarter of any shortfall.
-pub const catch_up_days = 4
 
 // A site comes to trust a rebuilt road slowly, by this many hundredths of a day each day, so that
 // it doesn't cut its pipeline all at once, on top of the jolt that the roadworks give.
 const trust_per_day = 10
+
+// The cover that it aims for moves as slowly toward the one that's chosen.
+const cover_per_day = 10
 
 type Hundredths = Int where it >= 0
 
@@ -21,13 +16,31 @@ type Hundredths = Int where it >= 0
 // many days the road at its own gate takes, there and back.
 pub data News { demand: Crates, owes: Crates, round_trip: Size }
 
-// The figures behind one day's order. `wanted` is for the shelves and the pipeline together.
-pub data Plan { forecast: Crates, wanted: Crates, stock: Crates, on_order: Crates, owes: Crates }
+// The figures behind one day's order. `wanted` is for the shelves and the pipeline together, and
+// `pace` is the one at which it was placed, whatever has been chosen since.
+pub data Plan {
+  forecast: Crates,
+  wanted: Crates,
+  stock: Crates,
+  on_order: Crates,
+  owes: Crates,
+  pace: Pace,
+}
+
+// The claims take their figures from here and not from `Pace`, so that one slip can't change both.
+spec fn by_pace(pace: Pace, hasty: Int, usual: Int, patient: Int) -> Int {
+  match pace {
+    :hasty => hasty
+    :usual => usual
+    :patient => patient
+  }
+}
 
 pub fn Plan.shortfall(self) -> Int { @wanted + @owes - @stock - @on_order }
 
 pub fn Plan.order(self) -> Crates {
   spec counted_on = @stock + @on_order - @owes
+  spec parts = by_pace(@pace, 2, 4, 8)
 
   // A site that's short asks for a day's demand at least, and never overshoots what it wants.
   claim if counted_on <= @wanted { @forecast <= result <= @forecast + @wanted - counted_on }
@@ -35,28 +48,30 @@ pub fn Plan.order(self) -> Crates {
   // One that has enough coming adds nothing for its shelves, however bare they are.
   claim if counted_on >= @wanted { result <= @forecast }
 
-  // One that has four days too much stops ordering.
-  claim if counted_on >= @wanted + 4 * @forecast { result == 0 }
+  // One that has two, four or eight days too much, by its pace, stops ordering.
+  claim if counted_on >= @wanted + parts * @forecast { result == 0 }
 
-  // It's the forecast plus a quarter of the gap, to within a crate, unless that's less than none.
-  claim (4 * result - max(4 * @forecast + @wanted - counted_on, 0)).abs() < 4
+  // It's the forecast plus a half, a quarter or an eighth of the gap, to within a crate, unless
+  // that's less than none.
+  claim (parts * result - max(parts * @forecast + @wanted - counted_on, 0)).abs() < parts
 
-  max(@forecast + @shortfall() / catch_up_days, 0)
+  max(@forecast + @shortfall() / @pace.catch_up_days, 0)
 }
 
 pub proof fn a_crate_on_order_counts_as_one_in_stock(waiting: Plan, stocked: Plan) {
-  require (waiting.forecast, waiting.wanted, waiting.owes)
-    == (stocked.forecast, stocked.wanted, stocked.owes)
+  require (waiting.forecast, waiting.wanted, waiting.owes, waiting.pace)
+    == (stocked.forecast, stocked.wanted, stocked.owes, stocked.pace)
   require waiting.stock + waiting.on_order == stocked.stock + stocked.on_order
   claim waiting.order() == stocked.order()
 }
 
-// `heard` and `plan` are from the last time that it ordered.
+// `heard`, `plan` and `aimed_cover` are from the last time that it ordered.
 pub type Office {
   pub readonly stock: Crates,
   pub readonly on_order: Crates,
   pub readonly heard: Crates,
   pub readonly plan: Plan,
+  pub readonly aimed_cover: Hundredths,
   forecast: Hundredths,
   trusted_trip: Hundredths,
 }
@@ -65,15 +80,16 @@ pub type Office {
 pub fn Office.steady(daily: Crates, round_trip: Size, on_order: Crates) -> Office {
   claim result.on_order == on_order
 
-  (forecast, trusted_trip, stock) = (daily * 100, round_trip * 100, daily * cover_days)
-  wanted = wanted_for(forecast, trusted_trip)
-  plan = Plan { forecast: daily, wanted, stock, on_order: on_order - daily, owes: 0 }
-  Office { stock, on_order, heard: daily, plan, forecast, trusted_trip }
+  Habits { pace, cover } = first_habits
+  (forecast, trusted_trip, aimed_cover) = (daily * 100, round_trip * 100, cover.days * 100)
+  (stock, wanted) = (daily * cover.days, wanted_for(forecast, trusted_trip, aimed_cover))
+  plan = Plan { forecast: daily, wanted, stock, on_order: on_order - daily, owes: 0, pace }
+  Office { stock, on_order, heard: daily, plan, aimed_cover, forecast, trusted_trip }
 }
 
 // Today's order covers one day of the round trip, so that day is left out here.
-fn wanted_for(forecast: Hundredths, trip: Hundredths) -> Crates {
-  (forecast * (trip + (cover_days - 1) * 100) + 5_000) / 10_000
+fn wanted_for(forecast: Hundredths, trip: Hundredths, cover: Hundredths) -> Crates {
+  (forecast * (trip + cover - 100) + 5_000) / 10_000
 }
 
 // The same office after crates have come and gone, but no news has.
@@ -95,16 +111,18 @@ pub fn Office.release(edit self, crates: Crates) {
 }
 
 // Forecasts from the news, and returns today's order.
-pub fn Office.place_order(edit self, news: News) -> Crates {
-  claim result == @plan.order()
+pub fn Office.place_order(edit self, news: News, habits: Habits) -> Crates {
+  spec parts = by_pace(habits.pace, 3, 5, 10)
+  claim result == @plan.order() and @plan.pace == habits.pace
   claim (@plan.stock, @plan.on_order, @plan.owes) == (old @stock, old @on_order, news.owes)
   claim @on_order == old @on_order + result and @stock == old @stock
 
   // Its wire will carry the demand that it heard, and not its order.
   claim @heard == news.demand
 
-  // The forecast goes a fifth of the way toward that demand, to within a hundredth of a crate.
-  claim (5 * @forecast - (4 * old @forecast + 100 * news.demand)).abs() < 5
+  // The forecast goes a third, a fifth or a tenth of the way toward that demand, to within a
+  // hundredth of a crate.
+  claim (parts * (@forecast - old @forecast) - (100 * news.demand - old @forecast)).abs() < parts
 
   // Rounding never takes it away from the demand, or past it.
   claim min(old @forecast, 100 * news.demand) <= @forecast <= max(old @forecast, 100 * news.demand)
@@ -116,42 +134,48 @@ pub fn Office.place_order(edit self, news: News) -> Crates {
   claim @trusted_trip
     == (100 * news.round_trip).clamp(old @trusted_trip - 10, old @trusted_trip + 10)
 
-  // To the nearest crate, it wants its forecast for each day of that trip but today, and for three
-  // days more. So what it has, owes or has ordered makes no difference to what it wants.
-  claim (10_000 * @plan.wanted - @forecast * (@trusted_trip - 100 + 300)).abs() <= 5_000
+  // So does the cover that it aims for, toward the one that's chosen.
+  claim @aimed_cover
+    == (100 * habits.cover.days).clamp(old @aimed_cover - 10, old @aimed_cover + 10)
+
+  // To the nearest crate, it wants its forecast for each day of that trip but today, and of that
+  // cover. So what it has, owes or has ordered makes no difference to what it wants.
+  claim (10_000 * @plan.wanted - @forecast * (@trusted_trip - 100 + @aimed_cover)).abs() <= 5_000
 
   @heard = news.demand
-  @forecast += (news.demand * 100 - @forecast) / memory_days
+  @forecast += (news.demand * 100 - @forecast) / habits.pace.memory_days
   @trusted_trip += (news.round_trip * 100 - @trusted_trip).clamp(-trust_per_day, trust_per_day)
+  @aimed_cover += (habits.cover.days * 100 - @aimed_cover).clamp(-cover_per_day, cover_per_day)
   @plan = Plan {
     forecast: (@forecast + 50) / 100,
-    wanted: wanted_for(@forecast, @trusted_trip),
+    wanted: wanted_for(@forecast, @trusted_trip, @aimed_cover),
     stock: @stock,
     on_order: @on_order,
     owes: news.owes,
+    pace: habits.pace,
   }
 
   @on_order += @plan.order()
   @plan.order()
 }
 
-pub spec fn Office.after_ordering(self, news: News) -> Office {
+pub spec fn Office.after_ordering(self, news: News, habits: Habits) -> Office {
   opaque
 
   var office = self
-  _ = office.place_order(news)
+  _ = office.place_order(news, habits)
   office
 }
 
 // Late deliveries never make a site order the same crates again: however its crates are split
 // between its shelves and its road, it orders the same, and with more of them it orders no more.
-pub proof fn no_crate_is_ordered_twice(one: Office, other: Office, news: News) {
+pub proof fn no_crate_is_ordered_twice(one: Office, other: Office, news: News, habits: Habits) {
   require other == one.with_counts(other.stock, other.on_order)
   require one.stock + one.on_order <= other.stock + other.on_order
-  claim order_from(other, news) <= order_from(one, news)
+  claim order_from(other, news, habits) <= order_from(one, news, habits)
 }
 
-fn order_from(office: Office, news: News) -> Crates {
+fn order_from(office: Office, news: News, habits: Habits) -> Crates {
   var ordering = copy office
-  ordering.place_order(news)
+  ordering.place_order(news, habits)
 }

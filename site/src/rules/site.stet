@@ -1,4 +1,5 @@
 // One site, together with the road that supplies it.
+import ./habits { Habits, first_habits }
 import ./lane { Crates }
 import ./office { News, Office }
 import ./road { Grade, Road }
@@ -14,12 +15,14 @@ pub type Till {
   claim @asked == @sold + @waiting
   claim @today <= @asked
 
-// If it `is_wired`, a wire along its road tells its supplier of the demand that it hears.
+// If it `is_wired`, a wire along its road tells its supplier of the demand that it hears. Its
+// `habits` are those that its next order will follow.
 pub type Site {
   pub readonly office: Office,
   pub readonly road: Road,
   pub readonly till: Till = Till {},
   pub is_wired: Bool = false,
+  pub habits: Habits = first_habits,
 }
   // What the office counts as on order is exactly what's in the post, owed to it or on a truck.
   claim @office.on_order == @road.outstanding()
@@ -41,23 +44,24 @@ pub spec fn Site.has_taken_deliveries_since(self, before: Site) -> Bool {
     and @office.stock == before.office.stock + before.road.crates_due()
     and @office.on_order == before.office.on_order - before.road.crates_due()
     and @office == before.office.with_counts(@office.stock, @office.on_order)
-    and (@till, @is_wired) == (before.till, before.is_wired)
+    and (@till, @is_wired, @habits) == (before.till, before.is_wired, before.habits)
 }
 
 // Crates may have left its shelves or set out on its road, but no news has come.
 pub spec fn Site.has_only_traded_since(self, before: Site) -> Bool {
   @road.has_shipped_since(before.road)
     and @office == before.office.with_counts(@office.stock, before.office.on_order)
-    and @is_wired == before.is_wired
+    and (@is_wired, @habits) == (before.is_wired, before.habits)
 }
 
 // It has posted the order that this news calls for. No crate has moved, and no debt has changed.
 pub spec fn Site.has_only_ordered_since(self, before: Site, news: News) -> Bool {
-  @office == before.office.after_ordering(news)
+  @office == before.office.after_ordering(news, before.habits)
     and (@office.plan.stock, @office.plan.owes) == (@office.stock, news.owes)
     and @office.plan.on_order + @office.plan.order() == @road.outstanding()
     and @road.slips.parcels == before.road.slips.parcels + lane.setting_out(@office.plan.order())
-    and (@office.stock, @till, @is_wired) == (before.office.stock, before.till, before.is_wired)
+    and (@office.stock, @till, @is_wired, @habits)
+      == (before.office.stock, before.till, before.is_wired, before.habits)
     and (@road.grade, @road.newest_order, @road.owed, @road.trucks)
       == (before.road.grade, before.road.newest_order, before.road.owed, before.road.trucks)
 }
@@ -109,10 +113,10 @@ pub fn Site.place_order(edit self, news: News) {
   claim @office.plan.on_order == old @road.outstanding()
   claim @road.slips.load == old @road.slips.load + @office.plan.order()
 
-  @road.post(@office.place_order(news))
+  @road.post(@office.place_order(news, @habits))
 }
 
-// Its wire or its road's grade may have changed.
+// Its habits, its wire or its road's grade may have changed.
 pub spec fn Site.has_stood_still_since(self, before: Site) -> Bool {
   (@office, @till) == (before.office, before.till)
     and (@road.slips, @road.newest_order, @road.owed, @road.trucks)

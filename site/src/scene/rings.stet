@@ -8,7 +8,6 @@ import ../map/atlas { Atlas, hub_radius, plaza_radius }
 import ../rules/economy { Economy }
 import ../rules/history
 import ../rules/network { Place }
-import ../rules/office
 import ./palette { paper, plaza, rim, stock_color }
 import ./sketch { Sketch, faded }
 
