@@ -1,10 +1,12 @@
 // The chain, its customers and its history, a day at a time.
+import ./accounts { Accounts }
 import ./chain { Chain }
 import ./customers { Customers }
 import ./debts { handed_over, orders_due_at }
 import ./habits { Choice, first_habits }
 import ./history { History }
-import ./network { Place }
+import ./lane { Crates }
+import ./network { Firm, Place }
 import ./ripple { Ripple }
 
 // If nobody starts a rush for this long, one starts by itself.
@@ -20,6 +22,8 @@ const surprised_shops: List<Place> = [
 pub type Economy {
   pub readonly chain: Chain = Chain(),
   untouched: Chain = Chain(),
+  pub readonly accounts: Accounts = Accounts(),
+  untouched_accounts: Accounts = Accounts(),
   pub readonly customers: Customers,
   pub readonly history: History = History(),
   pub readonly ripple: Ripple? = none,
@@ -66,6 +70,15 @@ pub fn Economy.opening() -> Economy {
 
 pub fn Economy.days_since_rush(self) -> Int { @ripple?.age else @day }
 
+pub fn Economy.bill(self, firm: Firm) -> Int { @accounts.bill(firm).total() }
+
+pub fn Economy.bill_if_left_alone(self, firm: Firm) -> Int {
+  @untouched_accounts.bill(firm).total()
+}
+
+// A loss is negative.
+pub fn Economy.saving(self, firm: Firm) -> Int { @bill_if_left_alone(firm) - @bill(firm) }
+
 pub fn Economy.pass_day(edit self) {
   // The chain on show moves on by one day and nothing else, so no crate, slip or debt is dropped
   // between its days.
@@ -91,9 +104,14 @@ pub fn Economy.pass_day(edit self) {
     @surprise_count += 1
   }
 
-  demand = @customers.go_shopping()
+  @trade(@customers.go_shopping())
+}
+
+fn Economy.trade(edit self, demand: [Crates]) {
   @chain.pass_day(demand)
   @untouched.pass_day(demand)
+  @accounts.close_day(@chain)
+  @untouched_accounts.close_day(@untouched)
   @history.record(@chain, @untouched)
   if edit @ripple is some(ripple) { ripple.follow(@chain) }
   @day += 1

@@ -1,3 +1,4 @@
+import ./accounts { Charges }
 import ./history { Stage, swing }
 
 fn run(edit economy: Economy, days: Size) {
@@ -172,4 +173,116 @@ test "history doesn't grow for ever" {
   before = copy economy.history.days
   run(edit economy, 1)
   expect economy.history.days[..479] == before[1..]
+}
+
+// Days on which the Corner Shop's customers ask for `asked`, and all the others for exactly 20.
+fn trade_steadily(edit economy: Economy, days: Size, asked: Crates = 20) {
+  for _ in 0..days {
+    economy.trade(Place.all.map(place => if place == :corner_shop { asked } else { 20 }))
+  }
+}
+
+// Sixty days that begin with a rush at the Corner Shop.
+fn after_rush(take economy: Economy, asked: Crates = 30) -> Economy {
+  expect economy.start_rush(:corner_shop)
+  trade_steadily(edit economy, 10, asked: asked)
+  trade_steadily(edit economy, 50)
+  economy
+}
+
+fn with_whole_north(choice: Choice) -> Economy {
+  var economy = Economy(7)
+  for place in Firm.north.places() { economy.choose_habit(place, choice) }
+  economy
+}
+
+fn statement(economy: Economy, firm: Firm) -> (Int, Int, Int) {
+  (economy.bill(firm), economy.bill_if_left_alone(firm), economy.saving(firm))
+}
+
+test "a rush is billed for stock, waiting and overtime, and each day drops off after 60" {
+  var economy = after_rush(Economy(7))
+  expect economy.accounts.bill(:north)
+    == Charges { stock: 60_909, waiting: 1_400, overtime: 13_420 }
+  expect economy.accounts.site_bill(:corner_shop).total() == 5_395
+  expect economy.accounts.site_bill(:north_factory).total() == 30_413
+  expect statement(economy, :north) == (75_729, 75_729, 0)
+  expect statement(economy, :south) == (57_600, 57_600, 0)
+  trade_steadily(edit economy, 1)
+  expect economy.bill(:north) == 75_780
+  trade_steadily(edit economy, 9)
+  expect (economy.bill(:north), economy.accounts.bill(:north).waiting) == (75_687, 0)
+}
+
+test "wires save their own firm money, and not the other" {
+  var economy = Economy(7)
+  expect economy.string_wire(:corner_shop, :north_factory)
+  economy = after_rush(economy)
+  expect statement(economy, :north) == (60_312, 75_729, 15_417)
+  expect statement(economy, :south) == (57_600, 57_600, 0)
+}
+
+// The least and the most that the North Factory has lately ordered. The south's orders never vary.
+fn factory_orders(economy: Economy) -> (Int, Int) {
+  surges = economy.history.surges(:factories).sorted()
+  (80 + surges[0], 80 + surges[59])
+}
+
+test "a patient firm trades overtime for waiting and saves, and a hasty one loses" {
+  patient = after_rush(with_whole_north(:pace(:patient)))
+  expect factory_orders(patient) == (61, 109) and patient.bill(:north) == 66_328
+  expect patient.accounts.bill(:north) == Charges { stock: 60_648, waiting: 4_400, overtime: 1_280 }
+
+  hasty = after_rush(with_whole_north(:pace(:hasty)))
+  expect factory_orders(hasty) == (0, 606)
+  expect statement(hasty, :north) == (111_633, 75_729, -35_904)
+}
+
+test "one day's cover saves money in a small rush, and loses it in a large one" {
+  var economy = with_whole_north(:cover(:one_day))
+  trade_steadily(edit economy, 100)
+  expect statement(after_rush(economy), :north) == (47_592, 75_729, 28_137)
+  expect statement(after_rush(economy, asked: 50), :north) == (249_327, 207_198, -42_129)
+}
+
+type Move = rush(Place) | rebuild(Place) | wire(Place, Place) | cut(Place) | habit(Place, Choice)
+type Moves = List<Move> where it.size <= 40
+
+// Rushes may be anywhere, but nothing else is done to a firm that's `spared`.
+fn make_move(edit economy: Economy, move: Move, spared: Firm) {
+  match move {
+    :rush(shop) => _ = economy.start_rush(shop)
+    :rebuild(buyer) => if buyer.firm != spared { economy.rebuild_road(buyer) }
+    :wire(from, to) => if from.firm != spared { _ = economy.string_wire(from, to) }
+    :cut(buyer) => if buyer.firm != spared { economy.cut_wire(buyer) }
+    :habit(place, choice) => if place.firm != spared { economy.choose_habit(place, choice) }
+  }
+}
+
+// A day's charges, straight from README.md.
+fn plain_charge(chain: Chain, place: Place) -> Int {
+  site = chain.at(place)
+  site.office.stock + match place.tier {
+    :shop => 50 * chain.owed_by(place)
+    :factory if site.office.plan.order() > 100 => 20 * (site.office.plan.order() - 100)
+    else => 0
+  }
+}
+
+test "whatever is done, a bill is the last 60 days' charges, and a firm left alone saves nothing" (
+  moves: Moves,
+  spared: Firm,
+) {
+  var economy = Economy(7), charged = List<List<Int>>()
+  for day in 0..70 {
+    if moves.get(day) is some(move) { make_move(edit economy, move, spared) }
+    economy.pass_day()
+    charged.push(Place.all.map(place => plain_charge(economy.chain, place)))
+    for firm in Firm.all {
+      expect economy.bill(firm)
+        == charged[max(day - 59, 0)..].sum(all => firm.places().sum(place => all[Int(place)]))
+    }
+
+    expect economy.saving(spared) == 0
+  }
 }

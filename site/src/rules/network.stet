@@ -8,23 +8,28 @@ pub table Tier | plural: Str  | shops_served: Size {
   factory      | "Factories"  | 4
 }
 
-pub table Place   | title: Str        | tier: Tier {
-  corner_shop     | "Corner Shop"     | :shop
-  hill_stores     | "Hill Stores"     | :shop
-  elm_grocer      | "Elm Grocer"      | :shop
-  ferry_kiosk     | "Ferry Kiosk"     | :shop
-  quay_market     | "Quay Market"     | :shop
-  mill_pantry     | "Mill Pantry"     | :shop
-  fen_grocer      | "Fen Grocer"      | :shop
-  last_stop       | "Last Stop"       | :shop
-  hill_depot      | "Hill Depot"      | :depot
-  ferry_depot     | "Ferry Depot"     | :depot
-  quay_depot      | "Quay Depot"      | :depot
-  fen_depot       | "Fen Depot"       | :depot
-  north_warehouse | "North Warehouse" | :warehouse
-  south_warehouse | "South Warehouse" | :warehouse
-  north_factory   | "North Factory"   | :factory
-  south_factory   | "South Factory"   | :factory
+pub table Firm | title: Str {
+  north        | "North"
+  south        | "South"
+}
+
+pub table Place   | title: Str        | tier: Tier | firm: Firm {
+  corner_shop     | "Corner Shop"     | :shop      | :north
+  hill_stores     | "Hill Stores"     | :shop      | :north
+  elm_grocer      | "Elm Grocer"      | :shop      | :north
+  ferry_kiosk     | "Ferry Kiosk"     | :shop      | :north
+  quay_market     | "Quay Market"     | :shop      | :south
+  mill_pantry     | "Mill Pantry"     | :shop      | :south
+  fen_grocer      | "Fen Grocer"      | :shop      | :south
+  last_stop       | "Last Stop"       | :shop      | :south
+  hill_depot      | "Hill Depot"      | :depot     | :north
+  ferry_depot     | "Ferry Depot"     | :depot     | :north
+  quay_depot      | "Quay Depot"      | :depot     | :south
+  fen_depot       | "Fen Depot"       | :depot     | :south
+  north_warehouse | "North Warehouse" | :warehouse | :north
+  south_warehouse | "South Warehouse" | :warehouse | :south
+  north_factory   | "North Factory"   | :factory   | :north
+  south_factory   | "South Factory"   | :factory   | :south
 }
 
 pub table supplier_of(place: Place) -> Place? {
@@ -44,6 +49,8 @@ pub const usual_sales = 20
 
 pub fn Place.usual_trade(self) -> Size { @tier.shops_served * usual_sales }
 pub fn Place.usual_stock(self) -> Size { @usual_trade() * first_habits.cover.days }
+
+pub fn Firm.places(self) -> List<Place> { Place.all.filter(place => place.firm == self) }
 
 pub fn Place.buyers(self) -> List<Place> {
   claim every buyer: Place { result.has(buyer) == (supplier_of(buyer) == self) }
@@ -80,4 +87,9 @@ test "a supplier's usual trade is that of its buyers" {
   for place in Place.all.filter(place => place.tier != :shop) {
     expect place.usual_trade() == place.buyers().sum(buyer => buyer.usual_trade())
   }
+}
+
+test "each firm is a factory and all that it supplies" {
+  expect (Place.north_factory.firm, Place.south_factory.firm) == (:north, :south)
+  for place in Place.all { expect (supplier_of(place) else place).firm == place.firm }
 }
