@@ -37,7 +37,7 @@ task play {
   run while @has_gpu == true and @screen is some(canvas)
   restart on @atlas
 
-  var scene = Scene(@atlas, session.economy), last_frame = await Window.next_frame()
+  var scene = Scene(@atlas, session.economy, session.scope), last_frame = await Window.next_frame()
   loop {
     now = await Window.next_frame()
 
@@ -45,11 +45,12 @@ task play {
     seconds = F32(min(now - last_frame, 250.0) / 1000.0)
     last_frame = now
     session.pass_time(seconds)
-    scene.animate(session.economy, seconds)
+    scene.animate(session.economy, session.scope, seconds)
     graphics.resize_to_display(canvas)
     scene.draw(canvas, hand.lens, Instant {
       economy: session.economy,
       playback: session.playback,
+      scope: session.scope,
       target: hand.target,
       pull: hand.pull,
       invites_rush: lessons.current == :rush,

@@ -6,7 +6,7 @@ import ./looking {
 }
 import ./map/lens { Lens }
 import ./rules/economy { Economy }
-import ./rules/history { swing }
+import ./rules/history { Stage, swing }
 import ./rules/network { Place }
 
 with test_tabs
@@ -233,7 +233,7 @@ test "the charts show one rush growing from stage to stage, and the whip's tip i
 
   days = Economy.opening().history.days[110..]
   swings = List.filled_by(5, stage => {
-    surges = days.map(day => day.surge[stage]).sorted()
+    surges = days.map(day => day.surge.at(Stage.all[stage], :both)).sorted()
     "Swing {surges[59] - surges[0]}"
   })
 
@@ -372,7 +372,7 @@ test "the advice leads from a rush to wires and roads, and the peaks are reporte
   var expected = Economy.opening()
   expect expected.start_rush(:corner_shop)
   for _ in 0..40 { expected.pass_day() }
-  peaks = (expected.ripple else panic("a rush has begun")).peaks.map(peak => peak.extra)
+  peaks = (expected.latest_ripple(:both) else panic("a rush has begun")).peaks.map(peak => peak.extra)
   tab.click("4×")
   wait(8s)
   expect tab.texts(css(".peaks")) == [
@@ -440,8 +440,8 @@ test "after a wired rush, the chart shows the whip that there would have been" {
   var expected = Economy.opening()
   expect expected.string_wire(:corner_shop, :north_factory) and expected.start_rush(:corner_shop)
   for _ in 0..50 { expected.pass_day() }
-  real = swing(expected.history.surges(:factories))
-  untouched = swing(expected.history.untouched_surges(:factories))
+  real = swing(expected.history.surges(:factories, :both))
+  untouched = swing(expected.history.untouched_surges(:factories, :both))
   expect real < untouched
   expect tab.texts(css(".captions p"))[4] == "Swing {real}, or {untouched} if left alone"
 

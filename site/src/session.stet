@@ -3,7 +3,7 @@ import widgets/toasts
 import ./lessons
 import ./playback { Playback }
 import ./rules/economy { Economy }
-import ./rules/network { Place, supplier_of }
+import ./rules/network { Place, Scope, supplier_of }
 
 pub table Speed | label: Str | days_a_second: F32 {
   slow          | "½×"       | 0.625
@@ -16,6 +16,7 @@ const days_to_watch = 36
 
 pub var economy = Economy.opening()
 pub var speed = Speed.normal
+pub var scope = Scope.both
 pub var is_paused = false
 pub var playback = Playback(@economy.chain)
 
@@ -68,6 +69,7 @@ fn is_wired_to_factory(place: Place) -> Bool {
 
 pub fn toggle_pause() { @is_paused = not @is_paused }
 pub fn set_speed(chosen: Speed) { @speed = chosen }
+pub fn set_scope(chosen: Scope) { @scope = chosen }
 pub fn set_surprises(is_on: Bool) { @economy.has_surprises = is_on }
 
 pub fn start_over() {

@@ -19,8 +19,8 @@ pub view Captions() {
 }
 
 view Caption(stage: Stage) {
-  live real = swing(session.economy.history.surges(stage))
-  live untouched = swing(session.economy.history.untouched_surges(stage))
+  live real = swing(session.economy.history.surges(stage, session.scope))
+  live untouched = swing(session.economy.history.untouched_surges(stage, session.scope))
 
   <div data-tip={meaning_of_swing} data-tip-side="top">
     <h2>{stage.title}</h2>

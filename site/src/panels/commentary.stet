@@ -4,7 +4,7 @@ import ../session
 
 pub view Commentary(bottom: F32) {
   <div class="commentary" style.bottom="{bottom}px">
-    if session.economy.ripple is some(ripple) {
+    if session.economy.latest_ripple(session.scope) is some(ripple) {
       <p class="peaks">
         "Daily peaks since the rush at {ripple.shop.title}: customers "
         <strong>"+{ripple.extra_demand}"</strong>

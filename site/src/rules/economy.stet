@@ -6,7 +6,7 @@ import ./debts { handed_over, orders_due_at }
 import ./habits { Choice, first_habits }
 import ./history { History }
 import ./lane { Crates }
-import ./network { Firm, Place }
+import ./network { Firm, Place, Scope }
 import ./ripple { Ripple }
 
 // If nobody starts a rush for this long, one starts by itself.
@@ -18,7 +18,8 @@ const surprised_shops: List<Place> = [
 ]
 
 // `untouched` has the same customers as `chain`, but never gets a wire, a better road or a new
-// habit. It shows what those are worth. `ripple` follows the latest rush.
+// habit. It shows what those are worth. `ripples` follow each firm's latest rush, and the newer is
+// last.
 pub type Economy {
   pub readonly chain: Chain = Chain(),
   untouched: Chain = Chain(),
@@ -26,7 +27,7 @@ pub type Economy {
   untouched_accounts: Accounts = Accounts(),
   pub readonly customers: Customers,
   pub readonly history: History = History(),
-  pub readonly ripple: Ripple? = none,
+  ripples: List<Ripple> = [],
   pub readonly day: Int = 0,
   pub has_surprises: Bool = true,
   surprise_count: Size = 0,
@@ -68,7 +69,11 @@ pub fn Economy.opening() -> Economy {
   economy
 }
 
-pub fn Economy.days_since_rush(self) -> Int { @ripple?.age else @day }
+pub fn Economy.latest_ripple(self, scope: Scope) -> Ripple? {
+  @ripples.last_where(ripple => scope.has(ripple.shop.firm))
+}
+
+pub fn Economy.days_since_rush(self) -> Int { @ripples.last()?.age else @day }
 
 pub fn Economy.bill(self, firm: Firm) -> Int { @accounts.bill(firm).total() }
 
@@ -113,14 +118,15 @@ fn Economy.trade(edit self, demand: [Crates]) {
   @accounts.close_day(@chain)
   @untouched_accounts.close_day(@untouched)
   @history.record(@chain, @untouched)
-  if edit @ripple is some(ripple) { ripple.follow(@chain) }
+  for edit ripple in @ripples { ripple.follow(@chain) }
   @day += 1
 }
 
 // Returns whether the rush began.
 pub fn Economy.start_rush(edit self, shop: Place) -> Bool {
   if not @customers.start_rush(shop) { return false }
-  @ripple = Ripple(shop)
+  @ripples.retain(ripple => ripple.shop.firm != shop.firm)
+  @ripples.push(Ripple(shop))
   true
 }
 

@@ -56,7 +56,9 @@ test "each rush puts off the next surprise by 80 days, and surprises take turns 
   run(edit economy, 1)
   for day in 51..300 {
     economy.pass_day()
-    if economy.ripple is some(ripple) and ripple.age == 1 { surprises.push((day, ripple.shop)) }
+    if economy.latest_ripple(:both) is some(ripple) and ripple.age == 1 {
+      surprises.push((day, ripple.shop))
+    }
   }
 
   expect surprises == [(130, :elm_grocer), (210, :last_stop), (290, :hill_stores)]
@@ -121,7 +123,7 @@ test "each day moves the chain on once, and the history has that day's figures" 
       orders[14..].sum(),
     ]
     for stage in Stage.all {
-      expect economy.history.surges(stage).last() == totals[Int(stage)] - 160
+      expect economy.history.surges(stage, :both).last() == totals[Int(stage)] - 160
     }
 
     today = economy.history.days[economy.day - 1]
@@ -138,10 +140,11 @@ test "the untouched history is what would have happened without wires or roadwor
   run(edit plain, 60)
   run(edit improved, 60)
   for stage in Stage.all {
-    expect improved.history.untouched_surges(stage) == plain.history.surges(stage)
+    expect improved.history.untouched_surges(stage, :both) == plain.history.surges(stage, :both)
   }
 
-  expect swing(improved.history.surges(:factories)) < swing(plain.history.surges(:factories)) / 2
+  expect swing(improved.history.surges(:factories, :both))
+    < swing(plain.history.surges(:factories, :both)) / 2
 }
 
 test "without roadworks, 400 days of surprises and wires come to just these figures" {
@@ -167,7 +170,7 @@ test "one rush brings the factory both a famine and a flood" {
 test "history doesn't grow for ever" {
   var economy = Economy(7)
   run(edit economy, 600)
-  expect (economy.history.days.size, economy.history.surges(:shops).size) == (480, 60)
+  expect (economy.history.days.size, economy.history.surges(:shops, :both).size) == (480, 60)
 
   // It's the oldest day that goes.
   before = copy economy.history.days
@@ -222,9 +225,9 @@ test "wires save their own firm money, and not the other" {
   expect statement(economy, :south) == (57_600, 57_600, 0)
 }
 
-// The least and the most that the North Factory has lately ordered. The south's orders never vary.
+// The least and the most that the North Factory has lately ordered.
 fn factory_orders(economy: Economy) -> (Int, Int) {
-  surges = economy.history.surges(:factories).sorted()
+  surges = economy.history.surges(:factories, :north).sorted()
   (80 + surges[0], 80 + surges[59])
 }
 
@@ -243,6 +246,42 @@ test "one day's cover saves money in a small rush, and loses it in a large one" 
   trade_steadily(edit economy, 100)
   expect statement(after_rush(economy), :north) == (47_592, 75_729, 28_137)
   expect statement(after_rush(economy, asked: 50), :north) == (249_327, 207_198, -42_129)
+}
+
+test "a firm's charts and peaks have only its own rush" {
+  economy = after_rush(Economy(7))
+  expect Scope.all.map(scope => swing(economy.history.surges(:factories, scope))) == [191, 0, 191]
+  expect Scope.all.map(scope => economy.latest_ripple(scope)?.shop)
+    == [:corner_shop, none, :corner_shop]
+}
+
+test "the peaks of each firm's latest rush go on growing, whatever begins across the river" {
+  var alone = Economy(7), both = Economy(7)
+  expect alone.start_rush(:elm_grocer)
+  for shop in [Place.corner_shop, :last_stop, :elm_grocer, :quay_market] {
+    expect both.start_rush(shop)
+  }
+
+  expect alone.start_rush(:corner_shop) and both.start_rush(:fen_grocer)
+  run(edit alone, 30)
+  run(edit both, 30)
+  expect Scope.all.map(scope => both.latest_ripple(scope)?.shop)
+    == [:elm_grocer, :fen_grocer, :fen_grocer]
+  expect both.latest_ripple(:north)?.peaks.last() == alone.latest_ripple(:north)?.peaks.last()
+}
+
+test "the two firms' charts add up to Both, and only a changed firm has a pale line" {
+  var economy = Economy.opening()
+  economy.choose_habit(:quay_market, :pace(:hasty))
+  expect economy.start_rush(:quay_market) and economy.start_rush(:corner_shop)
+  run(edit economy, 30)
+  for stage in Stage.all {
+    [north, south, both] =
+      Scope.all.map(scope => economy.history.surges(stage, scope)) else panic("there are three")
+    expect both == List.filled_by(60, day => north[day] + south[day])
+    expect economy.history.untouched_surges(stage, :north) == north
+    expect (economy.history.untouched_surges(stage, :south) == south) == (stage == :customers)
+  }
 }
 
 type Move = rush(Place) | rebuild(Place) | wire(Place, Place) | cut(Place) | habit(Place, Choice)

@@ -1,6 +1,6 @@
 // What has happened lately, for the charts. No site ever reads this.
 import ./chain { Chain }
-import ./network { Place, Tier }
+import ./network { Firm, Place, Scope, Tier }
 
 pub const kept_days = 480
 
@@ -16,9 +16,20 @@ pub table Stage | title: Str         | tier: Tier? {
   factories     | "Factories make"   | :factory
 }
 
-// `net_stock` is each place's stock less its debts. The other two have how many more crates than
-// usual each stage asked for, in the real chain and in one with no wires or roadworks.
-pub data Day { net_stock: List<Int>, surge: List<Int>, untouched_surge: List<Int> }
+// How many more crates than usual each stage of each firm asked for on one day.
+pub type Surges { by_firm: List<List<Int>> }
+
+fn Surges.new(chain: Chain) -> Surges {
+  Surges { by_firm: Firm.all.map(firm => Stage.all.map(stage => surge_of(chain, firm, stage))) }
+}
+
+pub fn Surges.at(self, stage: Stage, scope: Scope) -> Int {
+  Firm.all.sum(firm => if scope.has(firm) { @by_firm[Int(firm)][Int(stage)] } else { 0 })
+}
+
+// `net_stock` is each place's stock less its debts. The surges are those of the real chain, and of
+// one that was left alone.
+pub data Day { net_stock: List<Int>, surge: Surges, untouched_surge: Surges }
 
 pub type History { pub readonly days: List<Day> }
 
@@ -28,13 +39,13 @@ pub fn History.record(edit self, chain: Chain, untouched: Chain) {
   if @days.size == kept_days { _ = @days.remove(0) }
   @days.push(Day {
     net_stock: Place.all.map(place => chain.at(place).office.stock - chain.owed_by(place)),
-    surge: Stage.all.map(stage => surge_of(chain, stage)),
-    untouched_surge: Stage.all.map(stage => surge_of(untouched, stage)),
+    surge: Surges(chain),
+    untouched_surge: Surges(untouched),
   })
 }
 
-fn surge_of(chain: Chain, stage: Stage) -> Int {
-  Place.all.filter(place => place.tier == (stage.tier else Tier.shop)).sum(place => {
+fn surge_of(chain: Chain, firm: Firm, stage: Stage) -> Int {
+  firm.places().filter(place => place.tier == (stage.tier else Tier.shop)).sum(place => {
     site = chain.at(place)
     asked = if stage == :customers { site.till.today } else { site.office.plan.order() }
     asked - place.usual_trade()
@@ -43,12 +54,12 @@ fn surge_of(chain: Chain, stage: Stage) -> Int {
 
 fn History.recent(self) -> [Day] { @days[max(@days.size - recent_days, 0)..] }
 
-pub fn History.surges(self, stage: Stage) -> List<Int> {
-  @recent().map(day => day.surge[Int(stage)])
+pub fn History.surges(self, stage: Stage, scope: Scope) -> List<Int> {
+  @recent().map(day => day.surge.at(stage, scope))
 }
 
-pub fn History.untouched_surges(self, stage: Stage) -> List<Int> {
-  @recent().map(day => day.untouched_surge[Int(stage)])
+pub fn History.untouched_surges(self, stage: Stage, scope: Scope) -> List<Int> {
+  @recent().map(day => day.untouched_surge.at(stage, scope))
 }
 
 // The gap between the busiest day and the quietest.

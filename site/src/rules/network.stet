@@ -13,6 +13,15 @@ pub table Firm | title: Str {
   south        | "South"
 }
 
+// The firms that the charts are about.
+pub table Scope | title: Str | firm: Firm? {
+  north         | "North"    | :north
+  south         | "South"    | :south
+  both          | "Both"     | none
+}
+
+pub fn Scope.has(self, firm: Firm) -> Bool { @firm is none or @firm == firm }
+
 pub table Place   | title: Str        | tier: Tier | firm: Firm {
   corner_shop     | "Corner Shop"     | :shop      | :north
   hill_stores     | "Hill Stores"     | :shop      | :north

@@ -3,6 +3,7 @@
 import shading { Vec2, clamp, fract, mix, smoothstep, vec2 }
 import ../map/lens { Lens }
 import ../rules/history { History, Stage, recent_days }
+import ../rules/network { Scope }
 import ./palette { ink, paint, paper, rim, slump, surge }
 import ./sketch { Shape, Sketch, faded }
 
@@ -14,8 +15,8 @@ const handle = paint(0x9a5d24)
 const least_range = 80
 
 // How many crates above and below the usual the charts need room for.
-pub fn range_of(history: History) -> F32 {
-  surges = Stage.all.flat_map(stage => history.surges(stage) + history.untouched_surges(stage))
+pub fn range_of(history: History, scope: Scope) -> F32 {
+  surges = Stage.all.flat_map(stage => history.surges(stage, scope) + history.untouched_surges(stage, scope))
   F32(max(surges.map(crates => crates.abs()).max() else 0, least_range))
 }
 
@@ -34,23 +35,23 @@ fn Axes.at(self, along: F32, crates: F32) -> Vec2 {
   @origin + vec2(along * @width, -clamp(crates / @range, -1, 1) * @half_height)
 }
 
-pub fn strip(lens: Lens, history: History, phase: F32, range: F32) -> Sketch {
+pub fn strip(lens: Lens, history: History, scope: Scope, phase: F32, range: F32) -> Sketch {
   var sketch = Sketch {}
   half = vec2(lens.window.x, lens.charts_height()) / 2
   sketch.add(Shape { center: lens.window - half, half, color: ink })
   for stage in Stage.all {
-    add_chart(edit sketch, Axes(lens, Int(stage), range), history, stage, phase)
+    add_chart(edit sketch, Axes(lens, Int(stage), range), history, scope, stage, phase)
   }
 
   if lens.chart_columns() > Stage.all.size {
-    add_whip(edit sketch, Axes(lens, Stage.all.size, range), history, phase)
+    add_whip(edit sketch, Axes(lens, Stage.all.size, range), history, scope, phase)
   }
 
   sketch
 }
 
-fn add_chart(edit sketch: Sketch, axes: Axes, history: History, stage: Stage, phase: F32) {
-  (real, untouched) = (history.surges(stage), history.untouched_surges(stage))
+fn add_chart(edit sketch: Sketch, axes: Axes, history: History, scope: Scope, stage: Stage, phase: F32) {
+  (real, untouched) = (history.surges(stage, scope), history.untouched_surges(stage, scope))
   sketch.line(axes.at(0, 0), axes.at(1, 0), 1, rim)
   for top in plotted(axes, real, phase) {
     rise = axes.origin.y - top.y
@@ -76,13 +77,13 @@ fn plotted(axes: Axes, surges: [Int], phase: F32) -> List<Vec2> {
 }
 
 // The whip leaves a blur of where it has been for the last few days.
-fn add_whip(edit sketch: Sketch, axes: Axes, history: History, phase: F32) {
+fn add_whip(edit sketch: Sketch, axes: Axes, history: History, scope: Scope, phase: F32) {
   for echo in reverse 1..9 {
-    lash = lash_through(knots(axes, history, 1 - phase + F32(echo) * 0.6))
+    lash = lash_through(knots(axes, history, scope, 1 - phase + F32(echo) * 0.6))
     sketch.path(lash, 1, faded(leather, 0.3 / F32(echo)))
   }
 
-  today = knots(axes, history, 1 - phase)
+  today = knots(axes, history, scope, 1 - phase)
   lash = lash_through(today)
   for k in 1..lash.size {
     sketch.line(lash[k - 1], lash[k], mix(5, 1.5, F32(k) / F32(lash.size)), leather)
@@ -93,11 +94,11 @@ fn add_whip(edit sketch: Sketch, axes: Axes, history: History, phase: F32) {
 }
 
 // Where each stage's demand was, this many days ago.
-fn knots(axes: Axes, history: History, age: F32) -> List<Vec2> {
+fn knots(axes: Axes, history: History, scope: Scope, age: F32) -> List<Vec2> {
   newer = history.days.size - 1 - age.floor().to_int_clamped(0, recent_days)
   Stage.all.map(stage => {
     (after, before) =
-      (history.days[newer].surge[Int(stage)], history.days[newer - 1].surge[Int(stage)])
+      (history.days[newer].surge.at(stage, scope), history.days[newer - 1].surge.at(stage, scope))
     axes.at(F32(Int(stage) + 1) / F32(Stage.all.size), mix(F32(after), F32(before), fract(age)))
   })
 }

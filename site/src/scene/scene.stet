@@ -8,7 +8,7 @@ import ../map/lens { Lens }
 import ../map/target { Pull, Target }
 import ../playback { Playback }
 import ../rules/economy { Economy }
-import ../rules/network { Place }
+import ../rules/network { Place, Scope }
 import ./buildings
 import ./charts
 import ./crates
@@ -25,6 +25,7 @@ import ./wires
 pub data Instant {
   economy: read Economy,
   playback: read Playback,
+  scope: Scope,
   target: Target?,
   pull: Pull?,
   invites_rush: Bool,
@@ -47,19 +48,19 @@ pub type Scene {
   time: F32 = 0,
 }
 
-pub fn Scene.new(atlas: Atlas, economy: Economy) -> Scene {
+pub fn Scene.new(atlas: Atlas, economy: Economy, scope: Scope) -> Scene {
   windings = Place.all.map(place => winding_of(economy.chain.at(place).road.grade))
   Scene {
     atlas,
     scenery: gpu.Buffer.of(land.scenery(atlas).shapes),
     windings,
-    chart_range: charts.range_of(economy.history),
+    chart_range: charts.range_of(economy.history, scope),
   }
 }
 
-pub fn Scene.animate(edit self, economy: Economy, seconds: F32) {
+pub fn Scene.animate(edit self, economy: Economy, scope: Scope, seconds: F32) {
   @time += seconds
-  @chart_range = mix(charts.range_of(economy.history), @chart_range, exp(-4 * seconds))
+  @chart_range = mix(charts.range_of(economy.history, scope), @chart_range, exp(-4 * seconds))
   for place in Place.all {
     edit winding = @windings[Int(place)]
     winding = mix(winding_of(economy.chain.at(place).road.grade), winding, exp(-7 * seconds))
@@ -80,7 +81,7 @@ pub fn Scene.draw(self, canvas: HTMLCanvasElement, lens: Lens, now: Instant) {
     @figures(now, rings).draw(edit pass, pixel)
 
     pass.camera = Camera2d { top_left: Vec2.zero(), size: lens.window }
-    strip = charts.strip(lens, now.economy.history, now.playback.phase, @chart_range)
+    strip = charts.strip(lens, now.economy.history, now.scope, now.playback.phase, @chart_range)
     strip.draw(edit pass, pixel * lens.scale())
   })
 }
