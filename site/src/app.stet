@@ -59,7 +59,12 @@ task play {
 }
 
 view Page() {
-  <main class="dark" on.keydown={commands.press(event)}>
+  <main
+    class="dark"
+    style.--charts-height="{hand.lens.charts_height()}px"
+    style.--sidebar-width="{hand.lens.sidebar_width()}px"
+    on.keydown={commands.press(event)}
+  >
     <canvas
       role="img"
       aria-label="A map of shops, depots, warehouses and factories, joined by roads."
@@ -74,7 +79,7 @@ view Page() {
     ></canvas>
     if @has_gpu == true { <Labels/> }
     <TopBar height={hand.lens.header_height()}/>
-    <Commentary bottom={hand.lens.charts_height()}/>
+    <Commentary/>
     <Captions/>
     if hand.pull is none { <Inspector/> }
     if @has_gpu == false {

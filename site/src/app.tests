@@ -217,7 +217,7 @@ test "a wire to the other firm is refused" {
 
 // How many of a dozen pixels are pink, across the days on which a chart's rush peaked.
 fn pink_in_chart(tab: BrowserTab, column: Int, height: F32) -> Int {
-  pixels = List.filled_by(12, k => vec2(F32(column * 200 + 100 + k * 5), 729 - height))
+  pixels = List.filled_by(12, k => vec2(F32(column * 240 + 120 + k * 6), 729 - height))
   pixels.count(pixel => looks_like(color_at_pixel(tab, pixel), pink))
 }
 
@@ -229,7 +229,7 @@ test "the charts show one rush growing from stage to stage, and the whip's tip i
   expect pink_in_chart(tab, 4, 30) > 0
   expect List
     .filled_by(14, k => 752 + k)
-    .any(y => looks_like(color_at_pixel(tab, vec2(1188, F32(y))), paper))
+    .any(y => looks_like(color_at_pixel(tab, vec2(1425, F32(y))), paper))
 
   days = Economy.opening().history.days[110..]
   swings = List.filled_by(5, stage => {
@@ -372,7 +372,8 @@ test "the advice leads from a rush to wires and roads, and the peaks are reporte
   var expected = Economy.opening()
   expect expected.start_rush(:corner_shop)
   for _ in 0..40 { expected.pass_day() }
-  peaks = (expected.latest_ripple(:both) else panic("a rush has begun")).peaks.map(peak => peak.extra)
+  peaks =
+    (expected.latest_ripple(:both) else panic("a rush has begun")).peaks.map(peak => peak.extra)
   tab.click("4×")
   wait(8s)
   expect tab.texts(css(".peaks")) == [
@@ -446,6 +447,6 @@ test "after a wired rush, the chart shows the whip that there would have been" {
   expect tab.texts(css(".captions p"))[4] == "Swing {real}, or {untouched} if left alone"
 
   // High in the factories' chart there's only the pale line.
-  high = List.filled_by(50, k => color_at_pixel(tab, vec2(F32(865 + k), 696)))
+  high = List.filled_by(60, k => color_at_pixel(tab, vec2(F32(1038 + k), 696)))
   expect high.any(color => color.g > 100) and not high.any(color => looks_like(color, pink))
 }

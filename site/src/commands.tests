@@ -162,12 +162,13 @@ test "the keyboard zooms in on the North Warehouse's building, which stays there
   tab.focus(plate(:north_warehouse))
   for _ in 0..5 { tab.press("+") }
 
-  // The map is 830 high. Its view is from 66 to 694 pixels down, and then from 66 to 678.
-  zoom = scale_on_page(tab) * 830 / 628
-  expect (point_at_pixel(tab, vec2(720, 380)) - building).length() < 0.5
+  // The map's view is 1184 pixels wide, which sets its scale. It's from 66 to 694 pixels down, and
+  // then from 66 to 678.
+  scale = scale_on_page(tab)
+  expect (point_at_pixel(tab, vec2(592, 380)) - building).length() < 0.5
   tab.resize(1440, 880)
-  expect (point_at_pixel(tab, vec2(720, 372)) - building).length() < 0.5
-  expect (scale_on_page(tab) * 830 / 612).is_near(zoom, 0.001)
+  expect (point_at_pixel(tab, vec2(592, 372)) - building).length() < 0.5
+  expect scale_on_page(tab).is_near(scale, 0.001)
 }
 
 test "the card of a site that's in the middle keeps to its side while the window is resized" {
@@ -200,12 +201,12 @@ test "however the keyboard comes to a site, it's as near to the middle as the ma
 
 // The map can be dragged only as far as it has grown.
 fn expect_in_middle(tab: BrowserTab, place: Place) {
-  margin = wide_map.size() / 2 / (scale_on_page(tab) * 830 / 628)
+  margin = wide_map.size() / 2 / (scale_on_page(tab) * 1800 / 1184)
   nearest = wide_map.center(place).max(margin).min(wide_map.size() - margin)
-  expect (point_at_pixel(tab, vec2(720, 380)) - nearest).length() < 0.5
+  expect (point_at_pixel(tab, vec2(592, 380)) - nearest).length() < 0.5
 
-  // Its card is on the right, unless the site had to stop to the right of the middle.
-  expect (tab.bounding_box(css("aside")).x < 720.0) == (wide_map.center(place).x > nearest.x)
+  // Its card is to the right of the map's view.
+  expect tab.bounding_box(css("aside")).x > 1184.0
 }
 
 test "the help says all that the charts' tooltips do" {

@@ -1,6 +1,6 @@
 import shading { Vec2, vec2 }
 import test_tabs { BrowserTab, css, role }
-import ./looking { open_undrawn, point_at_pixel, scale_on_page }
+import ./looking { open_undrawn, point_at_pixel, scale_on_page, wide_map }
 import ./map/lens { Lens }
 import ./rules/network { Place }
 
@@ -34,12 +34,13 @@ test "making the window a little lower keeps the zoom, and what's in the middle"
   for _ in 0..2 { tab.scroll_by(css("canvas"), 0.0, -240.0) }
   tab.press_in(role(:button, "Pause"), "up")
 
-  // The map is 830 high. Its view is from 66 to 694 pixels down, and then from 66 to 678.
-  (zoom, middle) = (scale_on_page(tab) * 830 / 628, point_at_pixel(tab, vec2(720, 380)))
+  // The map is 1800 wide, and its view is 1184. That's from 66 to 694 pixels down, and then from 66
+  // to 678.
+  (zoom, middle) = (scale_on_page(tab) * 1800 / 1184, point_at_pixel(tab, vec2(592, 380)))
   expect zoom > 1.3 and middle.y < 400
   tab.resize(1440, 880)
-  expect (scale_on_page(tab) * 830 / 612).is_near(zoom, 0.001)
-  expect (point_at_pixel(tab, vec2(720, 372)) - middle).length() < 0.5
+  expect (scale_on_page(tab) * 1800 / 1184).is_near(zoom, 0.001)
+  expect (point_at_pixel(tab, vec2(592, 372)) - middle).length() < 0.5
 }
 
 const phone = Lens { window: vec2(390, 760) }
@@ -52,13 +53,23 @@ fn tap_at(tab: BrowserTab, pixel: Vec2) {
   tab.finger_up()
 }
 
-test "a tap on a card starts no rush at the shop that it hides" {
+// Only an enlarged map reaches under a card.
+test "a tap on a card doesn't rebuild the road that it hides" {
   set_time_limit(8m)
-  tab = open_undrawn(phone)
-  tap_at(tab, pixel_of(:north_warehouse))
-  expect tab.texts(css("aside h2")) == ["North Warehouse"]
-  tap_at(tab, pixel_of(:last_stop))
-  expect tab.has_text(css(".peaks"), "the rush at Mill Pantry")
+  var tablet = Lens { window: vec2(1024, 768) }
+  tab = open_undrawn(tablet)
+  tab.focus(css("#plate-fen_grocer"))
+  for _ in 0..12 { tab.press("+") }
+  tablet.follow(Vec2.zero(), Vec2.zero(), 5)
+  tablet.center_on(wide_map.center(:fen_grocer))
+
+  tap_at(tab, tablet.to_pixel(wide_map.course(:fen_grocer, 1).at(0.2)))
+  expect tab.texts(css("aside h2")) == ["Paved road to Fen Grocer"]
+  hidden = tablet.to_pixel(wide_map.course(:last_stop, 1).at(0.3))
+  tap_at(tab, hidden)
+  expect tab.count(css("aside")) == 0
+  tap_at(tab, hidden)
+  expect tab.texts(css("aside h2")) == ["Paved road to Last Stop"]
 }
 
 test "a tap anywhere on a card puts it away, and does nothing else" {

@@ -1,8 +1,10 @@
 // Whether the page's text fits its window.
 import shading { vec2 }
-import test_tabs { BrowserTab, css, wait }
+import test_tabs { BoundingBox, BrowserTab, css, wait }
 import ./looking { open_undrawn }
+import ./map/atlas { plaza_radius }
 import ./map/lens { Lens }
+import ./rules/network { Place }
 
 with test_tabs
 
@@ -50,6 +52,39 @@ test "in a window of any size, the text fits, and a card shows whole below the c
         card = tab.bounding_box(css("aside"))
         expect card.y >= tab.bounding_box(css("header")).height and card.x >= 0.0
         expect card.y + card.height <= F64(height) and card.x + card.width <= F64(width)
+      }
+    }
+  }
+}
+
+// Every site's plaza and name plate, with the whole map in view.
+fn site_boxes(tab: BrowserTab, lens: Lens) -> List<BoundingBox> {
+  tab.bounding_boxes(css(".labels button")) + Place.all.map(place => {
+    center = lens.to_pixel(lens.atlas().center(place)).to_f64()
+    radius = F64(plaza_radius(place.tier) * lens.scale())
+    BoundingBox {
+      x: center.x - radius,
+      y: center.y - radius,
+      width: 2.0 * radius,
+      height: 2.0 * radius,
+    }
+  })
+}
+
+test "with the whole map in view, no card hides a site" {
+  set_time_limit(8m)
+  tab = open_undrawn()
+  for (width, height) in [
+    (1440, 900), (1280, 720), (1024, 768), (768, 1024), (800, 360), (390, 800),
+  ] {
+    tab.resize(width, height)
+    sites = site_boxes(tab, Lens { window: vec2(F32(width), F32(height)) })
+    for place in [Place.corner_shop, :fen_depot, :north_warehouse, :south_factory] {
+      tab.focus(css("#plate-{place.name}"))
+      for _ in 0..2 {
+        card = tab.bounding_box(css("aside"))
+        expect not sites.any(site => site.overlaps(card))
+        tab.press("c")
       }
     }
   }

@@ -5,7 +5,7 @@ import ./map/atlas { Atlas }
 import ./map/lens { Lens }
 import ./rules/network { Place }
 
-pub const desk = Lens { window: vec2(1200, 780) }
+pub const desk = Lens { window: vec2(1440, 780) }
 pub const wide_map = Atlas {}
 
 pub fn open_world(lens: Lens = desk) -> BrowserTab {

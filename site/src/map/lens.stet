@@ -23,10 +23,20 @@ pub fn Lens.chart_columns(self) -> Int {
   if @is_narrow() { 5 } else { 6 }
 }
 
+// A column to the right of the map holds the card, so that it hides no site. In a window that has
+// no room for one, the card goes below the map.
+pub fn Lens.has_sidebar(self) -> Bool { not @is_narrow() or @window.x > max(@window.y, 600) }
+
+pub fn Lens.sidebar_width(self) -> F32 {
+  if @has_sidebar() { 256 } else { 0 }
+}
+
 // The pixels that are left for the map, with the commentary below it.
 fn Lens.room(self) -> Vec2 {
   advice_height: F32 = if @is_narrow() { 56 } else { 44 }
-  (@window - vec2(0, @map_top() + @charts_height() + advice_height)).max(vec2(50, 50))
+  (@window - vec2(@sidebar_width(), @map_top() + @charts_height() + advice_height)).max(
+    vec2(50, 50)
+  )
 }
 
 pub fn Lens.atlas(self) -> Atlas { Atlas { is_tall: @room().y > @room().x } }
@@ -72,11 +82,12 @@ pub fn Lens.camera(self) -> Camera2d {
   Camera2d { top_left: @to_map(Vec2.zero()), size: @window / @scale() }
 }
 
-test "the whole map shows between the header and the charts" {
+test "the whole map shows between the header, the sidebar and the charts" {
   lens = Lens { window: each(vec2(1440, 900), vec2(390, 800), vec2(2500, 700)) }
   (first, last) = (lens.to_pixel(vec2(1, 1)), lens.to_pixel(lens.atlas().size() - 1))
   expect first.x > 0 and first.y > lens.header_height()
-  expect last.x < lens.window.x and last.y < lens.window.y - lens.charts_height()
+  expect last.x < lens.window.x - lens.sidebar_width()
+    and last.y < lens.window.y - lens.charts_height()
 }
 
 test "zooming holds the point under the pointer, and zooming out shows the whole map again" {

@@ -1,7 +1,7 @@
 .commentary {
   position: fixed;
-  inset-inline: 0;
-  padding: 14px 8px 4px;
+  inset: auto 0 var(--charts-height);
+  padding: 14px calc(var(--sidebar-width) + 8px) 4px 8px;
   line-height: 1.3;
   text-align: center;
   pointer-events: none;

@@ -2,8 +2,8 @@
 import ../lessons
 import ../session
 
-pub view Commentary(bottom: F32) {
-  <div class="commentary" style.bottom="{bottom}px">
+pub view Commentary() {
+  <div class="commentary">
     if session.economy.latest_ripple(session.scope) is some(ripple) {
       <p class="peaks">
         "Daily peaks since the rush at {ripple.shop.title}: customers "

@@ -1,7 +1,7 @@
 aside {
   position: fixed;
   right: 10px;
-  bottom: calc(var(--charts-height) + 56px);
+  bottom: calc(var(--charts-height) + 48px);
   width: 236px;
   padding: 10px 12px;
   font-size: 12.5px;
@@ -11,20 +11,29 @@ aside {
   border: 1px solid #46606b;
   border-radius: 8px;
 }
-.left { right: auto; left: 10px; }
-.top { bottom: auto; top: 10px; }
 .solid { pointer-events: auto; }
 
-h2 { margin: 0; font-size: 14px; color: var(--paper); }
-dl { display: block; margin: 5px 0 0; padding-top: 5px; border-top: 1px solid var(--hairline); }
+h2 { column-span: all; margin: 0; font-size: 14px; color: var(--paper); }
+dl { display: block; break-inside: avoid; margin: 5px 0 0; padding-top: 5px; border-top: 1px solid var(--hairline); }
 dl div { display: flex; justify-content: space-between; }
 dt { font-size: inherit; color: var(--quiet); }
 dd { margin: 0; color: var(--paper); }
 .verdict dt, .verdict dd { font-size: 14px; font-weight: 600; color: var(--crate); }
-p { margin: 4px 0 0; color: var(--quiet); }
+p { break-inside: avoid; margin: 4px 0 0; color: var(--quiet); }
 .hint { color: var(--signal); }
 
 /* A low window has no room for a card between its controls and its charts. */
 @media (max-height: 540px) {
-  aside, .top { top: auto; bottom: 4px; padding-block: 6px; font-size: 11px; line-height: 1.25; }
+  aside { bottom: 4px; padding-block: 6px; font-size: 11px; line-height: 1.25; }
+}
+
+/* With no sidebar, it lies over the charts, in two columns so that it stops short of the map. */
+.broad {
+  right: 4px;
+  bottom: 4px;
+  width: min(100% - 8px, 440px);
+  padding: 6px 10px;
+  columns: 2;
+  font-size: 11px;
+  line-height: 1.25;
 }

@@ -8,17 +8,11 @@ import ../session
 pub view Inspector() {
   target = hand.target else return
   place = target.place()
-  center = hand.lens.to_pixel(hand.lens.atlas().center(place)) / hand.lens.window
 
-  // The card keeps to the corner that's farthest from its subject. The keyboard puts a site right
-  // in the middle, so the card changes sides a little past that, where rounding can't make it hop.
   <aside
     aria-label="Details"
-    class.left={center.x > 0.501}
-    class.top={center.y > 0.42}
+    class.broad={not hand.lens.has_sidebar()}
     class.solid={hand.has_left_card}
-    style.margin-top="{hand.lens.header_height()}px"
-    style.--charts-height="{hand.lens.charts_height()}px"
     on.pointerup={hand.put_card_away()}
   >
     match target {

@@ -16,7 +16,9 @@ const least_range = 80
 
 // How many crates above and below the usual the charts need room for.
 pub fn range_of(history: History, scope: Scope) -> F32 {
-  surges = Stage.all.flat_map(stage => history.surges(stage, scope) + history.untouched_surges(stage, scope))
+  surges = Stage.all.flat_map(
+    stage => history.surges(stage, scope) + history.untouched_surges(stage, scope)
+  )
   F32(max(surges.map(crates => crates.abs()).max() else 0, least_range))
 }
 
@@ -50,7 +52,14 @@ pub fn strip(lens: Lens, history: History, scope: Scope, phase: F32, range: F32)
   sketch
 }
 
-fn add_chart(edit sketch: Sketch, axes: Axes, history: History, scope: Scope, stage: Stage, phase: F32) {
+fn add_chart(
+  edit sketch: Sketch,
+  axes: Axes,
+  history: History,
+  scope: Scope,
+  stage: Stage,
+  phase: F32,
+) {
   (real, untouched) = (history.surges(stage, scope), history.untouched_surges(stage, scope))
   sketch.line(axes.at(0, 0), axes.at(1, 0), 1, rim)
   for top in plotted(axes, real, phase) {
