@@ -5,7 +5,7 @@ html, body { margin: 0; height: 100%; overflow: hidden; background: #0c161d; }
 canvas { position: fixed; inset: 0; width: 100%; height: 100%; touch-action: none; }
 canvas.on-target { cursor: pointer; }
 .no-gpu { position: fixed; inset: 45% 0 auto; text-align: center; }
-.toasts { --toasts-inset: 6rem 1rem auto auto; }
+.toasts { --toasts-inset: 6rem calc(var(--sidebar-width) + 1rem) auto auto; }
 
 /* These match src/scene/palette.stet. */
 :root {
@@ -22,5 +22,6 @@ canvas.on-target { cursor: pointer; }
 :root {
   --quiet: #9fb2ba;
   --hairline: #24363f;
+  --switch-width: clamp(104px, 31vw, 180px);
   font-variant-numeric: tabular-nums;
 }

@@ -7,7 +7,8 @@ import widgets/tooltips
 import ./commands
 import ./hand
 import ./lessons
-import ./panels/captions { Captions }
+import ./panels/bills { Bills }
+import ./panels/captions { Captions, ScopeSwitch }
 import ./panels/commentary { Commentary }
 import ./panels/help { Help }
 import ./panels/inspector { Inspector }
@@ -61,6 +62,8 @@ task play {
 view Page() {
   <main
     class="dark"
+    style.--header-height="{hand.lens.header_height()}px"
+    style.--bills-height="{hand.lens.bills_height()}px"
     style.--charts-height="{hand.lens.charts_height()}px"
     style.--sidebar-width="{hand.lens.sidebar_width()}px"
     on.keydown={commands.press(event)}
@@ -78,7 +81,9 @@ view Page() {
       on.wheel={hand.turn_wheel(event)}
     ></canvas>
     if @has_gpu == true { <Labels/> }
-    <TopBar height={hand.lens.header_height()}/>
+    <TopBar/>
+    <Bills/>
+    <ScopeSwitch/>
     <Commentary/>
     <Captions/>
     if hand.pull is none { <Inspector/> }

@@ -7,7 +7,7 @@ import ./looking {
 import ./map/lens { Lens }
 import ./rules/economy { Economy }
 import ./rules/history { Stage, swing }
-import ./rules/network { Place }
+import ./rules/network { Place, Scope }
 
 with test_tabs
 
@@ -238,6 +238,36 @@ test "the charts show one rush growing from stage to stage, and the whip's tip i
   })
 
   expect tab.texts(css(".captions p"))[..5] == swings
+}
+
+test "the switch chooses whose charts, whip and peaks are shown, and changes nothing else" {
+  set_time_limit(8m)
+  tab = open_undrawn()
+  tab.click("Pause")
+  (history, world) = (Economy.opening().history, tab.texts(css(".labels, .ledger, .bills")))
+  expect tab.texts(css(".scope [aria-pressed=true]")) == ["Both"]
+  for (scope, shop) in [
+    (Scope.south, "Mill Pantry"),
+    (:both, "Mill Pantry"),
+    (:north, "Elm Grocer"),
+  ] {
+    tab.click(scope.title)
+    expect tab.has_text(css(".peaks"), "the rush at {shop}:")
+    expect tab.texts(css(".captions p"))[..5]
+      == Stage.all.map(stage => "Swing {swing(history.surges(stage, scope))}")
+    expect tab.texts(css(".labels, .ledger, .bills")) == world
+  }
+
+  // The south's rush has gone from the charts, and the whip's tip is level with its handle.
+  skip(tab, 1s)
+  expect pink_in_chart(tab, 2, 9) == 0 and pink_in_chart(tab, 4, 30) == 0
+  expect List
+    .filled_by(8, k => 725 + k)
+    .any(y => looks_like(color_at_pixel(tab, vec2(1425, F32(y))), paper))
+  tab.set_gpu_drawing(false)
+  tab.click("South")
+  skip(tab, 1s)
+  expect pink_in_chart(tab, 2, 9) > 0 and pink_in_chart(tab, 4, 30) > 0
 }
 
 test "the ledger balances through a rush" {

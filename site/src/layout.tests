@@ -47,6 +47,9 @@ test "in a window of any size, the text fits, and a card shows whole below the c
     for height in heights {
       tab.resize(width, height)
       expect not tab.overflows_horizontally(css("header, .commentary, .captions > div"))
+      expect not tab.overflows_horizontally(css(".bills dl, .scope button"))
+      switch = tab.bounding_box(css(".scope"))
+      expect not tab.bounding_boxes(css(".bills dl")).any(bill => bill.overlaps(switch))
       for plate in ["#plate-corner_shop", "#plate-last_stop"] {
         tab.focus(css(plate))
         card = tab.bounding_box(css("aside"))

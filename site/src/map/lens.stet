@@ -23,20 +23,23 @@ pub fn Lens.chart_columns(self) -> Int {
   if @is_narrow() { 5 } else { 6 }
 }
 
-// A column to the right of the map holds the card, so that it hides no site. In a window that has
-// no room for one, the card goes below the map.
-pub fn Lens.has_sidebar(self) -> Bool { not @is_narrow() or @window.x > max(@window.y, 600) }
+// A column to the right of the map holds the bills and the card, so that they hide no site. In a
+// window that has no room for one, they go below the map.
+pub fn Lens.has_sidebar(self) -> Bool { not @is_narrow() or @window.x > max(@window.y, 560) }
 
 pub fn Lens.sidebar_width(self) -> F32 {
   if @has_sidebar() { 256 } else { 0 }
 }
 
+pub fn Lens.bills_height(self) -> F32 {
+  if @has_sidebar() { 0 } else { 58 }
+}
+
 // The pixels that are left for the map, with the commentary below it.
 fn Lens.room(self) -> Vec2 {
   advice_height: F32 = if @is_narrow() { 56 } else { 44 }
-  (@window - vec2(@sidebar_width(), @map_top() + @charts_height() + advice_height)).max(
-    vec2(50, 50)
-  )
+  below = advice_height + @bills_height() + @charts_height()
+  (@window - vec2(@sidebar_width(), @map_top() + below)).max(vec2(50, 50))
 }
 
 pub fn Lens.atlas(self) -> Atlas { Atlas { is_tall: @room().y > @room().x } }

@@ -1,16 +1,13 @@
-// The words over the charts that scene/charts.stet draws.
+// The words over the charts that scene/charts.stet draws, and the switch that says whose they are.
 import ../hand
 import ../rules/history { Stage, swing }
+import ../rules/network { Scope }
 import ../session
 
 pub const meaning_of_swing: Text = "A swing is the busiest day less the quietest, in crates, over the last {history.recent_days} days."
 
 pub view Captions() {
-  <section
-    class="captions"
-    aria-label="Swings in daily demand"
-    style.height="{hand.lens.charts_height()}px"
-  >
+  <section class="captions" aria-label="Swings in daily demand">
     for stage in Stage.all { <Caption stage={stage}/> }
     if hand.lens.chart_columns() > Stage.all.size {
       <div><h2>"The whip"</h2><p>"All five, as they stand today"</p></div>
@@ -30,5 +27,22 @@ view Caption(stage: Stage) {
         <span class="untouched">", or {@untouched} if left alone"</span>
       }
     </p>
+  </div>
+}
+
+pub view ScopeSwitch() {
+  <div class="scope" class.in-strip={not hand.lens.has_sidebar()}>
+    <span id="scope-title" class.sr-only={not hand.lens.has_sidebar()}>"Charts"</span>
+    <div class="segmented" role="group" aria-labelledby="scope-title">
+      for scope in Scope.all {
+        <button
+          class="small"
+          aria-pressed={scope == session.scope}
+          on.click={session.set_scope(scope)}
+        >
+          {scope.title}
+        </button>
+      }
+    </div>
   </div>
 }

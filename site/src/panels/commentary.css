@@ -1,6 +1,6 @@
 .commentary {
   position: fixed;
-  inset: auto 0 var(--charts-height);
+  inset: auto 0 calc(var(--charts-height) + var(--bills-height));
   padding: 14px calc(var(--sidebar-width) + 8px) 4px 8px;
   line-height: 1.3;
   text-align: center;

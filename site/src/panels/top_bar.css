@@ -1,6 +1,7 @@
 header {
   position: fixed;
   inset: 0 0 auto;
+  height: var(--header-height);
   display: flex;
   align-items: center;
   justify-content: space-between;

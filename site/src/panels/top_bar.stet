@@ -3,8 +3,8 @@ import icons { Icon }
 import ../commands
 import ../session { Speed }
 
-pub view TopBar(height: F32) {
-  <header style.height="{height}px">
+pub view TopBar() {
+  <header>
     <hgroup>
       <h1>"The Whip in the Warehouse"</h1>
       <p>"Day {session.economy.day.with_commas()}"</p>

@@ -1,0 +1,34 @@
+// Each firm's bill, beside what it would have been if left alone.
+import ../hand
+import ../rules/accounts { billed_days }
+import ../rules/network { Firm }
+import ../session
+
+pub fn dollars(amount: Int) -> Text { "${amount.with_commas()}" }
+
+pub view Bills() {
+  <section class="bills" class.strip={not hand.lens.has_sidebar()} aria-labelledby="bills-title">
+    <h2 id="bills-title" class.sr-only={not hand.lens.has_sidebar()}>
+      "The last {billed_days} days"
+    </h2>
+    for firm in Firm.all { <Bill firm={firm}/> }
+  </section>
+}
+
+view Bill(firm: Firm) {
+  live saving = session.economy.saving(firm)
+
+  <dl id="bill-{firm.name}">
+    <div class="due">
+      <dt>"{firm.title}'s bill"</dt><dd>{dollars(session.economy.bill(firm))}</dd>
+    </div>
+    <div><dt>"If left alone"</dt><dd>{dollars(session.economy.bill_if_left_alone(firm))}</dd></div>
+    if @saving > 0 {
+      <div class="saving"><dt>"Saving"</dt><dd>{dollars(@saving)}</dd></div>
+    } else if @saving < 0 {
+      <div class="loss"><dt>"Loss"</dt><dd>{dollars(-@saving)}</dd></div>
+    } else {
+      <div><dt>"Saving or loss"</dt><dd>"none"</dd></div>
+    }
+  </dl>
+}

@@ -1,0 +1,49 @@
+import test_tabs { BrowserTab, css, wait }
+import ../looking { click_on_map, open_undrawn, pull_on_map, wide_map }
+import ../rules/economy { Economy }
+
+with test_tabs
+
+pub fn bill_of(tab: BrowserTab, firm: Firm) -> List<Text> {
+  tab.texts(css("#bill-{firm.name} :is(dt, dd)"))
+}
+
+fn untouched_bill(firm: Firm, amount: Int) -> List<Text> {
+  [
+    "{firm.title}'s bill",
+    dollars(amount),
+    "If left alone",
+    dollars(amount),
+    "Saving or loss",
+    "none",
+  ]
+}
+
+expect dollars(12_345_678) == "$12,345,678" and dollars(0) == "$0"
+
+test "each firm opens with a bill, and wires bring a saving to just their own" {
+  set_time_limit(8m)
+  tab = open_undrawn()
+  var expected = Economy.opening()
+  for firm in Firm.all {
+    expect bill_of(tab, firm) == untouched_bill(firm, expected.bill(firm))
+  }
+
+  pull_on_map(tab, wide_map.center(:corner_shop), wide_map.center(:north_factory))
+  tab.pointer_up()
+  click_on_map(tab, wide_map.center(:corner_shop))
+  tab.click("4×")
+  wait(8100ms)
+  expect expected.string_wire(:corner_shop, :north_factory) and expected.start_rush(:corner_shop)
+  for _ in 0..40 { expected.pass_day() }
+  (bill, alone) = (expected.bill(:north), expected.bill_if_left_alone(:north))
+  expect bill_of(tab, :north) == [
+    "North's bill",
+    dollars(bill),
+    "If left alone",
+    dollars(alone),
+    "Saving",
+    dollars(alone - bill),
+  ]
+  expect bill_of(tab, :south) == untouched_bill(:south, expected.bill(:south))
+}
