@@ -8,6 +8,7 @@ import ./commands
 import ./hand
 import ./lessons
 import ./panels/bills { Bills }
+import ./panels/books { Books }
 import ./panels/captions { Captions, ScopeSwitch }
 import ./panels/commentary { Commentary }
 import ./panels/help { Help }
@@ -82,10 +83,11 @@ view Page() {
     ></canvas>
     if @has_gpu == true { <Labels/> }
     <TopBar/>
-    <Bills/>
-    <ScopeSwitch/>
     <Commentary/>
     <Captions/>
+    <Bills/>
+    <Books/>
+    <ScopeSwitch/>
     if hand.pull is none { <Inspector/> }
     if @has_gpu == false {
       <p class="no-gpu" role="alert">"This page needs a browser with WebGPU."</p>

@@ -1,15 +1,18 @@
 // The keys. With Tab to choose a site, they do and show all that the pointer can.
 import widgets/shortcuts { Command }
 import ./hand
+import ./panels/books
 import ./rules/network { Place, supplier_of }
 import ./session
 
-pub type Action = rebuild_road | toggle_wire | next_card | pause | help
+pub type Action = rebuild_road | toggle_wire | next_card | toggle_books | close_books | pause | help
 
 pub const all: List<Command<Action>> = [
   Command { id: :rebuild_road, label: "Rebuild the chosen site's road", keys: "r" },
   Command { id: :toggle_wire, label: "Wire it to its supplier, or cut that wire", keys: "w" },
   Command { id: :next_card, label: "Show its road's card, and then its wire's", keys: "c" },
+  Command { id: :toggle_books, label: "Open or close a firm's books", keys: "b" },
+  Command { id: :close_books, label: "Close the books", keys: "escape" },
   Command { id: :pause, label: "Pause or play", keys: "p" },
   Command { id: :help, label: "Show this page", keys: "?" },
 ]
@@ -28,6 +31,8 @@ pub fn press(event: KeyEvent) {
     :rebuild_road => if chosen is some(buyer) { session.rebuild_road(buyer) }
     :toggle_wire => if chosen is some(buyer) { toggle_wire(buyer) }
     :next_card => hand.choose_next()
+    :toggle_books => books.toggle(chosen?.firm)
+    :close_books => books.close()
     :pause => session.toggle_pause()
     :help => set_help(true)
   }

@@ -15,7 +15,7 @@ pub var lens = Lens {}
 var pointed: Target? = none
 
 // What the keyboard is on, for as long as a site's plate has the focus.
-var chosen: Target? = none
+pub var chosen: Target? = none
 
 // What the card and the keys are about.
 pub live target =
@@ -115,6 +115,11 @@ fn pan(motion: gestures.Motion) {
   )
 }
 
+pub fn make_room_for_books(is_open: Bool) {
+  @lens.show_books(is_open)
+  put_card_away()
+}
+
 pub fn put_card_away() { @pointed = none }
 
 // The keyboard takes over from a pointer that's lying still.
@@ -136,7 +141,7 @@ pub fn choose_next() {
   })
 }
 
-// The arrows, +, - and 0 move the map wherever the focus is, since no control has a use for them.
+// The arrows, +, - and 0 move the map wherever the focus is, unless the books keep a key.
 pub fn steer(key: KeyEvent) {
   (width, height) = (F64(@lens.window.x), F64(@lens.window.y))
   motion = gestures.key(KeyEvent { ..key, target_is_self: true }, width, height) else return

@@ -92,3 +92,46 @@ test "with the whole map in view, no card hides a site" {
     }
   }
 }
+
+test "on a desk, the books leave every site, the bills, the switch and the charts in sight" {
+  set_time_limit(8m)
+  tab = open_undrawn()
+  tab.click("Books")
+  for (width, height) in [(1920, 1080), (1440, 900), (1280, 720), (1024, 600), (1024, 1366)] {
+    tab.resize(width, height)
+    tab.focus(css("#plate-corner_shop"))
+    sites = site_boxes(tab, Lens { window: vec2(F32(width), F32(height)), shows_books: true })
+    (books, card) = (tab.bounding_box(css("#books")), tab.bounding_box(css("aside")))
+    expect not sites.any(site => site.overlaps(books) or site.overlaps(card))
+    expect not tab.bounding_boxes(css(".bills, .scope, .captions")).any(box => box.overlaps(books))
+  }
+}
+
+test "bills in the millions fit a window of any size, and so do the books" {
+  set_time_limit(8m)
+  tab = open_undrawn()
+  tab.click("Books")
+  tab.click("Whole firm: patient pace")
+  tab.click("Whole firm: 1 day's cover")
+  tab.click("4×")
+  for _ in 0..5 {
+    for shop in Place.all[..4] {
+      tab.focus(css("#plate-{shop.name}"))
+      for _ in 0..3 { tab.press("enter") }
+    }
+
+    wait(2s)
+  }
+
+  tab.click("Pause")
+  expect tab.texts(css("#bill-north dd")).all(figure => figure.size >= "$1,000,000".size)
+  for width in widths {
+    for height in [340, 541, 1080] {
+      tab.resize(width, height)
+      expect not tab.overflows_horizontally(css(".bills dl, #books, #books dl div, .sites"))
+      expect not tab.overflows_horizontally(css(".captions > div"))
+      books = tab.bounding_box(css("#books"))
+      expect books.height > 180.0 and books.y + books.height <= F64(height)
+    }
+  }
+}

@@ -3,6 +3,7 @@ import widgets/toasts
 import ./lessons
 import ./playback { Playback }
 import ./rules/economy { Economy }
+import ./rules/habits { Choice }
 import ./rules/network { Place, Scope, supplier_of }
 
 pub table Speed | label: Str | days_a_second: F32 {
@@ -65,6 +66,10 @@ pub fn string_wire(from: Place, to: Place) {
 fn is_wired_to_factory(place: Place) -> Bool {
   supplier = supplier_of(place) else return true
   @economy.chain.at(place).is_wired and is_wired_to_factory(supplier)
+}
+
+pub fn choose_habit(places: [Place], choice: Choice) {
+  for place in places { @economy.choose_habit(place, choice) }
 }
 
 pub fn toggle_pause() { @is_paused = not @is_paused }

@@ -5,7 +5,12 @@ import ./atlas { Atlas }
 const most_zoom: F32 = 5
 
 // `pan` is how many pixels the middle of the map has been dragged by.
-pub data Lens { window: Vec2 = vec2(1280, 720), zoom: F32 = 1, pan: Vec2 = Vec2.zero() }
+pub data Lens {
+  window: Vec2 = vec2(1280, 720),
+  zoom: F32 = 1,
+  pan: Vec2 = Vec2.zero(),
+  shows_books: Bool = false,
+}
 
 // style.css changes its layout at the same width.
 fn Lens.is_narrow(self) -> Bool { @window.x <= 900 }
@@ -27,7 +32,11 @@ pub fn Lens.chart_columns(self) -> Int {
 // window that has no room for one, they go below the map.
 pub fn Lens.has_sidebar(self) -> Bool { not @is_narrow() or @window.x > max(@window.y, 560) }
 
+// On a desk, the sidebar widens to hold the books. Elsewhere they cover the map.
+pub fn Lens.has_books_in_sidebar(self) -> Bool { @shows_books and not @is_narrow() }
+
 pub fn Lens.sidebar_width(self) -> F32 {
+  if @has_books_in_sidebar() { return 480 }
   if @has_sidebar() { 256 } else { 0 }
 }
 
@@ -42,7 +51,11 @@ fn Lens.room(self) -> Vec2 {
   (@window - vec2(@sidebar_width(), @map_top() + below)).max(vec2(50, 50))
 }
 
-pub fn Lens.atlas(self) -> Atlas { Atlas { is_tall: @room().y > @room().x } }
+// Opening the books never turns the map.
+pub fn Lens.atlas(self) -> Atlas {
+  room = Lens { ..self, shows_books: false }.room()
+  Atlas { is_tall: room.y > room.x }
+}
 
 // Pixels for each unit of the map.
 pub fn Lens.scale(self) -> F32 {
@@ -78,6 +91,13 @@ pub fn Lens.resize(edit self, window: Vec2) {
   @center_on(@atlas().orient(held))
 }
 
+// This keeps the zoom and what's in the middle too.
+pub fn Lens.show_books(edit self, is_shown: Bool) {
+  held = @to_map(@middle())
+  @shows_books = is_shown
+  @center_on(held)
+}
+
 pub fn Lens.to_pixel(self, point: Vec2) -> Vec2 { @origin() + point * @scale() }
 pub fn Lens.to_map(self, pixel: Vec2) -> Vec2 { (pixel - @origin()) / @scale() }
 
@@ -86,7 +106,11 @@ pub fn Lens.camera(self) -> Camera2d {
 }
 
 test "the whole map shows between the header, the sidebar and the charts" {
-  lens = Lens { window: each(vec2(1440, 900), vec2(390, 800), vec2(2500, 700)) }
+  lens = Lens {
+    window: each(vec2(1440, 900), vec2(390, 800), vec2(2500, 700)),
+    shows_books: each(false, true),
+  }
+
   (first, last) = (lens.to_pixel(vec2(1, 1)), lens.to_pixel(lens.atlas().size() - 1))
   expect first.x > 0 and first.y > lens.header_height()
   expect last.x < lens.window.x - lens.sidebar_width()
@@ -138,7 +162,7 @@ test "whatever the window and the gestures, some of the map is where its middle 
 
 // The point of the wide map that's where the middle of the whole map would be.
 fn Lens.subject(self) -> Vec2 {
-  @atlas().orient(@to_map(Lens { window: @window }.to_pixel(@atlas().size() / 2)))
+  @atlas().orient(@to_map(Lens { ..self, zoom: 1, pan: Vec2.zero() }.to_pixel(@atlas().size() / 2)))
 }
 
 test "whatever the gestures, a window of any new size keeps the zoom and what's in the middle" (
@@ -152,6 +176,20 @@ test "whatever the gestures, a window of any new size keeps the zoom and what's 
     expect (lens.window, lens.zoom) == (window_of(width, height), zoom)
     expect (lens.subject() - subject).length() < 0.05
     expect zoom > 1 or lens == Lens { window: lens.window }
+  }
+}
+
+test "whatever the gestures, opening and closing the books keeps the zoom and what's in the middle" (
+  width: u16,
+  height: u16,
+  gestures: List<Gesture>,
+) {
+  var lens = Lens { window: window_of(width, height) }
+  for gesture in gestures {
+    lens.follow_gesture(gesture)
+    (zoom, subject, atlas) = (lens.zoom, lens.subject(), lens.atlas())
+    lens.show_books(not lens.shows_books)
+    expect (lens.zoom, lens.atlas()) == (zoom, atlas) and (lens.subject() - subject).length() < 0.05
   }
 }
 

@@ -3,8 +3,9 @@
   top: calc(var(--header-height) + 10px);
   right: 10px;
   display: grid;
+  grid-template-columns: repeat(2, minmax(0, 1fr));
   align-items: center;
-  gap: 4px 24px;
+  gap: 4px 16px;
   width: calc(var(--sidebar-width) - 20px);
   padding: 6px 12px 8px;
   font-size: 12.5px;
@@ -15,9 +16,11 @@
   border-radius: 8px;
 }
 h2 { margin: 0; font-size: inherit; font-weight: 400; line-height: 26px; color: var(--quiet); }
-dl { display: block; margin: 0; padding-top: 4px; border-top: 1px solid var(--hairline); }
+button { justify-self: end; }
+dl { display: block; grid-column: span 2; margin: 0; padding-top: 4px; border-top: 1px solid var(--hairline); }
 dl div { display: flex; justify-content: space-between; gap: 0; color: var(--quiet); }
 dt, dd { margin: 0; font-size: inherit; color: inherit; }
+.broad dl, .strip dl { grid-column: auto; }
 .due { font-size: 1.12em; font-weight: 600; }
 .due dt { color: var(--paper); }
 .due dd { color: var(--crate); }
@@ -25,13 +28,12 @@ dl .saving { font-weight: 600; color: var(--signal); }
 dl .loss { font-weight: 600; color: #ff737c; }
 
 @media (max-height: 700px) {
-  .bills { top: calc(var(--header-height) + 4px); gap: 2px 24px; padding-block: 2px; font-size: 11px; line-height: 1.15; }
+  .bills { top: calc(var(--header-height) + 4px); gap: 2px 16px; padding-block: 2px; font-size: 11px; line-height: 1.15; }
 }
 
-/* With no sidebar, the firms are side by side below the map, and the switch is to their right. */
+/* With no sidebar, the firms are side by side below the map, with the button and the switch to their right. */
 .strip {
   inset: auto 0 var(--charts-height);
-  grid-template-columns: repeat(2, minmax(0, 1fr));
   gap: 2.5vw;
   width: auto;
   height: var(--bills-height);
@@ -45,3 +47,4 @@ dl .loss { font-weight: 600; color: #ff737c; }
 }
 .strip dl { padding: 0; border: 0; }
 .strip .due { font-size: inherit; }
+.strip button { position: absolute; top: 2px; right: 3px; width: var(--switch-width); height: 25px; min-height: 0; }

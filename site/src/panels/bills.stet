@@ -1,16 +1,32 @@
 // Each firm's bill, beside what it would have been if left alone.
+import icons { Icon }
 import ../hand
 import ../rules/accounts { billed_days }
 import ../rules/network { Firm }
 import ../session
+import ./books
 
 pub fn dollars(amount: Int) -> Text { "${amount.with_commas()}" }
 
 pub view Bills() {
-  <section class="bills" class.strip={not hand.lens.has_sidebar()} aria-labelledby="bills-title">
+  <section
+    class="bills"
+    class.strip={not hand.lens.has_sidebar()}
+    class.broad={hand.lens.has_books_in_sidebar()}
+    aria-labelledby="bills-title"
+  >
     <h2 id="bills-title" class.sr-only={not hand.lens.has_sidebar()}>
       "The last {billed_days} days"
     </h2>
+    <button
+      id="books-button"
+      class="small"
+      aria-expanded={books.open_firm is not none}
+      aria-keyshortcuts="B"
+      on.click={books.toggle(none)}
+    >
+      <Icon name={icons.book_open}/>"Books"
+    </button>
     for firm in Firm.all { <Bill firm={firm}/> }
   </section>
 }

@@ -7,7 +7,7 @@ aside {
   font-size: 12.5px;
   line-height: 1.4;
   pointer-events: none;
-  background: color-mix(in srgb, var(--ink) 94%, transparent);
+  background: var(--ink);
   border: 1px solid #46606b;
   border-radius: 8px;
 }
@@ -27,13 +27,6 @@ p { break-inside: avoid; margin: 4px 0 0; color: var(--quiet); }
   aside { bottom: 4px; padding-block: 6px; font-size: 11px; line-height: 1.25; }
 }
 
-/* With no sidebar, it lies over the charts, in two columns so that it stops short of the map. */
-.broad {
-  right: 4px;
-  bottom: 4px;
-  width: min(100% - 8px, 440px);
-  padding: 6px 10px;
-  columns: 2;
-  font-size: 11px;
-  line-height: 1.25;
-}
+/* Two columns make it low enough to lie under the books, or over the charts and short of the map. */
+.broad { width: 460px; padding: 6px 10px; columns: 2; font-size: 11px; line-height: 1.25; }
+.below-map { right: 4px; bottom: 4px; max-width: calc(100% - 8px); }

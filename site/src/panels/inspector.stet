@@ -11,7 +11,8 @@ pub view Inspector() {
 
   <aside
     aria-label="Details"
-    class.broad={not hand.lens.has_sidebar()}
+    class.broad={not hand.lens.has_sidebar() or hand.lens.has_books_in_sidebar()}
+    class.below-map={not hand.lens.has_sidebar()}
     class.solid={hand.has_left_card}
     on.pointerup={hand.put_card_away()}
   >

@@ -29,3 +29,12 @@ pub fn Habits.after(self, choice: Choice) -> Habits {
     :cover(cover) => Habits { ..self, cover }
   }
 }
+
+pub fn Habits.has(self, choice: Choice) -> Bool { @after(choice) == self }
+
+pub fn Choice.words(self) -> Text {
+  match self {
+    :pace(pace) => "{pace.name} pace"
+    :cover(cover) => "{cover.days.with_noun("day's", "days'")} cover"
+  }
+}

@@ -1,0 +1,63 @@
+/* They cover the map, and leave the advice, the bills and the charts in sight. */
+#books {
+  position: fixed;
+  inset: var(--header-height) var(--sidebar-width) calc(var(--charts-height) + var(--bills-height) + 60px) 0;
+  container-type: inline-size;
+  overflow: hidden auto;
+  scroll-padding-top: 40px;
+  font-size: 12.5px;
+  line-height: 1.25;
+  background: var(--ink);
+  border-bottom: 1px solid #46606b;
+  outline: none;
+}
+
+/* On a desk, they're between the bills and the switch. */
+#books.in-sidebar {
+  --top: calc(var(--header-height) + 118px);
+  inset: var(--top) 10px auto auto;
+  width: calc(var(--sidebar-width) - 20px);
+  max-height: calc(100% - var(--top) - var(--charts-height) - 44px);
+  border: 1px solid #46606b;
+  border-radius: 8px;
+}
+
+@media (max-height: 700px) {
+  #books.in-sidebar { --top: calc(var(--header-height) + 88px); }
+}
+
+/* In a low window, they need the charts' room too. */
+@media (max-height: 540px) {
+  #books { bottom: 0; }
+  #books.in-sidebar { max-height: calc(100% - var(--top) - 4px); }
+}
+
+header { position: sticky; top: 0; z-index: 3; display: flex; align-items: center; justify-content: space-between; padding: 0 4px 0 12px; background: var(--ink); }
+#books :global([role="tabpanel"]) { margin: 0; padding: 0; }
+
+dl { display: grid; grid-template-columns: repeat(3, 1fr); gap: 4px; margin: 0; padding: 8px 12px; }
+dl div { display: block; }
+dt { font-size: inherit; color: var(--paper); }
+dd { margin: 0; font-size: 16px; font-weight: 600; color: var(--crate); }
+.rate, small { font-size: 10.5px; font-weight: 400; color: var(--quiet); }
+
+.sites { margin: 0; padding: 0; }
+.sites :global(table) { width: 100%; font-size: inherit; }
+.sites :global(:is(th, td)) { height: auto; padding: 3px 4px; font-size: inherit; background: var(--ink); }
+.sites :global(:is(th, td):first-child) { width: 100%; padding-left: 12px; }
+.charged, small { display: flex; flex-wrap: wrap; column-gap: 8px; white-space: nowrap; }
+.charged { justify-content: space-between; color: var(--paper); }
+strong { color: var(--crate); }
+.segmented { padding: 1px; }
+.segmented button { min-width: 26px; height: 26px; min-height: 0; padding: 0 6px; font-size: 12px; }
+.segmented [aria-pressed="true"] { color: var(--ink); background: var(--paper); }
+
+@container (max-width: 420px) {
+  .sites { font-size: 11px; }
+  dl { padding-inline: 6px; }
+  dd { font-size: 14px; }
+  small { font-size: 10px; }
+  .sites :global(:is(th, td)) { padding-inline: 2px; }
+  .sites :global(:is(th, td):first-child) { padding-left: 6px; }
+  .segmented button { min-width: 24px; height: 30px; padding: 0 4px; font-size: 11px; }
+}

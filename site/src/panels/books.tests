@@ -1,0 +1,118 @@
+import shading { vec2 }
+import test_tabs { BrowserTab, css, wait }
+import ../looking { open_undrawn, point_on_map, wide_map }
+import ../map/lens { Lens }
+import ../rules/economy { Economy }
+
+with test_tabs
+
+fn open_books(tab: BrowserTab) -> Text { tab.texts(css("#books [aria-selected=true]")).join("") }
+
+// Each row's pace and cover.
+fn pressed(tab: BrowserTab) -> Text { tab.texts(css("#books [aria-pressed=true]")).join(" ") }
+
+test "the books split a bill by kind and by site, and follow the world as it goes on" {
+  set_time_limit(8m)
+  tab = open_undrawn()
+  var expected = Economy.opening()
+  for _ in 0..3 {
+    tab.press_in(css("#plate-corner_shop"), "enter")
+    expect expected.start_rush(:corner_shop)
+  }
+
+  tab.click("Books")
+  tab.click("Whole firm: hasty pace")
+  tab.click("Hill Depot: 1 day's cover")
+  for place in Firm.north.places() { expected.choose_habit(place, :pace(:hasty)) }
+  expected.choose_habit(:hill_depot, :cover(:one_day))
+  tab.click("4×")
+  wait(6100ms)
+  for _ in 0..30 { expected.pass_day() }
+  expect tab.texts(css("#bill-north .loss dd")) == [dollars(-expected.saving(:north))]
+
+  for firm in Firm.all {
+    tab.click("{firm.title}'s books")
+    bill = expected.accounts.bill(firm)
+    expect tab.texts(css("#books dd:not(.rate)"))
+      == [bill.stock, bill.waiting, bill.overtime].map(dollars)[..]
+
+    sites = firm.places().map(place => expected.accounts.site_bill(place))
+    expect tab.texts(css(".charged span")) == firm.places().map(place => Text(place.title))
+    expect tab.texts(css(".charged strong"))
+      == ([bill][..] + sites).map(charges => dollars(charges.total()))
+    expect tab.texts(css("#books small span"))
+      == sites[..4].flat_map(shop => [
+        "stock {dollars(shop.stock)}",
+        "waiting {dollars(shop.waiting)}",
+      ])
+        + sites[4..].map(site => "stock {dollars(site.stock)}")
+        + ["overtime {dollars(bill.overtime)}"]
+  }
+}
+
+test "a habit is set for one site or a whole firm, and leaves the other habit as it was" {
+  set_time_limit(8m)
+  tab = open_undrawn()
+  tab.click("Books")
+  expect pressed(tab) == ["Usual 3"; 9].join(" ")
+  tab.click("Corner Shop: 5 days' cover")
+  tab.click("North Factory: hasty pace")
+  expect pressed(tab) == "Usual 5 " + "Usual 3 ".repeat(6) + "Hasty 3"
+  tab.click("Whole firm: patient pace")
+  expect pressed(tab) == "Patient Patient 5" + " Patient 3".repeat(7)
+  tab.click("South's books")
+  expect pressed(tab) == ["Usual 3"; 9].join(" ")
+  tab.click("North's books")
+  tab.click("Start over")
+  expect pressed(tab) == ["Usual 3"; 9].join(" ")
+}
+
+test "B opens the books of the firm in hand, and closing them gives the focus back" {
+  set_time_limit(8m)
+  tab = open_undrawn()
+  world = tab.screen()
+  tab.press("b")
+  expect open_books(tab) == "North's books" and tab.is_focused(css("#books"))
+  tab.press("b")
+  expect open_books(tab) == "" and tab.is_focused("Books")
+
+  tab.press_in(css("#plate-fen_depot"), "b")
+  expect open_books(tab) == "South's books"
+  tab.press("escape")
+  expect open_books(tab) == "" and tab.is_focused(css("#plate-fen_depot"))
+
+  tab.click("South")
+  tab.click("Books")
+  expect open_books(tab) == "South's books"
+  tab.press_in(css("#plate-hill_depot"), "b")
+  expect open_books(tab) == "North's books"
+  tab.click("Close the books")
+  tab.click("Both")
+  point_on_map(tab, wide_map.center(:last_stop))
+  tab.press("b")
+  expect open_books(tab) == "South's books"
+  tab.click("Books")
+  expect tab.screen() == world
+}
+
+test "in the books, an arrow changes the tab and leaves an enlarged map where it is" {
+  set_time_limit(8m)
+  tab = open_undrawn()
+  for key in ["+", "+", "b", "tab"] { tab.press(key) }
+  plates = tab.bounding_boxes(css(".labels button"))
+  tab.press("right")
+  expect open_books(tab) == "South's books" and tab.bounding_boxes(css(".labels button")) == plates
+}
+
+test "on a phone, a finger opens the books, sets a habit and closes them" {
+  set_time_limit(8m)
+  tab = open_undrawn(Lens { window: vec2(390, 800) })
+  for control in ["South", "Books", "Whole firm: 1 day's cover", "South Factory: patient pace"] {
+    tab.tap(control)
+  }
+
+  expect open_books(tab) == "South's books"
+  expect pressed(tab) == "1 " + "Usual 1 ".repeat(7) + "Patient 1"
+  tab.tap("Close the books")
+  expect open_books(tab) == ""
+}
