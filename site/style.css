@@ -16,6 +16,7 @@ canvas.on-target { cursor: pointer; }
   --flood: #35b6f2;
   --surge: #ff7ad0;
   --signal: #a6f25c;
+  --habit: #c9a8ff;
   --crate: #f2b04e;
 }
 

@@ -18,6 +18,7 @@ const paper = 0xf6f1e4
 const pink = 0xff7ad0
 const red = 0xf0434f
 const green = 0xa6f25c
+const lilac = 0xc9a8ff
 
 test "the map has a river, roads and each kind of building" {
   set_time_limit(8m)
@@ -205,6 +206,15 @@ test "a drag wires every road between two sites, and a click cuts one wire" {
   click_on_map(tab, wide_map.wire(:corner_shop).at(0.5))
   skip(tab, 100ms)
   expect spots.map(spot => shows_near(tab, spot, green)) == [false, true, false]
+}
+
+test "a site whose habits have been changed is ringed" {
+  set_time_limit(8m)
+  tab = open_undrawn()
+  for control in ["Books", "Hill Depot: 5 days' cover", "Books"] { tab.click(control) }
+  skip(tab, 100ms)
+  expect shows_near(tab, wide_map.center(:hill_depot) + vec2(54, -54), lilac)
+  expect not shows_near(tab, wide_map.center(:ferry_depot) + vec2(54, -54), lilac)
 }
 
 test "a wire to the other firm is refused" {

@@ -27,6 +27,13 @@ fn lengthen_captions(tab: BrowserTab) {
   expect tab.texts(css(".captions p"))[3].size == "Swing 123, or 456 if left alone".size
 }
 
+// A card is at its longest while its site has habits that its order didn't follow.
+fn lengthen_cards(tab: BrowserTab) {
+  for control in ["Books", "Whole firm: patient pace", "Whole firm: 5 days' cover", "Books"] {
+    tab.click(control)
+  }
+}
+
 test "on a tablet, a chart's caption doesn't run into the next" {
   set_time_limit(8m)
   tab = open_undrawn(Lens { window: vec2(960, 600) })
@@ -36,13 +43,14 @@ test "on a tablet, a chart's caption doesn't run into the next" {
 
 // These include both sides of each size at which the styles change.
 const widths: List<Int> = [320, 390, 640, 900, 901, 1024, 1100, 1101, 1280, 1920]
-const heights: List<Int> = [340, 420, 540, 541, 700, 701, 1080]
+const heights: List<Int> = [340, 420, 540, 541, 700, 701, 760, 761, 1080]
 
 test "in a window of any size, the text fits, and a card shows whole below the controls" {
   set_time_limit(8m)
   tab = open_undrawn()
   lengthen_captions(tab)
   tab.click("Pause")
+  lengthen_cards(tab)
   for width in widths {
     for height in heights {
       tab.resize(width, height)
@@ -77,6 +85,7 @@ fn site_boxes(tab: BrowserTab, lens: Lens) -> List<BoundingBox> {
 test "with the whole map in view, no card hides a site" {
   set_time_limit(8m)
   tab = open_undrawn()
+  lengthen_cards(tab)
   for (width, height) in [
     (1440, 900), (1280, 720), (1024, 768), (768, 1024), (800, 360), (390, 800),
   ] {

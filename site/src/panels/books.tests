@@ -1,5 +1,5 @@
 import shading { vec2 }
-import test_tabs { BrowserTab, css, wait }
+import test_tabs { BrowserTab, css, role, wait }
 import ../looking { open_undrawn, point_on_map, wide_map }
 import ../map/lens { Lens }
 import ../rules/economy { Economy }
@@ -115,4 +115,45 @@ test "on a phone, a finger opens the books, sets a habit and closes them" {
   expect pressed(tab) == "1 " + "Usual 1 ".repeat(7) + "Patient 1"
   tab.tap("Close the books")
   expect open_books(tab) == ""
+}
+
+test "by keyboard alone, the whole south is made patient and marked, until it starts over" {
+  set_time_limit(8m)
+  tab = open_undrawn()
+  tab.press("p")
+  figures = tab.texts(css(".labels strong, .ledger, .bills dl, .captions"))
+  for key in ["b", "tab", "right"] { tab.press(key) }
+  tab_to(tab, "tab", "Whole firm: patient pace")
+  tab.press("enter")
+  wait(1s)
+  expect marked(tab) == Firm.south.places()
+  expect tab.texts(css(".labels strong, .ledger, .bills dl, .captions")) == figures
+
+  // A site that's given its first habits again loses its mark, and cover alone earns one.
+  for control in [
+    "Quay Market: usual pace",
+    "Mill Pantry: usual pace",
+    "Mill Pantry: 1 day's cover",
+  ] {
+    tab_to(tab, "tab", control)
+    tab.press("space")
+  }
+
+  expect marked(tab) == Firm.south.places()[1..]
+  tab.press("escape")
+  tab_to(tab, "shift+tab", "Start over")
+  tab.press("enter")
+  expect marked(tab) == []
+}
+
+fn tab_to(tab: BrowserTab, key: Str, control: Str) {
+  for _ in 0..8 {
+    if not tab.is_focused(role(:button, control)) { tab.press(key) }
+  }
+
+  expect tab.is_focused(role(:button, control))
+}
+
+fn marked(tab: BrowserTab) -> List<Place> {
+  Place.all.filter(place => tab.count(css("#plate-{place.name} .mark")) == 1)
 }

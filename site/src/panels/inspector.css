@@ -20,11 +20,17 @@ dt { font-size: inherit; color: var(--quiet); }
 dd { margin: 0; color: var(--paper); }
 .verdict dt, .verdict dd { font-size: 14px; font-weight: 600; color: var(--crate); }
 p { break-inside: avoid; margin: 4px 0 0; color: var(--quiet); }
+.habits span { display: block; color: var(--quiet); }
+.changed { color: var(--habit); }
 .hint { color: var(--signal); }
+
+@media (max-height: 760px) {
+  aside { padding-block: 6px; font-size: 11px; line-height: 1.25; }
+}
 
 /* A low window has no room for a card between its controls and its charts. */
 @media (max-height: 540px) {
-  aside { bottom: 4px; padding-block: 6px; font-size: 11px; line-height: 1.25; }
+  aside { bottom: 4px; padding-block: 4px; line-height: 1.1; }
 }
 
 /* Two columns make it low enough to lie under the books, or over the charts and short of the map. */

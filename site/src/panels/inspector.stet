@@ -1,8 +1,10 @@
 // A card about whatever the pointer is on. For a site, it sets out the sum behind today's order.
 import ../hand
+import ../rules/habits { Choice }
 import ../rules/network { Place, supplier_of }
 import ../rules/office { Plan }
 import ../rules/road { rebuilt }
+import ../rules/site { Site }
 import ../session
 
 pub view Inspector() {
@@ -45,16 +47,35 @@ view SiteCard(place: Place) {
   </dl>
   <dl class="verdict"><Figure label="So it orders" crates={plan.order()}/></dl>
   <p>{reasoning(plan)}</p>
+  <HabitsNote site={session.economy.chain.at(place)}/>
   <p class="hint">
     if place.tier == :shop { "Click to start a rush. " }
     "Drag from here to draw a wire."
   </p>
 }
 
-fn reasoning(plan: Plan) -> Literal {
-  if plan.shortfall() >= 0 { return "That's its forecast, plus a quarter of the gap." }
+// The habits that have been chosen, and those behind today's order if they're not yet the same.
+view HabitsNote(site: Site) {
+  (pace, cover) = (site.habits.pace, site.habits.cover)
+  (placed_at, aimed) = (site.office.plan.pace, site.office.aimed_cover)
+
+  <p class="habits" class.changed={site.has_new_habits()}>
+    "Habits: {Choice.pace(pace).words()}, {Choice.cover(cover).words()}"
+    if (placed_at, aimed) != (pace, cover.days * 100) {
+      <span>
+        "Today: {Choice.pace(placed_at).words()}, {aimed / 100}.{aimed / 10 % 10} days' cover"
+      </span>
+    }
+  </p>
+}
+
+fn reasoning(plan: Plan) -> Text {
+  if plan.shortfall() >= 0 {
+    return "That's its forecast, plus {plan.pace.share} of the gap."
+  }
+
   if plan.order() > 0 {
-    "That's its forecast, less a quarter of the excess."
+    "That's its forecast, less {plan.pace.share} of the excess."
   } else {
     "It's waiting for the glut to clear."
   }

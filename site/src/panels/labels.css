@@ -16,6 +16,8 @@ button {
   border-radius: 8px;
 }
 strong { color: var(--crate); }
+.marked { border-color: var(--habit); }
+.mark { position: absolute; top: -4px; left: -3px; width: 8px; height: 8px; rotate: 45deg; background: var(--habit); outline: 1px solid var(--ink); }
 .owes { color: #ff737c; }
 
 @media (max-width: 1100px), (max-height: 700px) {

@@ -25,11 +25,13 @@ pub fn place_under(event: PointerEvent) -> Place? {
 
 view Label(place: Place) {
   foot = hand.lens.to_pixel(hand.lens.atlas().foot(place))
+  is_marked = session.economy.chain.at(place).has_new_habits()
   owes = session.economy.chain.owed_by(place)
 
   <button
     id="plate-{place.name}"
     class="plain"
+    class.marked={is_marked}
     style.left="{foot.x}px"
     style.top="{foot.y}px"
     on.focus={hand.choose(:site(place))}
@@ -41,6 +43,9 @@ view Label(place: Place) {
       <strong class="owes">"owes {owes.with_commas()}"</strong>
     } else {
       <strong>{session.economy.chain.at(place).office.stock.with_commas()}</strong>
+    }
+    if is_marked {
+      <span class="mark" role="img" aria-label="with changed habits"></span>
     }
   </button>
 }

@@ -35,6 +35,8 @@ pub fn Site.steady(grade: Grade, daily: Crates) -> Site {
   }
 }
 
+pub fn Site.has_new_habits(self) -> Bool { @habits != first_habits }
+
 // Every crate that has ever been sent to this site.
 spec fn Site.crates(self) -> Int { @road.trucks.load + @office.stock + @till.sold }
 

@@ -2,7 +2,7 @@
 import shading { Rgba, Vec2, smoothstep, vec2 }
 import ../map/atlas { Atlas, hub_radius, plaza_radius }
 import ../rules/network { Place }
-import ./palette { ink, lamp, paint, paper, plaza, rim, stock_color }
+import ./palette { habit, ink, lamp, paint, paper, plaza, rim, stock_color }
 import ./sketch { Sketch, Stand, faded }
 
 const plaster = paint(0xe3d5bb)
@@ -31,6 +31,12 @@ pub fn add_plaza(edit sketch: Sketch, atlas: Atlas, place: Place) {
   sketch.disc(center + vec2(2, 5), radius + 8, faded(ink, 0.8), blur: 22)
   sketch.disc(center, radius, plaza)
   sketch.circle(center, radius, 1.4, rim)
+}
+
+// The mark of a site whose habits have been changed. It's just outside the rim, which other things
+// light up.
+pub fn add_mark(edit sketch: Sketch, atlas: Atlas, place: Place) {
+  sketch.circle(atlas.center(place), plaza_radius(place.tier) + 4, 5, habit)
 }
 
 pub fn add_building(edit sketch: Sketch, atlas: Atlas, place: Place) {

@@ -16,6 +16,7 @@ pub const flood = paint(0x35b6f2)
 pub const surge = paint(0xff7ad0)
 pub const slump = paint(0x8b7fd6)
 pub const signal = paint(0xa6f25c)
+pub const habit = paint(0xc9a8ff)
 
 const ruin = srgb(0xb0164f)
 const hunger = srgb(0xf5913d)

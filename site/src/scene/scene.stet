@@ -103,6 +103,9 @@ fn Scene.ground(self, now: Instant) -> Sketch {
   for place in Place.all {
     buildings.add_plaza(edit ground, @atlas, place)
     buildings.add_building(edit ground, @atlas, place)
+    if now.economy.chain.at(place).has_new_habits() {
+      buildings.add_mark(edit ground, @atlas, place)
+    }
   }
 
   if now.target is some(:site(place)) {
