@@ -35,7 +35,7 @@ test "a tall window turns the chain to run downward" {
   set_time_limit(8m)
   phone = Lens { window: vec2(600, 1200) }
   tab = open_world(phone)
-  expect looks_like(color_at_pixel(tab, phone.to_pixel(vec2(218, 995))), 0x5f7c92)
+  expect looks_like(color_at_pixel(tab, phone.to_pixel(vec2(364, 874))), 0x5f7c92)
 }
 
 test "the picture comes back after the GPU is lost" {
@@ -461,12 +461,18 @@ test "on a phone, a finger starts a rush even if it's a little off, and two fing
   tab.finger_down(css("canvas"), shop.x + 24.0, shop.y)
   tab.finger_up()
   expect tab.has_text(css(".peaks"), "the rush at Last Stop") and tab.count(css("aside")) == 0
-  expect tab.count(css(".labels .sr-only")) == 16
 
+  // The Corner Shop and the Last Stop are 325 pixels apart, until the fingers spread fourfold.
+  expect spread_of_shops(tab).is_near(325.0, 1.0)
   tab.finger_down(css("canvas"), shop.x, shop.y)
   tab.finger_down(css("canvas"), shop.x, shop.y + 50.0, finger: 2)
   tab.finger_move(css("canvas"), shop.x, shop.y + 200.0, finger: 2)
-  expect tab.count(css(".labels .sr-only")) == 0
+  expect spread_of_shops(tab).is_near(4.0 * 325.0, 4.0)
+}
+
+fn spread_of_shops(tab: BrowserTab) -> F64 {
+  plates = tab.bounding_boxes(css(".labels button"))
+  (plates[7].x + plates[7].width / 2.0) - (plates[0].x + plates[0].width / 2.0)
 }
 
 test "after a wired rush, the chart shows the whip that there would have been" {

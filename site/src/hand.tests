@@ -84,3 +84,20 @@ test "a tap anywhere on a card puts it away, and does nothing else" {
     expect tab.screen() == before
   }
 }
+
+test "on a phone, the name plates leave some of every road and wire to touch" {
+  set_time_limit(8m)
+  seen = Lens { window: vec2(390, 800) }
+  tab = open_undrawn(seen)
+  buyers = Place.all.filter(place => place.tier != :factory)
+  for buyer in buyers { tab.press_in(css("#plate-{buyer.name}"), "w") }
+  for buyer in buyers {
+    titles = [seen.atlas().course(buyer, 1).at(0.7), seen.atlas().wire(buyer).at(0.6)].map(spot => {
+      pixel = seen.to_pixel(spot).to_f64()
+      tab.point_at(css("canvas"), pixel.x, pixel.y)
+      tab.texts(css("aside h2")).join("")
+    })
+
+    expect titles == ["Winding track to {buyer.title}", "Wire from {buyer.title}"]
+  }
+}

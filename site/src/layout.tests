@@ -102,6 +102,44 @@ test "with the whole map in view, no card hides a site" {
   }
 }
 
+// Each plate has its name, is whole in the window, and is clear of the others.
+fn expect_clear_plates(tab: BrowserTab, width: Int) {
+  plates = tab.bounding_boxes(css(".labels button"))
+  expect tab.count(css(".labels .sr-only")) == 0
+  for k, plate in plates {
+    expect 0.0 <= plate.x and plate.x + plate.width <= F64(width)
+    expect not plates[..k].any(other => other.overlaps(plate))
+  }
+}
+
+test "on a phone, the map uses the width and every site is named, even when they owe" {
+  set_time_limit(8m)
+  tab = open_undrawn(Lens { window: vec2(390, 800) })
+  plates = tab.bounding_boxes(css(".labels button"))
+  expect plates[0].x < 15.0 and plates[7].x + plates[7].width > 375.0
+  for shop in Place.all[..8] {
+    for _ in 0..3 { tab.press_in(css("#plate-{shop.name}"), "enter") }
+  }
+
+  wait(8s)
+  expect tab.count(css(".labels .owes")) >= 12
+  for (width, height) in [(390, 800), (390, 664), (360, 640), (768, 1024), (1024, 768)] {
+    tab.resize(width, height)
+    expect_clear_plates(tab, width)
+  }
+
+  tab.click("Books")
+  expect_clear_plates(tab, 1024)
+}
+
+test "a map that's too small for names has them once it's enlarged" {
+  set_time_limit(8m)
+  tab = open_undrawn(Lens { window: vec2(800, 360) })
+  expect tab.count(css(".labels .sr-only")) == 16
+  for _ in 0..12 { tab.press("+") }
+  expect tab.count(css(".labels .sr-only")) == 0
+}
+
 test "on a desk, the books leave every site, the bills, the switch and the charts in sight" {
   set_time_limit(8m)
   tab = open_undrawn()

@@ -46,15 +46,25 @@ pub table winding_of(grade: Grade) -> F32 {
 // The chain runs from left to right, or from top to bottom if the window `is_tall`.
 pub data Atlas { is_tall: Bool = false }
 
-// Converts between the wide map's coordinates and this one's, either way.
+// Turns a direction on the wide map into the same one on this map, or back.
 pub fn Atlas.orient(self, point: Vec2) -> Vec2 {
   if @is_tall { vec2(point.y, point.x) } else { point }
 }
 
-pub fn Atlas.size(self) -> Vec2 { @orient(vec2(1800, 830)) }
+// On the tall map, the sites are spread out across the chain and drawn together along it, so that
+// it fills a phone's width and has room for their names.
+fn Atlas.stretch(self) -> Vec2 {
+  if @is_tall { vec2(0.88, 1.67) } else { vec2(1, 1) }
+}
+
+// These convert between a spot on the wide map and the same spot on this one.
+pub fn Atlas.from_wide(self, point: Vec2) -> Vec2 { @orient(point * @stretch()) }
+pub fn Atlas.to_wide(self, point: Vec2) -> Vec2 { @orient(point) / @stretch() }
+
+pub fn Atlas.size(self) -> Vec2 { @from_wide(vec2(1800, 830)) }
 
 pub fn Atlas.center(self, place: Place) -> Vec2 {
-  @orient(vec2(plot_of(place).x, plot_of(place).y))
+  @from_wide(vec2(plot_of(place).x, plot_of(place).y))
 }
 
 // Where a site's name plate hangs.
@@ -117,7 +127,7 @@ pub fn Course.points(self) -> List<Vec2> {
 
 // How far a point is from the middle of the river that runs between the two firms.
 pub fn Atlas.river_distance(self, point: Vec2) -> F32 {
-  at = @orient(point)
+  at = @to_wide(point)
   (at.y - 414 - sin(at.x * 0.0085 + 2.4) * 13 - sin(at.x * 0.021) * 6).abs()
 }
 

@@ -51,10 +51,11 @@ fn Lens.room(self) -> Vec2 {
   (@window - vec2(@sidebar_width(), @map_top() + below)).max(vec2(50, 50))
 }
 
-// Opening the books never turns the map.
+// The tall map is nearly square, so it suits a room that's a little wider than it's high. Opening
+// the books never turns the map.
 pub fn Lens.atlas(self) -> Atlas {
   room = Lens { ..self, shows_books: false }.room()
-  Atlas { is_tall: room.y > room.x }
+  Atlas { is_tall: room.y > room.x * 0.85 }
 }
 
 // Pixels for each unit of the map.
@@ -86,9 +87,9 @@ pub fn Lens.center_on(edit self, point: Vec2) {
 
 // Keeps the zoom and what's in the middle, even if the map turns between wide and tall.
 pub fn Lens.resize(edit self, window: Vec2) {
-  held = @atlas().orient(@to_map(@middle()))
+  held = @atlas().to_wide(@to_map(@middle()))
   @window = window
-  @center_on(@atlas().orient(held))
+  @center_on(@atlas().from_wide(held))
 }
 
 // This keeps the zoom and what's in the middle too.
@@ -162,7 +163,8 @@ test "whatever the window and the gestures, some of the map is where its middle 
 
 // The point of the wide map that's where the middle of the whole map would be.
 fn Lens.subject(self) -> Vec2 {
-  @atlas().orient(@to_map(Lens { ..self, zoom: 1, pan: Vec2.zero() }.to_pixel(@atlas().size() / 2)))
+  @atlas()
+    .to_wide(@to_map(Lens { ..self, zoom: 1, pan: Vec2.zero() }.to_pixel(@atlas().size() / 2)))
 }
 
 test "whatever the gestures, a window of any new size keeps the zoom and what's in the middle" (

@@ -17,9 +17,12 @@ button {
 }
 strong { color: var(--crate); }
 .marked { border-color: var(--habit); }
-.mark { position: absolute; top: -4px; left: -3px; width: 8px; height: 8px; rotate: 45deg; background: var(--habit); outline: 1px solid var(--ink); }
+.mark { position: absolute; top: -5px; left: -4px; width: 7px; height: 7px; rotate: 45deg; background: var(--habit); outline: 1px solid var(--ink); }
 .owes { color: #ff737c; }
 
 @media (max-width: 1100px), (max-height: 700px) {
   button { padding: 0 4px; font-size: 9px; line-height: 11px; translate: -50% -25%; }
 }
+.cramped { padding: 0 2px; font-size: 9px; line-height: 10px; translate: -50% -2px; border-radius: 5px; }
+.stacked { text-align: center; letter-spacing: -0.1px; }
+.stacked strong { display: block; }

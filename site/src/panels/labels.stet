@@ -1,11 +1,18 @@
 // A name plate under each site. It's a button too, so that a keyboard can reach the site.
 import page
 import ../hand
+import ../map/atlas { Atlas }
 import ../rules/network { Place }
 import ../session
 
 // On a smaller map than this, there's room for the figures but not the names.
-const least_scale_for_names: F32 = 0.45
+fn least_scale_for_names(atlas: Atlas) -> F32 {
+  if atlas.is_tall { 0.195 } else { 0.3 }
+}
+
+// Below this, plates are small, and those of the shops and depots have their figure on a second
+// line.
+const least_scale_for_long_plates: F32 = 0.45
 
 pub view Labels() {
   <div class="labels" style.bottom="{hand.lens.charts_height()}px">
@@ -25,12 +32,15 @@ pub fn place_under(event: PointerEvent) -> Place? {
 
 view Label(place: Place) {
   foot = hand.lens.to_pixel(hand.lens.atlas().foot(place))
+  is_cramped = hand.lens.scale() < least_scale_for_long_plates
   is_marked = session.economy.chain.at(place).has_new_habits()
   owes = session.economy.chain.owed_by(place)
 
   <button
     id="plate-{place.name}"
     class="plain"
+    class.cramped={is_cramped}
+    class.stacked={is_cramped and place.tier is :shop | :depot}
     class.marked={is_marked}
     style.left="{foot.x}px"
     style.top="{foot.y}px"
@@ -38,7 +48,9 @@ view Label(place: Place) {
     on.blur={hand.lose_focus()}
     on.click={hand.tap(:site(place))}
   >
-    <span class.sr-only={hand.lens.scale() < least_scale_for_names}>"{place.title} "</span>
+    <span class.sr-only={hand.lens.scale() < least_scale_for_names(hand.lens.atlas())}>
+      "{place.title} "
+    </span>
     if owes > 0 {
       <strong class="owes">"owes {owes.with_commas()}"</strong>
     } else {

@@ -39,7 +39,7 @@ fn fields_at(point: Vec2) -> Rgb {
 pub fn scenery(atlas: Atlas) -> Sketch {
   roadside = Place.all.flat_map(place => atlas.course(place, 0).points())
   var spots = List.filled_by(5200, k => {
-    atlas.orient(vec2(random(2 * k) * 2600 - 400, random(2 * k + 1) * 1400 - 280))
+    atlas.from_wide(vec2(random(2 * k) * 2600 - 400, random(2 * k + 1) * 1400 - 280))
   })
 
   spots.sort_with((a, b) => a.y < b.y)
