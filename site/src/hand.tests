@@ -1,5 +1,5 @@
 import shading { Vec2, vec2 }
-import test_tabs { BrowserTab, css, role }
+import test_tabs { BrowserTab, css, role, wait }
 import ./looking { open_undrawn, point_at_pixel, scale_on_page, wide_map }
 import ./map/lens { Lens }
 import ./rules/network { Place }
@@ -99,5 +99,21 @@ test "on a phone, the name plates leave some of every road and wire to touch" {
     })
 
     expect titles == ["Winding track to {buyer.title}", "Wire from {buyer.title}"]
+  }
+}
+
+test "a tap on a card doesn't press the control that it hides" {
+  set_time_limit(8m)
+  tablet = Lens { window: vec2(1280, 720), shows_books: true }
+  tab = open_undrawn(tablet)
+  tab.click("Books")
+  tap_at(tab, tablet.to_pixel(wide_map.center(:north_warehouse)))
+  hidden = tab.bounding_box("Ferry Kiosk: hasty pace")
+  expect tab.bounding_box(css("aside")).y < hidden.y
+  for marks in [0, 1] {
+    // A second tap any sooner would be ignored as a double press.
+    wait(1s)
+    tap_at(tab, vec2(F32(hidden.x), F32(hidden.y)) + 10)
+    expect (tab.count(css("aside")), tab.count(css(".mark"))) == (0, marks)
   }
 }

@@ -11,7 +11,7 @@ aside {
   border: 1px solid #46606b;
   border-radius: 8px;
 }
-.solid { pointer-events: auto; }
+.solid { pointer-events: auto; cursor: pointer; touch-action: manipulation; }
 
 h2 { column-span: all; margin: 0; font-size: 14px; color: var(--paper); }
 dl { display: block; break-inside: avoid; margin: 5px 0 0; padding-top: 5px; border-top: 1px solid var(--hairline); }

@@ -8,6 +8,10 @@ import ../rules/site { Site }
 import ../session
 
 pub view Inspector() {
+  // A card goes at the tap's click, which would otherwise land on whatever was beneath it. The tap
+  // that brings a card up can end on it too, and that one doesn't count.
+  var is_pressed = false
+
   target = hand.target else return
   place = target.place()
 
@@ -16,7 +20,8 @@ pub view Inspector() {
     class.broad={not hand.lens.has_sidebar() or hand.lens.has_books_in_sidebar()}
     class.below-map={not hand.lens.has_sidebar()}
     class.solid={hand.has_left_card}
-    on.pointerup={hand.put_card_away()}
+    on.pointerdown={@is_pressed = true}
+    on.click={if replace(edit @is_pressed, false) { hand.put_card_away() }}
   >
     match target {
       :site(_) => <SiteCard place={place}/>
