@@ -429,7 +429,7 @@ test "the advice leads from a rush to wires and roads, and the peaks are reporte
   click_on_map(tab, shop)
   expect tab.has_text(css(".advice"), "Click a road")
   click_on_map(tab, wide_map.course(:fen_depot, 1).at(0.5))
-  expect tab.has_text(css(".advice"), "rush both firms")
+  expect tab.has_text(css(".advice"), "open the Books")
 }
 
 test "the keyboard can start a rush, rebuild a road, wire it and open the help" {

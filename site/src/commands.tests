@@ -217,6 +217,20 @@ test "the help says all that the charts' tooltips do" {
   expect tab.has_text(css("dialog"), tip)
 }
 
+test "the help gives the bill's rates, the habits and the key for the books" {
+  set_time_limit(8m)
+  tab = open_undrawn()
+  tab.press("?")
+  for words in [
+    "$1 for a crate in stock, $50 for one",
+    "$20 of overtime for each one over 100",
+    "hasty, usual or patient",
+    "a firm's books",
+  ] {
+    expect tab.has_text(css("dialog"), words)
+  }
+}
+
 test "a wire's card gives way to its buyer's when the wire is cut" {
   set_time_limit(8m)
   tab = open_undrawn()

@@ -61,5 +61,14 @@ test "each piece of advice stays through every near miss, until it has been foll
   click_on_map(tab, wide_map.course(:north_factory, 0).at(0.5))
   expect advises(tab, :road)
   click_on_map(tab, wide_map.course(:fen_depot, 1).at(0.5))
+  expect advises(tab, :books)
+  tab.click("South")
+  expect advises(tab, :books)
+  for control in ["Books", "Whole firm: usual pace", "Last Stop: 3 days' cover"] {
+    tab.click(control)
+    expect advises(tab, :habit)
+  }
+
+  tab.click("Whole firm: patient pace")
   expect advises(tab, :roam)
 }

@@ -69,7 +69,9 @@ fn is_wired_to_factory(place: Place) -> Bool {
 }
 
 pub fn choose_habit(places: [Place], choice: Choice) {
+  if places.all(place => @economy.chain.at(place).habits.has(choice)) { return }
   for place in places { @economy.choose_habit(place, choice) }
+  lessons.finish(:habit)
 }
 
 pub fn toggle_pause() { @is_paused = not @is_paused }

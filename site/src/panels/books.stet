@@ -5,6 +5,7 @@ import icons { Icon }
 import extra/data_table
 import widgets/tabs
 import ../hand
+import ../lessons
 import ../rules/accounts
 import ../rules/habits { Choice, Cover, Pace }
 import ../rules/network { Firm, Place }
@@ -32,6 +33,13 @@ pub fn close() {
   hand.make_room_for_books(false)
   if hand.chosen is not none { return }
   Window.focus(if @opened_from is some(place) { "plate-{place.name}" } else { "books-button" })
+}
+
+// The advice asks for the books in its turn, unless they're open then.
+task note_reading {
+  run while @open_firm is not none and lessons.current == :books
+
+  lessons.finish(:books)
 }
 
 pub view Books() {

@@ -5,3 +5,4 @@ ul { padding-left: 1.2em; }
 .crates { color: var(--crate); }
 .debts { color: var(--famine); }
 .wires { color: var(--signal); }
+.habits { color: var(--habit); }

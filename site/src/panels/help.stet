@@ -2,6 +2,7 @@
 import widgets/dialog
 import widgets/shortcuts
 import ../commands
+import ../rules/accounts { billed_days, overtime_rate, regular_batch, stock_rate, waiting_rate }
 import ./captions { meaning_of_swing }
 
 pub view Help(on.close) {
@@ -29,14 +30,29 @@ pub view Help(on.close) {
       </li>
       <li>
         <b>"Charts"</b>
-        " show demand above and below the usual, for both firms together. A pale line "
-        "shows what the same customers would have caused without your wires and roads. "
+        " show demand above and below the usual, for North, South or Both, as the switch says. "
+        "A pale line shows what the same customers would have caused if left alone, without your "
+        "wires, roads and habits. "
         {meaning_of_swing}
+      </li>
+      <li>
+        <b class="crates">"Bills"</b>
+        " add up a firm's last {billed_days} days. Each day costs ${stock_rate} for a crate in stock, "
+        "${waiting_rate} for one that a shop's customers are waiting for, and ${overtime_rate} of overtime "
+        "for each one over {regular_batch} in a factory's order. The Books have each site's share."
+      </li>
+      <li>
+        <b class="habits">"Habits"</b>
+        " are set in the Books, and count from a site's next order. At a hasty, usual or patient "
+        "pace, its forecast moves 1/3, 1/5 or 1/10 of the way toward demand, and its order makes up "
+        "1/2, 1/4 or 1/8 of the gap. Its cover is 1, 3 or 5 days of stock, which it moves toward by "
+        "0.1 of a day at a time. A lilac ring marks a site whose habits you've changed."
       </li>
     </ul>
     <p>
       "Scroll, pinch or press + and - to zoom, and the arrows to move the map. "
-      "Tab chooses a site, and Enter starts a rush at a shop."
+      "Tab chooses a site, and Enter starts a rush at a shop. In the Books, Tab goes "
+      "through the habits, and the arrows on their tabs change the firm."
     </p>
     <shortcuts.Sheet commands={commands.all}/>
     <footer><button class="primary" on.click={on.close()}>"Back to the map"</button></footer>
