@@ -15,20 +15,24 @@ pub view Inspector() {
   target = hand.target else return
   place = target.place()
 
-  <aside
-    aria-label="Details"
-    class.broad={not hand.lens.has_sidebar() or hand.lens.has_books_in_sidebar()}
-    class.below-map={not hand.lens.has_sidebar()}
-    class.solid={hand.has_left_card}
+  <div
+    role="presentation"
     on.pointerdown={@is_pressed = true}
     on.click={if replace(edit @is_pressed, false) { hand.put_card_away() }}
   >
-    match target {
-      :site(_) => <SiteCard place={place}/>
-      :road(_) => <RoadCard buyer={place}/>
-      :wire(_) => <WireCard buyer={place}/>
-    }
-  </aside>
+    <aside
+      aria-label="Details"
+      class.broad={not hand.lens.has_sidebar() or hand.lens.has_books_in_sidebar()}
+      class.below-map={not hand.lens.has_sidebar()}
+      class.solid={hand.has_left_card}
+    >
+      match target {
+        :site(_) => <SiteCard place={place}/>
+        :road(_) => <RoadCard buyer={place}/>
+        :wire(_) => <WireCard buyer={place}/>
+      }
+    </aside>
+  </div>
 }
 
 view SiteCard(place: Place) {
