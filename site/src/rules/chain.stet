@@ -61,6 +61,9 @@ pub fn Chain.set_wire(edit self, buyer: Place, is_wired: Bool) {
 }
 
 pub fn Chain.choose_habit(edit self, place: Place, choice: Choice) {
+  claim @at(place).habits == old @at(place).habits.after(choice)
+  claim every other: Place { other == place or @at(other) == old @at(other) }
+
   edit site = @sites[Int(place)]
   site.habits = site.habits.after(choice)
 }

@@ -24,6 +24,9 @@ pub const first_habits = Habits { pace: :usual, cover: :three_days }
 pub type Choice = pace(Pace) | cover(Cover)
 
 pub fn Habits.after(self, choice: Choice) -> Habits {
+  claim if choice is :pace(pace) { (result.pace, result.cover) == (pace, @cover) }
+  claim if choice is :cover(cover) { (result.pace, result.cover) == (@pace, cover) }
+
   match choice {
     :pace(pace) => Habits { ..self, pace }
     :cover(cover) => Habits { ..self, cover }

@@ -12,6 +12,9 @@ const cover_per_day = 10
 
 type Hundredths = Int where it >= 0
 
+// This is in hundredths of a day, and never leaves the range of the covers that can be chosen.
+type AimedCover = Int where 100 <= it <= 500
+
 // What has reached a site today: the demand that it heard of, all that it owes its buyers, and how
 // many days the road at its own gate takes, there and back.
 pub data News { demand: Crates, owes: Crates, round_trip: Size }
@@ -71,7 +74,7 @@ pub type Office {
   pub readonly on_order: Crates,
   pub readonly heard: Crates,
   pub readonly plan: Plan,
-  pub readonly aimed_cover: Hundredths,
+  pub readonly aimed_cover: AimedCover,
   forecast: Hundredths,
   trusted_trip: Hundredths,
 }
@@ -88,7 +91,7 @@ pub fn Office.steady(daily: Crates, round_trip: Size, on_order: Crates) -> Offic
 }
 
 // Today's order covers one day of the round trip, so that day is left out here.
-fn wanted_for(forecast: Hundredths, trip: Hundredths, cover: Hundredths) -> Crates {
+fn wanted_for(forecast: Hundredths, trip: Hundredths, cover: AimedCover) -> Crates {
   (forecast * (trip + cover - 100) + 5_000) / 10_000
 }
 
