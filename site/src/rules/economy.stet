@@ -47,6 +47,10 @@ pub type Economy {
       not @chain.at(place).is_wired and @chain.at(place).road.grade == :line
     }
   }
+  // Only the end of a day is charged for.
+  claim every pub method except [pass_day] {
+    (@accounts, @untouched_accounts) == old (@accounts, @untouched_accounts)
+  }
   // A rush, a wire, roadworks or a habit tell no site anything, and move no crate, until a day
   // passes.
   claim every pub method except [pass_day] {
@@ -75,7 +79,12 @@ pub fn Economy.latest_ripple(self, scope: Scope) -> Ripple? {
 
 pub fn Economy.days_since_rush(self) -> Int { @ripples.last()?.age else @day }
 
-pub fn Economy.bill(self, firm: Firm) -> Int { @accounts.bill(firm).total() }
+pub fn Economy.bill(self, firm: Firm) -> Int {
+  claim result == firm.places()
+    .sum(place => @accounts.days_at(place).sum(day => day.stock + day.waiting + day.overtime))
+
+  @accounts.bill(firm).total()
+}
 
 pub fn Economy.bill_if_left_alone(self, firm: Firm) -> Int {
   @untouched_accounts.bill(firm).total()
@@ -102,6 +111,12 @@ pub fn Economy.pass_day(edit self) {
     before = old @chain.at(place)
     on_hand = before.office.stock + before.road.crates_due()
     @chain.at(place).office.stock == on_hand - handed_over(place, old @chain, @chain)
+  }
+
+  // Each site is charged just once, for how the day left it, in either chain.
+  claim every place: Place { @accounts.has_billed(place, old @accounts, @chain) }
+  claim every place: Place {
+    @untouched_accounts.has_billed(place, old @untouched_accounts, @untouched)
   }
 
   if @has_surprises and @days_since_rush() >= days_between_surprises {

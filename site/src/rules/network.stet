@@ -59,7 +59,14 @@ pub const usual_sales = 20
 pub fn Place.usual_trade(self) -> Size { @tier.shops_served * usual_sales }
 pub fn Place.usual_stock(self) -> Size { @usual_trade() * first_habits.cover.days }
 
-pub fn Firm.places(self) -> List<Place> { Place.all.filter(place => place.firm == self) }
+pub fn Firm.places(self) -> List<Place> {
+  claim every place: Place { result.has(place) == (place.firm == self) }
+  claim every later in 0..result.size {
+    every earlier in 0..later { result[earlier] != result[later] }
+  }
+
+  Place.all.filter(place => place.firm == self)
+}
 
 pub fn Place.buyers(self) -> List<Place> {
   claim every buyer: Place { result.has(buyer) == (supplier_of(buyer) == self) }
