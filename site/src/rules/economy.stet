@@ -5,9 +5,11 @@ import ./customers { Customers }
 import ./debts { handed_over, orders_due_at }
 import ./habits { Choice, first_habits }
 import ./history { History }
+import ./knowledge { knowledge_at }
 import ./lane { Crates }
 import ./network { Firm, Place, Scope }
 import ./ripple { Ripple }
+import ./twins { are_billed_alike, are_in_step, are_twins }
 
 // If nobody starts a rush for this long, one starts by itself.
 const days_between_surprises = 80
@@ -31,7 +33,18 @@ pub type Economy {
   pub readonly day: Int = 0,
   pub has_surprises: Bool = true,
   surprise_count: Size = 0,
+  meddled_with: ProofOnly<List<Firm>> = proof_only([]),
 }
+  // A firm whose wires, roads and habits have never been touched trades as its untouched twin does,
+  // and is charged the same.
+  claim every firm: Firm {
+    @meddled_with.has(firm)
+      or (are_in_step(firm, @chain, @untouched)
+        and are_billed_alike(firm, @accounts, @untouched_accounts))
+  }
+  claim every pub method except [rebuild_road, string_wire, cut_wire, choose_habit] {
+    @meddled_with == old @meddled_with
+  }
   // The comparison is fair.
   claim every place: Place {
     @untouched.at(place).till.today == @chain.at(place).till.today
@@ -57,13 +70,21 @@ pub type Economy {
     every place: Place { @chain.at(place).has_stood_still_since(old @chain.at(place)) }
   }
 
-pub fn Economy.new(seed: u64) -> Economy { Economy { customers: Customers(seed) } }
+pub fn Economy.new(seed: u64) -> Economy {
+  claim result.meddled_with.is_empty()
+
+  Economy { customers: Customers(seed) }
+}
 
 // The world as a visitor finds it. The north has got over two old rushes, and the south is in the
 // middle of one.
 pub fn Economy.opening() -> Economy {
+  claim result.meddled_with.is_empty()
+
   var economy = Economy(1)
   for day in 0..170 {
+    invariant economy.meddled_with.is_empty()
+
     if day == 35 { _ = economy.start_rush(:corner_shop) }
     if day == 70 { _ = economy.start_rush(:elm_grocer) }
     if day == 138 { _ = economy.start_rush(:mill_pantry) }
@@ -91,7 +112,11 @@ pub fn Economy.bill_if_left_alone(self, firm: Firm) -> Int {
 }
 
 // A loss is negative.
-pub fn Economy.saving(self, firm: Firm) -> Int { @bill_if_left_alone(firm) - @bill(firm) }
+pub fn Economy.saving(self, firm: Firm) -> Int {
+  claim @meddled_with.has(firm) or result == 0
+
+  @bill_if_left_alone(firm) - @bill(firm)
+}
 
 pub fn Economy.pass_day(edit self) {
   // The chain on show moves on by one day and nothing else, so no crate, slip or debt is dropped
@@ -128,8 +153,32 @@ pub fn Economy.pass_day(edit self) {
 }
 
 fn Economy.trade(edit self, demand: [Crates]) {
+  require demand.size == Place.all.size
+
   @chain.pass_day(demand)
   @untouched.pass_day(demand)
+  prove every place: Place {
+    if not @meddled_with.has(place.firm) {
+      knowledge_at(place, old @chain, demand) == knowledge_at(place, old @untouched, demand)
+    }
+  } by {
+    twins.twins_know_the_same(place, old @chain, old @untouched, demand)
+  }
+
+  prove every place: Place {
+    if not @meddled_with.has(place.firm) { @chain.at(place).office == @untouched.at(place).office }
+  }
+
+  prove every place: Place { twins.has_had_a_day(place, old @chain, @chain) }
+  prove every place: Place { twins.has_had_a_day(place, old @untouched, @untouched) }
+  prove every place: Place {
+    if not @meddled_with.has(place.firm) { are_twins(@chain.at(place), @untouched.at(place)) }
+  } by {
+    if not @meddled_with.has(place.firm) {
+      twins.twins_stay_twins(place, old @chain, old @untouched, @chain, @untouched)
+    }
+  }
+
   @accounts.close_day(@chain)
   @untouched_accounts.close_day(@untouched)
   @history.record(@chain, @untouched)
@@ -145,17 +194,34 @@ pub fn Economy.start_rush(edit self, shop: Place) -> Bool {
   true
 }
 
-pub fn Economy.rebuild_road(edit self, buyer: Place) { @chain.rebuild_road(buyer) }
+pub fn Economy.rebuild_road(edit self, buyer: Place) {
+  claim @meddled_with == old @meddled_with + [buyer.firm]
+
+  @meddled_with = proof_only(@meddled_with + [buyer.firm])
+  @chain.rebuild_road(buyer)
+}
 
 // Wires every road between two places. Returns false if neither is upstream of the other.
 pub fn Economy.string_wire(edit self, from: Place, to: Place) -> Bool {
+  claim @meddled_with == old @meddled_with + (if result { [from.firm] } else { [] })
+
   route = network.route(from, to)
+  if route.is_empty() { return false }
+  @meddled_with = proof_only(@meddled_with + [from.firm])
   for buyer in route { @chain.set_wire(buyer, true) }
-  not route.is_empty()
+  true
 }
 
-pub fn Economy.cut_wire(edit self, buyer: Place) { @chain.set_wire(buyer, false) }
+pub fn Economy.cut_wire(edit self, buyer: Place) {
+  claim @meddled_with == old @meddled_with + [buyer.firm]
+
+  @meddled_with = proof_only(@meddled_with + [buyer.firm])
+  @chain.set_wire(buyer, false)
+}
 
 pub fn Economy.choose_habit(edit self, place: Place, choice: Choice) {
+  claim @meddled_with == old @meddled_with + [place.firm]
+
+  @meddled_with = proof_only(@meddled_with + [place.firm])
   @chain.choose_habit(place, choice)
 }

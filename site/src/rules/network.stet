@@ -83,11 +83,14 @@ pub fn Place.buyers(self) -> List<Place> {
 // The buyers whose roads lead from one place to the other, in either direction. It's empty unless
 // one of the two is upstream of the other.
 pub fn route(one: Place, other: Place) -> List<Place> {
-  claim every buyer in result { buyer.tier != :factory }
+  claim every buyer in result { buyer.tier != :factory and buyer.firm == one.firm }
 
   (low, high) = if Int(one.tier) < Int(other.tier) { (one, other) } else { (other, one) }
   var buyers = List<Place>(), at = low
   while at != high {
+    invariant at.firm == low.firm
+    invariant every buyer in buyers { buyer.tier != :factory and buyer.firm == low.firm }
+
     buyers.push(at)
     at = supplier_of(at) else return []
   }
