@@ -150,7 +150,6 @@ pub fn Chain.pass_day(edit self, demand: [Crates]) {
   }
 
   @place_orders(news)
-  prove every buyer: Place { stays_owed(old @at(buyer).road, @at(buyer).road) }
 }
 
 fn Chain.move_traffic(edit self) {

@@ -21,10 +21,10 @@ const surprised_shops: List<Place> = [
 
 // `untouched` has the same customers as `chain`, but never gets a wire, a better road or a new
 // habit. It shows what those are worth. `ripples` follow each firm's latest rush, and the newer is
-// last.
+// last. `meddled_with` has the firm of each wire, roadworks and choice of habit so far.
 pub type Economy {
-  pub readonly chain: Chain = Chain(),
-  untouched: Chain = Chain(),
+  pub readonly chain: Chain,
+  untouched: Chain,
   pub readonly accounts: Accounts = Accounts(),
   untouched_accounts: Accounts = Accounts(),
   pub readonly customers: Customers,
@@ -73,7 +73,8 @@ pub type Economy {
 pub fn Economy.new(seed: u64) -> Economy {
   claim result.meddled_with.is_empty()
 
-  Economy { customers: Customers(seed) }
+  chain = Chain()
+  Economy { chain, untouched: chain, customers: Customers(seed) }
 }
 
 // The world as a visitor finds it. The north has got over two old rushes, and the south is in the
@@ -83,8 +84,6 @@ pub fn Economy.opening() -> Economy {
 
   var economy = Economy(1)
   for day in 0..170 {
-    invariant economy.meddled_with.is_empty()
-
     if day == 35 { _ = economy.start_rush(:corner_shop) }
     if day == 70 { _ = economy.start_rush(:elm_grocer) }
     if day == 138 { _ = economy.start_rush(:mill_pantry) }

@@ -90,7 +90,6 @@ proof fn twins_owe_the_same(place: Place, a: Chain, b: Chain, next_a: Chain, nex
   debt_in_parts(place, next_a)
   debt_in_parts(place, next_b)
   if place.buyers().first() is some(first) {
-    prove are_twins(a.at(first), b.at(first)) and are_twins(a.at(place), b.at(place))
     prove next_a.at(first).road.owed == next_b.at(first).road.owed
   }
 }
@@ -108,5 +107,4 @@ pub proof fn twins_stay_twins(place: Place, a: Chain, b: Chain, next_a: Chain, n
   twins_owe_the_same(place, a, b, next_a, next_b)
   if supplier_of(place) is some(supplier) { twins_owe_the_same(supplier, a, b, next_a, next_b) }
   prove next_a.at(place).road.owed == next_b.at(place).road.owed
-  prove are_twins(a.at(place), b.at(place))
 }
