@@ -14,6 +14,8 @@ import ./twins { are_billed_alike, are_in_step, are_twins }
 // If nobody starts a rush for this long, one starts by itself.
 const days_between_surprises = 80
 
+pub const holiday_days = 5
+
 // Surprises take turns between the two firms.
 const surprised_shops: List<Place> = [
   :elm_grocer, :last_stop, :hill_stores, :quay_market, :ferry_kiosk, :fen_grocer,
@@ -22,6 +24,7 @@ const surprised_shops: List<Place> = [
 // `untouched` has the same customers as `chain`, but never gets a wire, a better road or a new
 // habit. It shows what those are worth. `ripples` follow each firm's latest rush, and the newer is
 // last. `meddled_with` has the firm of each wire, roadworks and choice of habit so far.
+// `opening_days` has the day on which each shop opens after its latest holiday, in both chains.
 pub type Economy {
   pub readonly chain: Chain,
   untouched: Chain,
@@ -30,6 +33,7 @@ pub type Economy {
   pub readonly customers: Customers,
   pub readonly history: History = History(),
   ripples: List<Ripple> = [],
+  opening_days: Map<Place, Int> = Map(),
   pub readonly day: Int = 0,
   pub has_surprises: Bool = true,
   surprise_count: Size = 0,
@@ -64,8 +68,8 @@ pub type Economy {
   claim every pub method except [pass_day] {
     (@accounts, @untouched_accounts) == old (@accounts, @untouched_accounts)
   }
-  // A rush, a wire, roadworks or a habit tell no site anything, and move no crate, until a day
-  // passes.
+  // A rush, a holiday, a wire, roadworks or a habit tell no site anything, and move no crate, until
+  // a day passes.
   claim every pub method except [pass_day] {
     every place: Place { @chain.at(place).has_stood_still_since(old @chain.at(place)) }
   }
@@ -98,6 +102,14 @@ pub fn Economy.latest_ripple(self, scope: Scope) -> Ripple? {
 }
 
 pub fn Economy.days_since_rush(self) -> Int { @ripples.last()?.age else @day }
+
+// The day on which a shop opens, from when it's given a holiday until that day has passed.
+pub fn Economy.shut_until(self, place: Place) -> Int? {
+  opening_day = try @opening_days.get(place)
+  if @day < opening_day { opening_day } else { none }
+}
+
+pub fn Economy.is_shut(self, place: Place) -> Bool { @shut_until(place) is not none }
 
 pub fn Economy.bill(self, firm: Firm) -> Int {
   claim result == firm.places()
@@ -151,9 +163,14 @@ pub fn Economy.pass_day(edit self) {
   @trade(@customers.go_shopping())
 }
 
-fn Economy.trade(edit self, demand: [Crates]) {
-  require demand.size == Place.all.size
+// `if_open` has what the public would ask for at each place. Those who find a shop shut are lost to
+// it, and go nowhere else.
+fn Economy.trade(edit self, if_open: [Crates]) {
+  require if_open.size == Place.all.size
 
+  @day += 1
+  demand: List<Crates> =
+    Place.all.map(place => if @is_shut(place) { 0 } else { if_open[Int(place)] })
   @chain.pass_day(demand)
   @untouched.pass_day(demand)
   prove every place: Place {
@@ -182,7 +199,6 @@ fn Economy.trade(edit self, demand: [Crates]) {
   @untouched_accounts.close_day(@untouched)
   @history.record(@chain, @untouched)
   for edit ripple in @ripples { ripple.follow(@chain) }
-  @day += 1
 }
 
 // Returns whether the rush began.
@@ -190,6 +206,13 @@ pub fn Economy.start_rush(edit self, shop: Place) -> Bool {
   if not @customers.start_rush(shop) { return false }
   @ripples.retain(ripple => ripple.shop.firm != shop.firm)
   @ripples.push(Ripple(shop))
+  true
+}
+
+// Shuts a shop for the coming days. Returns false if it's shut already, or isn't a shop.
+pub fn Economy.start_holiday(edit self, shop: Place) -> Bool {
+  if shop.tier != :shop or @is_shut(shop) { return false }
+  @opening_days[shop] = @day + holiday_days + 1
   true
 }
 

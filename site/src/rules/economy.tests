@@ -284,6 +284,98 @@ test "the two firms' charts add up to Both, and only a changed firm has a pale l
   }
 }
 
+fn with_holiday(take economy: Economy) -> Economy {
+  expect economy.start_holiday(:corner_shop)
+  economy
+}
+
+test "on a holiday a shop sells nothing, and still takes deliveries and orders by its habits" {
+  var economy = with_holiday(Economy(7))
+  var stocks = List<Int>(), orders = List<Int>(), sold = List<Int>(), heard = List<Int>()
+  for _ in 0..8 {
+    trade_steadily(edit economy, 1)
+    shop = economy.chain.at(:corner_shop)
+    stocks.push(shop.office.stock)
+    orders.push(shop.office.plan.order())
+    sold.push(shop.till.sold)
+    heard.push(shop.office.heard)
+  }
+
+  expect stocks[..5] == [80, 100, 120, 140, 160]
+  expect orders == [2, 0, 0, 0, 0, 0, 0, 7]
+  expect sold == [0, 0, 0, 0, 0, 20, 40, 60] and heard == [0, 0, 0, 0, 0, 20, 20, 20]
+}
+
+test "a holiday cracks the whip, and shows no saving or loss" {
+  var economy = with_holiday(Economy(7))
+  trade_steadily(edit economy, 60)
+  expect factory_orders(economy) == (0, 202)
+  expect economy.accounts.bill(:north) == Charges { stock: 58_042, waiting: 0, overtime: 13_960 }
+  expect statement(economy, :north) == (72_002, 72_002, 0)
+  expect statement(economy, :south) == (57_600, 57_600, 0)
+}
+
+test "wires tame a holiday's whip, against a chain that has the same holiday" {
+  var economy = with_holiday(Economy(7))
+  expect economy.string_wire(:corner_shop, :north_factory)
+  trade_steadily(edit economy, 60)
+  expect factory_orders(economy) == (48, 87)
+  expect statement(economy, :north) == (56_725, 72_002, 15_277)
+}
+
+test "a rush that's started at a shut shop brings customers for just its last five days" {
+  expect after_rush(with_holiday(Economy(7))).bill(:north) == 73_054
+
+  // The public's whims are the same in both, so this is 0, then 30, and then 20 with no whims.
+  var calm = Economy(7), economy = with_holiday(Economy(7))
+  expect economy.start_rush(:corner_shop)
+  for day in 1..=11 {
+    calm.pass_day()
+    economy.pass_day()
+    usual = calm.chain.at(:corner_shop).till.today
+    expect economy.chain.at(:corner_shop).till.today == match day {
+      1..=5 => 0
+      6..=10 => usual + 10
+      else => usual
+    }
+  }
+}
+
+test "a second holiday is refused until the shop has opened, and one after that is in full" {
+  var economy = with_holiday(Economy(7)), asked = List<Int>()
+  for day in 0..12 {
+    if day == 6 {
+      expect economy.shut_until(:corner_shop) is none and economy.start_holiday(:corner_shop)
+    }
+
+    expect not economy.start_holiday(:corner_shop)
+    expect economy.shut_until(:corner_shop) == (if day < 6 { 6 } else { 12 })
+    trade_steadily(edit economy, 1)
+    asked.push(economy.chain.at(:corner_shop).till.today)
+  }
+
+  expect asked == [0, 0, 0, 0, 0, 20, 0, 0, 0, 0, 0, 20]
+}
+
+test "every shop can be shut at once, and no other site" {
+  var economy = Economy(7)
+  for place in Place.all { expect economy.start_holiday(place) == (place.tier == :shop) }
+  expect Place.all.filter(place => economy.is_shut(place)) == Place.all[..8]
+  run(edit economy, 5)
+  expect economy.chain.sold() == 0
+}
+
+test "a holiday puts off no surprise, even at its own shop, and starts no peaks" {
+  var economy = Economy(7)
+  run(edit economy, 78)
+  expect economy.start_holiday(:elm_grocer)
+  run(edit economy, 2)
+  expect economy.latest_ripple(:both) is none
+  run(edit economy, 1)
+  expect economy.customers.rushes_at(:elm_grocer) == 1
+  expect economy.chain.at(:elm_grocer).till.today == 0
+}
+
 type Move = rush(Place) | rebuild(Place) | wire(Place, Place) | cut(Place) | habit(Place, Choice)
 type Moves = List<Move> where it.size <= 40
 
