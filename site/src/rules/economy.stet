@@ -150,9 +150,12 @@ pub fn Economy.pass_day(edit self) {
   }
 
   // Each site is charged just once, for how the day left it, in either chain.
-  claim every place: Place { @accounts.has_billed(place, old @accounts, @chain) }
   claim every place: Place {
-    @untouched_accounts.has_billed(place, old @untouched_accounts, @untouched)
+    @accounts.has_billed(place, old @accounts, @chain, @is_shut(place))
+  }
+
+  claim every place: Place {
+    @untouched_accounts.has_billed(place, old @untouched_accounts, @untouched, @is_shut(place))
   }
 
   if @has_surprises and @days_since_rush() >= days_between_surprises {
@@ -169,8 +172,9 @@ fn Economy.trade(edit self, if_open: [Crates]) {
   require if_open.size == Place.all.size
 
   @day += 1
+  shut = Place.all.filter(place => @is_shut(place))
   demand: List<Crates> =
-    Place.all.map(place => if @is_shut(place) { 0 } else { if_open[Int(place)] })
+    Place.all.map(place => if shut.has(place) { 0 } else { if_open[Int(place)] })
   @chain.pass_day(demand)
   @untouched.pass_day(demand)
   prove every place: Place {
@@ -195,8 +199,8 @@ fn Economy.trade(edit self, if_open: [Crates]) {
     }
   }
 
-  @accounts.close_day(@chain)
-  @untouched_accounts.close_day(@untouched)
+  @accounts.close_day(@chain, shut)
+  @untouched_accounts.close_day(@untouched, shut)
   @history.record(@chain, @untouched)
   for edit ripple in @ripples { ripple.follow(@chain) }
 }

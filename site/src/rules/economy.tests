@@ -376,13 +376,38 @@ test "a holiday puts off no surprise, even at its own shop, and starts no peaks"
   expect economy.chain.at(:elm_grocer).till.today == 0
 }
 
-type Move = rush(Place) | rebuild(Place) | wire(Place, Place) | cut(Place) | habit(Place, Choice)
+test "a queue from before a holiday still gets its crates, and costs nothing until the shop opens" {
+  var economy = Economy(7), days = List<(Int, Int, Int)>()
+  trade_steadily(edit economy, 1, asked: 200)
+  expect economy.start_holiday(:corner_shop)
+  for _ in 0..6 {
+    trade_steadily(edit economy, 1)
+    shop = economy.chain.at(:corner_shop)
+    days.push((shop.till.waiting, shop.office.stock, economy.accounts.bill(:north).waiting))
+  }
+
+  // It had 80 crates for those 200, and 20 more come each day.
+  expect days == [
+    (100, 0, 6_000), (80, 0, 6_000), (60, 0, 6_000), (40, 0, 6_000), (20, 0, 6_000), (20, 0, 7_000),
+  ]
+  expect economy.saving(:north) == 0
+}
+
+type Move =
+  | rush(Place)
+  | holiday(Place)
+  | rebuild(Place)
+  | wire(Place, Place)
+  | cut(Place)
+  | habit(Place, Choice)
+
 type Moves = List<Move> where it.size <= 40
 
-// Rushes may be anywhere, but nothing else is done to a firm that's `spared`.
+// Rushes and holidays may be anywhere, but nothing else is done to a firm that's `spared`.
 fn make_move(edit economy: Economy, move: Move, spared: Firm) {
   match move {
     :rush(shop) => _ = economy.start_rush(shop)
+    :holiday(shop) => _ = economy.start_holiday(shop)
     :rebuild(buyer) => if buyer.firm != spared { economy.rebuild_road(buyer) }
     :wire(from, to) => if from.firm != spared { _ = economy.string_wire(from, to) }
     :cut(buyer) => if buyer.firm != spared { economy.cut_wire(buyer) }
@@ -394,7 +419,8 @@ fn make_move(edit economy: Economy, move: Move, spared: Firm) {
 fn plain_charge(chain: Chain, place: Place) -> Int {
   site = chain.at(place)
   site.office.stock + match place.tier {
-    :shop => 50 * chain.owed_by(place)
+    // An open shop always has customers.
+    :shop if site.till.today > 0 => 50 * chain.owed_by(place)
     :factory if site.office.plan.order() > 100 => 20 * (site.office.plan.order() - 100)
     else => 0
   }
@@ -415,5 +441,46 @@ test "whatever is done, a bill is the last 60 days' charges, and a firm left alo
     }
 
     expect economy.saving(spared) == 0
+  }
+}
+
+// Each spell gives some sites a rush and some a holiday, and then a day passes.
+data Spell { rushes: FewPlaces, holidays: FewPlaces }
+type FewPlaces = List<Place> where it.size <= 6
+type Spells = List<Spell> where it.size <= 30
+
+test "holidays take away five days of their own shops' customers, and no others" (spells: Spells) {
+  var economy = Economy(7), always_open = Economy(7)
+
+  // The days on which each place has no customers, straight from README.md.
+  var days_off = Set<(Place, Int)>()
+  for today in 0..40 {
+    if spells.get(today) is some(spell) {
+      for place in spell.holidays {
+        is_shut = days_off.has((place, today)) or days_off.has((place, today + 1))
+        is_given = place.tier == :shop and not is_shut
+        expect economy.start_holiday(place) == is_given
+        if is_given {
+          for later in 1..=5 { _ = days_off.add((place, today + later)) }
+        }
+      }
+
+      for place in spell.rushes {
+        expect economy.start_rush(place) == always_open.start_rush(place)
+      }
+    }
+
+    economy.pass_day()
+    always_open.pass_day()
+    for place in Place.all {
+      expect economy.chain.at(place).till.today
+        == (if days_off.has((place, today + 1)) {
+          0
+        } else {
+          always_open.chain.at(place).till.today
+        })
+    }
+
+    expect economy.saving(:north) == 0 and economy.saving(:south) == 0
   }
 }
