@@ -1,13 +1,23 @@
 // The keys. With Tab to choose a site, they do and show all that the pointer can.
 import widgets/shortcuts { Command }
+import widgets/toasts
 import ./hand
 import ./panels/books
 import ./rules/network { Place, supplier_of }
 import ./session
 
-pub type Action = rebuild_road | toggle_wire | next_card | toggle_books | close_books | pause | help
+pub type Action =
+  | holiday
+  | rebuild_road
+  | toggle_wire
+  | next_card
+  | toggle_books
+  | close_books
+  | pause
+  | help
 
 pub const all: List<Command<Action>> = [
+  Command { id: :holiday, label: "Shut the chosen shop for a holiday", keys: "h" },
   Command { id: :rebuild_road, label: "Rebuild the chosen site's road", keys: "r" },
   Command { id: :toggle_wire, label: "Wire it to its supplier, or cut that wire", keys: "w" },
   Command { id: :next_card, label: "Show its road's card, and then its wire's", keys: "c" },
@@ -28,6 +38,10 @@ pub fn press(event: KeyEvent) {
   if event.repeat { return }
   chosen = hand.target.map(target => target.place())
   match pressed {
+    :holiday => match chosen {
+      some(place) => session.start_holiday(place)
+      none => toasts.show("Choose a shop first, to give it a holiday.")
+    }
     :rebuild_road => if chosen is some(buyer) { session.rebuild_road(buyer) }
     :toggle_wire => if chosen is some(buyer) { toggle_wire(buyer) }
     :next_card => hand.choose_next()

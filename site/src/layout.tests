@@ -27,8 +27,9 @@ fn lengthen_captions(tab: BrowserTab) {
   expect tab.texts(css(".captions p"))[3].size == "Swing 123, or 456 if left alone".size
 }
 
-// A card is at its longest while its site has habits that its order didn't follow.
+// A card is at its longest while its site has habits that its order didn't follow, and is shut.
 fn lengthen_cards(tab: BrowserTab) {
+  tab.press_in(css("#plate-corner_shop"), "h")
   for control in ["Books", "Whole firm: patient pace", "Whole firm: 5 days' cover", "Books"] {
     tab.click(control)
   }
@@ -60,6 +61,7 @@ test "in a window of any size, the text fits, and a card shows whole below the c
       expect not tab.bounding_boxes(css(".bills dl")).any(bill => bill.overlaps(switch))
       for plate in ["#plate-corner_shop", "#plate-last_stop"] {
         tab.focus(css(plate))
+        expect tab.is_visible(css("aside .shut")) == (plate == "#plate-corner_shop")
         card = tab.bounding_box(css("aside"))
         expect card.y >= tab.bounding_box(css("header")).height and card.x >= 0.0
         expect card.y + card.height <= F64(height) and card.x + card.width <= F64(width)

@@ -111,3 +111,8 @@ pub fn open_undrawn(lens: Lens = desk) -> BrowserTab {
   tab.set_gpu_drawing(false)
   tab
 }
+
+// The shops whose plates say so.
+pub fn shown_as_shut(tab: BrowserTab) -> List<Place> {
+  Place.all.filter(place => tab.is_visible(css("#plate-{place.name} .shut")))
+}

@@ -45,6 +45,14 @@ pub fn start_rush(shop: Place) {
   if @economy.chain.at(shop).is_wired { lessons.finish(:wired_rush) }
 }
 
+pub fn start_holiday(place: Place) {
+  if @economy.start_holiday(place) { return }
+  toasts.show(match @economy.shut_until(place) {
+    some(day) => "{place.title} is already shut. It opens on day {day.with_commas()}."
+    none => "{place.title} isn't a shop, so it can't have a holiday."
+  })
+}
+
 pub fn rebuild_road(buyer: Place) {
   @economy.rebuild_road(buyer)
   if buyer.tier != :factory { lessons.finish(:road) }

@@ -14,6 +14,11 @@ aside {
 .solid { pointer-events: auto; cursor: pointer; touch-action: manipulation; }
 
 h2 { column-span: all; margin: 0; font-size: 14px; color: var(--paper); }
+
+/* A shut shop's day is beside its name, since a low window has no room for another line. */
+hgroup { column-span: all; display: flex; align-items: center; gap: 8px; margin: 0; }
+hgroup .shut { margin: 0; padding: 0 4px; font-size: 11px; font-weight: 600; color: var(--ink); background: var(--paper); border-radius: 2px; }
+
 dl { display: block; break-inside: avoid; margin: 5px 0 0; padding-top: 5px; border-top: 1px solid var(--hairline); }
 dl div { display: flex; justify-content: space-between; }
 dt { font-size: inherit; color: var(--quiet); }

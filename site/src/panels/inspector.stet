@@ -39,7 +39,12 @@ view SiteCard(place: Place) {
   office = session.economy.chain.at(place).office
   plan = office.plan
 
-  <h2>{place.title}</h2>
+  <hgroup>
+    <h2>{place.title}</h2>
+    if session.economy.shut_until(place) is some(day) {
+      <p class="shut">"Opens on day {day.with_commas()}"</p>
+    }
+  </hgroup>
   <dl>
     <Figure label="Demand it heard today" crates={office.heard}/>
     <Figure label="Forecast for a day" crates={plan.forecast}/>

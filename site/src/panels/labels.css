@@ -18,6 +18,8 @@ button {
 strong { color: var(--crate); }
 .marked { border-color: var(--habit); }
 .mark { position: absolute; top: -5px; left: -4px; width: 7px; height: 7px; rotate: 45deg; background: var(--habit); outline: 1px solid var(--ink); }
+/* It hangs like a sign above the plate, which has no room to grow on a phone. */
+.shut { position: absolute; bottom: 100%; left: 50%; padding: 0 3px; translate: -50% 1px; font-size: 9px; line-height: 10px; font-weight: 700; text-transform: uppercase; color: var(--ink); background: var(--paper); border-radius: 2px; }
 .owes { color: #ff737c; }
 
 @media (max-width: 1100px), (max-height: 700px) {

@@ -56,6 +56,7 @@ view Label(place: Place) {
     } else {
       <strong>{session.economy.chain.at(place).office.stock.with_commas()}</strong>
     }
+    if session.economy.is_shut(place) { <span class="shut">" shut"</span> }
     if is_marked {
       <span class="mark" role="img" aria-label="with changed habits"></span>
     }

@@ -45,12 +45,19 @@ pub spec fn Accounts.days_at(self, place: Place) -> [Charges] { @sites[Int(place
 
 // These are the latest 59 days that there were before, and then the chain's latest day. The rates
 // are written out again, so that one slip can't change both the code and its claim.
-pub spec fn Accounts.has_billed(self, place: Place, before: Accounts, chain: Chain, is_shut: Bool) -> Bool {
+pub spec fn Accounts.has_billed(
+  self,
+  place: Place,
+  before: Accounts,
+  chain: Chain,
+  is_shut: Bool,
+) -> Bool {
   (days, earlier, site) = (@days_at(place), before.days_at(place), chain.at(place))
   today = days.last() else return false
   days == earlier[max(earlier.size - 59, 0)..] + [today]
     and today.stock == site.office.stock
-    and today.waiting == (if place.tier == :shop and not is_shut { 50 * site.till.waiting } else { 0 })
+    and today.waiting
+      == (if place.tier == :shop and not is_shut { 50 * site.till.waiting } else { 0 })
     and today.overtime
       == (if place.tier == :factory { 20 * max(site.office.plan.order() - 100, 0) } else { 0 })
 }

@@ -39,10 +39,11 @@ pub fn add_mark(edit sketch: Sketch, atlas: Atlas, place: Place) {
   sketch.circle(atlas.center(place), plaza_radius(place.tier) + 4, 5, habit)
 }
 
-pub fn add_building(edit sketch: Sketch, atlas: Atlas, place: Place) {
+pub fn add_building(edit sketch: Sketch, atlas: Atlas, place: Place, is_shut: Bool) {
   scale = hub_radius(place.tier) / 20
   stand = Stand { foot: atlas.center(place) + vec2(0, 10 * scale), scale }
   match place.tier {
+    :shop if is_shut => add_shut_shop(edit sketch, stand)
     :shop => add_shop(edit sketch, stand, awnings[Int(place) % awnings.size])
     :depot => add_depot(edit sketch, stand)
     :warehouse => add_warehouse(edit sketch, stand)
@@ -59,6 +60,16 @@ fn add_shop(edit sketch: Sketch, stand: Stand, awning: Rgba) {
   for stripe in 0..7 {
     color = if stripe % 2 == 0 { awning } else { paper }
     sketch.block(stand, (F32(stripe - 3) * 3.7, 9.5), (3.8, 7), color, rounding: 1.2)
+  }
+}
+
+// Its awning is in, its lamp is out and its shutter is down.
+fn add_shut_shop(edit sketch: Sketch, stand: Stand) {
+  sketch.block(stand, (0, 0), (22, 20), plaster.mix(ink, 0.6))
+  sketch.block(stand, (0, 19), (24, 2.5), slate)
+  sketch.block(stand, (0, 0), (19, 16), doorway)
+  for slat in 0..5 {
+    sketch.block(stand, (0, 0.4 + F32(slat) * 3.1), (18, 2.4), slate)
   }
 }
 

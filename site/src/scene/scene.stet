@@ -102,7 +102,7 @@ fn Scene.ground(self, now: Instant) -> Sketch {
 
   for place in Place.all {
     buildings.add_plaza(edit ground, @atlas, place)
-    buildings.add_building(edit ground, @atlas, place)
+    buildings.add_building(edit ground, @atlas, place, is_shut: now.economy.is_shut(place))
     if now.economy.chain.at(place).has_new_habits() {
       buildings.add_mark(edit ground, @atlas, place)
     }
@@ -158,12 +158,10 @@ fn Scene.add_public(self, edit figures: Sketch, now: Instant, shop: Place) {
     shoppers.add_ripples(edit figures, @atlas.center(shop), @time)
   }
 
-  shoppers.add_shoppers(
-    edit figures,
-    @atlas,
-    shop,
-    rushes,
-    F32(now.economy.day) + now.playback.phase,
-  )
+  if not now.economy.is_shut(shop) {
+    days = F32(now.economy.day) + now.playback.phase
+    shoppers.add_shoppers(edit figures, @atlas, shop, rushes, days)
+  }
+
   shoppers.add_queue(edit figures, @atlas, shop, now.economy.chain.at(shop).till.waiting)
 }
