@@ -231,6 +231,15 @@ test "the help gives the bill's rates, the habits and the key for the books" {
   }
 }
 
+test "the help explains holidays, and gives their key" {
+  set_time_limit(8m)
+  tab = open_undrawn()
+  tab.press("?")
+  for words in ["shuts it for the next 5 days", "Shut the chosen shop for a holiday"] {
+    expect tab.has_text(css("dialog"), words)
+  }
+}
+
 test "a wire's card gives way to its buyer's when the wire is cut" {
   set_time_limit(8m)
   tab = open_undrawn()

@@ -46,11 +46,13 @@ dd { margin: 0; font-size: 16px; font-weight: 600; color: var(--crate); }
 .sites :global(:is(th, td)) { height: auto; padding: 3px 4px; font-size: inherit; background: var(--ink); }
 .sites :global(:is(th, td):first-child) { width: 100%; padding-left: 12px; }
 .charged, small { display: flex; flex-wrap: wrap; column-gap: 8px; white-space: nowrap; }
-.charged { justify-content: space-between; color: var(--paper); }
+.charged { align-items: center; justify-content: space-between; color: var(--paper); }
+.charged span { min-width: 6em; }
+.holiday { height: 20px; min-height: 0; margin-right: auto; padding: 0 6px; font-size: 11px; }
 strong { color: var(--crate); }
 .segmented { padding: 1px; }
 .segmented button { min-width: 26px; height: 26px; min-height: 0; padding: 0 6px; font-size: 12px; }
-.segmented [aria-pressed="true"] { color: var(--ink); background: var(--paper); }
+.segmented [aria-pressed="true"], .holiday[aria-pressed="true"] { color: var(--ink); background: var(--paper); }
 
 @container (max-width: 420px) {
   .sites { font-size: 11px; }
@@ -59,5 +61,7 @@ strong { color: var(--crate); }
   small { font-size: 10px; }
   .sites :global(:is(th, td)) { padding-inline: 2px; }
   .sites :global(:is(th, td):first-child) { padding-left: 6px; }
+  .charged { column-gap: 4px; }
+  .holiday { height: 26px; padding: 0 4px; }
   .segmented button { min-width: 24px; height: 30px; padding: 0 4px; font-size: 11px; }
 }

@@ -1,5 +1,5 @@
-// One firm's books: what each of its sites has been charged, and the controls for their habits.
-// They aren't modal, so that the map and the charts can be used meanwhile.
+// One firm's books: what each of its sites has been charged, and the controls for their habits and
+// holidays. They aren't modal, so that the map and the charts can be used meanwhile.
 import fields
 import icons { Icon }
 import extra/data_table
@@ -139,7 +139,11 @@ view Sites(firm: Firm) {
 view Charged(entry: Entry) {
   if entry.site is some(place) {
     bill = session.economy.accounts.site_bill(place)
-    <div class="charged"><span>{entry.title}</span><strong>{dollars(bill.total())}</strong></div>
+    <div class="charged">
+      <span>{entry.title}</span>
+      if place.tier == :shop { <Holiday shop={place}/> }
+      <strong>{dollars(bill.total())}</strong>
+    </div>
     <small>
       <span>"stock {dollars(bill.stock)}"</span>
       if place.tier == :shop { <span>"waiting {dollars(bill.waiting)}"</span> }
@@ -150,6 +154,18 @@ view Charged(entry: Entry) {
       <b>{entry.title}</b><strong>{dollars(session.economy.bill(entry.firm))}</strong>
     </div>
   }
+}
+
+// A shut shop's button can still be pressed, for the message that says when it opens.
+view Holiday(shop: Place) {
+  <button
+    class="small holiday"
+    aria-label="{shop.title}: holiday"
+    aria-pressed={session.economy.is_shut(shop)}
+    on.click={session.start_holiday(shop)}
+  >
+    "Holiday"
+  </button>
 }
 
 // A whole firm's button is pressed only if all of its sites have that habit.

@@ -1,6 +1,6 @@
 import shading { vec2 }
 import test_tabs { BrowserTab, css, role, wait }
-import ../looking { open_undrawn, point_on_map, wide_map }
+import ../looking { open_undrawn, point_on_map, shown_as_shut, wide_map }
 import ../map/lens { Lens }
 import ../rules/economy { Economy }
 
@@ -144,6 +144,41 @@ test "by keyboard alone, the whole south is made patient and marked, until it st
   tab_to(tab, "shift+tab", "Start over")
   tab.press("enter")
   expect marked(tab) == []
+}
+
+test "on a phone, a finger shuts two shops, and they're open once it starts over" {
+  set_time_limit(8m)
+  tab = open_undrawn(Lens { window: vec2(390, 800) })
+  for control in [
+    "Books",
+    "South's books",
+    "Quay Market: holiday",
+    "Last Stop: holiday",
+    "Close the books",
+  ] {
+    tab.tap(control)
+  }
+
+  expect shown_as_shut(tab) == [:quay_market, :last_stop]
+  tab.tap("Start over")
+  expect shown_as_shut(tab) == []
+}
+
+test "just the shops have a Holiday button, which is lit while they're shut and says until when" {
+  set_time_limit(8m)
+  tab = open_undrawn()
+  for key in ["p", "b", "tab"] { tab.press(key) }
+  expect tab.count(css("#books button", text: "Holiday")) == 4
+  tab_to(tab, "tab", "Whole firm: patient pace")
+  tab_to(tab, "tab", "Corner Shop: holiday")
+  tab.press("enter")
+  tab.click("Ferry Kiosk: holiday")
+  expect shown_as_shut(tab) == [:corner_shop, :ferry_kiosk]
+  expect Place.all[..4].map(
+    shop => tab.attribute("{shop.title}: holiday", "aria-pressed") == "true"
+  ) == [true, false, false, true]
+  tab.click("Corner Shop: holiday")
+  expect tab.is_visible("Corner Shop is already shut. It opens on day 176.")
 }
 
 fn tab_to(tab: BrowserTab, key: Str, control: Str) {

@@ -3,6 +3,7 @@ import widgets/dialog
 import widgets/shortcuts
 import ../commands
 import ../rules/accounts { billed_days, overtime_rate, regular_batch, stock_rate, waiting_rate }
+import ../rules/economy { holiday_days }
 import ./captions { meaning_of_swing }
 
 pub view Help(on.close) {
@@ -48,11 +49,18 @@ pub view Help(on.close) {
         "1/2, 1/4 or 1/8 of the gap. Its cover is 1, 3 or 5 days of stock, which it moves toward by "
         "0.1 of a day at a time. A lilac ring marks a site whose habits you've changed."
       </li>
+      <li>
+        <b>"Holidays"</b>
+        " show that a dip cracks the whip too. A shop's Holiday button in the Books shuts it for the "
+        "next {holiday_days} days. Nobody comes, even in a rush, and they don't come later. It still orders, "
+        "takes its deliveries and pays only for its stock. Anyone who was already waiting gets their "
+        "crates as they arrive. The chain that's left alone has the same holidays."
+      </li>
     </ul>
     <p>
       "Scroll, pinch or press + and - to zoom, and the arrows to move the map. "
       "Tab chooses a site, and Enter starts a rush at a shop. In the Books, Tab goes "
-      "through the habits, and the arrows on their tabs change the firm."
+      "through the habits and the Holiday buttons, and the arrows on their tabs change the firm."
     </p>
     <shortcuts.Sheet commands={commands.all}/>
     <footer><button class="primary" on.click={on.close()}>"Back to the map"</button></footer>

@@ -28,3 +28,4 @@ strong { color: var(--crate); }
 .cramped { padding: 0 2px; font-size: 9px; line-height: 10px; translate: -50% -2px; border-radius: 5px; }
 .stacked { text-align: center; letter-spacing: -0.1px; }
 .stacked strong { display: block; }
+.cramped .shut { padding: 0 1px; font-size: 8px; line-height: 9px; }
