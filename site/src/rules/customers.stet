@@ -24,6 +24,9 @@ pub fn Customers.start_rush(edit self, shop: Place) -> Bool {
 
 // Returns the day's demand at each place.
 pub fn Customers.go_shopping(edit self) -> List<Crates> {
+  claim result.size == Place.all.size
+  claim every place: Place { place.tier != :shop or result[Int(place)] > 0 }
+
   var demand = List<Crates>()
   for place in Place.all {
     demand.push(if place.tier == :shop { @demand_at(place) } else { 0 })

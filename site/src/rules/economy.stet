@@ -64,6 +64,13 @@ pub type Economy {
       not @chain.at(place).is_wired and @chain.at(place).road.grade == :line
     }
   }
+  // Only a shop is ever shut, and never for more than five days to come.
+  claim every place, opening_day in @opening_days {
+    place.tier == :shop and opening_day <= @day + 6
+  }
+  // Nothing but a day's passing uses up a holiday, and nothing moves the day on which it ends.
+  claim every pub method except [pass_day] { @day == old @day }
+  claim every pub method except [start_holiday] { identical(@opening_days, old @opening_days) }
   // Only the end of a day is charged for.
   claim every pub method except [pass_day] {
     (@accounts, @untouched_accounts) == old (@accounts, @untouched_accounts)
@@ -76,6 +83,7 @@ pub type Economy {
 
 pub fn Economy.new(seed: u64) -> Economy {
   claim result.meddled_with.is_empty()
+  claim every place: Place { not result.is_shut(place) }
 
   chain = Chain()
   Economy { chain, untouched: chain, customers: Customers(seed) }
@@ -85,6 +93,7 @@ pub fn Economy.new(seed: u64) -> Economy {
 // middle of one.
 pub fn Economy.opening() -> Economy {
   claim result.meddled_with.is_empty()
+  claim every place: Place { not result.is_shut(place) }
 
   var economy = Economy(1)
   for day in 0..170 {
@@ -149,6 +158,44 @@ pub fn Economy.pass_day(edit self) {
     @chain.at(place).office.stock == on_hand - handed_over(place, old @chain, @chain)
   }
 
+  // A shop stays shut until its day comes, and has customers on just the days when it's open.
+  claim @day == old @day + 1
+  claim every place: Place {
+    @is_shut(place) == (old @is_shut(place) and old @shut_until(place) != @day)
+  }
+
+  claim every place: Place {
+    place.tier != :shop or @is_shut(place) == (@chain.at(place).till.today == 0)
+  }
+
+  // A holiday changes no open shop's customers, on that day or any later one.
+  spec public = public_after_a_day(old @customers, old @due_surprise())
+  claim identical(@customers, public.0)
+  claim every place: Place {
+    if place.tier == :shop and not @is_shut(place) {
+      @chain.at(place).till.today == public.1[Int(place)]
+    }
+  }
+
+  // A shut shop sells only to those who were already waiting, and its queue never grows.
+  claim every place: Place {
+    (before, after) = (old @chain.at(place).till, @chain.at(place).till)
+    if @is_shut(place) {
+      after.sold - before.sold == before.waiting - after.waiting and after.waiting <= before.waiting
+    }
+  } by {
+    if @is_shut(place) {
+      prove place.tier == :shop and place.buyers().is_empty()
+      prove @chain.at(place).till.today == 0 and orders_due_at(place, old @chain) == 0
+      prove @chain.debt(place) == @chain.at(place).till.waiting
+      prove old @chain.debt(place) == old @chain.at(place).till.waiting
+      prove handed_over(place, old @chain, @chain)
+        == @chain.at(place).till.sold - old @chain.at(place).till.sold
+      prove @chain.at(place).office.stock == 0 or @chain.debt(place) == 0
+      prove old @chain.at(place).road.crates_due() >= 0
+    }
+  }
+
   // Each site is charged just once, for how the day left it, in either chain.
   claim every place: Place {
     @accounts.has_billed(place, old @accounts, @chain, @is_shut(place))
@@ -158,12 +205,43 @@ pub fn Economy.pass_day(edit self) {
     @untouched_accounts.has_billed(place, old @untouched_accounts, @untouched, @is_shut(place))
   }
 
-  if @has_surprises and @days_since_rush() >= days_between_surprises {
-    _ = @start_rush(surprised_shops[@surprise_count % surprised_shops.size])
+  @trade(@gather_customers())
+}
+
+// What the public would ask for today if every shop were open, after any surprise has begun.
+fn Economy.gather_customers(edit self) -> List<Crates> {
+  claim identical((@customers, result), public_after_a_day(old @customers, old @due_surprise()))
+  claim result.size == Place.all.size
+  claim every place: Place { place.tier != :shop or result[Int(place)] > 0 }
+  claim identical(self, Economy {
+    ..old self,
+    customers: @customers,
+    ripples: @ripples,
+    surprise_count: @surprise_count,
+  })
+
+  if @due_surprise() is some(shop) {
+    _ = @start_rush(shop)
     @surprise_count += 1
   }
 
-  @trade(@customers.go_shopping())
+  @customers.go_shopping()
+}
+
+// The public after one more day, and what it asks for if every shop is open. This is given nothing
+// of the holidays.
+spec fn public_after_a_day(customers: Customers, surprise: Place?) -> (Customers, List<Crates>) {
+  opaque
+
+  var next = customers
+  if surprise is some(shop) { _ = next.start_rush(shop) }
+  demand = next.go_shopping()
+  (next, demand)
+}
+
+fn Economy.due_surprise(self) -> Place? {
+  if not @has_surprises or @days_since_rush() < days_between_surprises { return none }
+  surprised_shops[@surprise_count % surprised_shops.size]
 }
 
 // `if_open` has what the public would ask for at each place. Those who find a shop shut are lost to
@@ -175,6 +253,11 @@ fn Economy.trade(edit self, if_open: [Crates]) {
   shut = Place.all.filter(place => @is_shut(place))
   demand: List<Crates> =
     Place.all.map(place => if shut.has(place) { 0 } else { if_open[Int(place)] })
+  prove every place: Place { shut.has(place) == @is_shut(place) }
+  prove every place: Place {
+    demand[Int(place)] == (if shut.has(place) { 0 } else { if_open[Int(place)] })
+  }
+
   @chain.pass_day(demand)
   @untouched.pass_day(demand)
   prove every place: Place {
@@ -215,6 +298,14 @@ pub fn Economy.start_rush(edit self, shop: Place) -> Bool {
 
 // Shuts a shop for the coming days. Returns false if it's shut already, or isn't a shop.
 pub fn Economy.start_holiday(edit self, shop: Place) -> Bool {
+  claim result == (shop.tier == :shop and not old @is_shut(shop))
+  claim if result { @shut_until(shop) == @day + 6 } else { identical(self, old self) }
+  claim every other: Place {
+    other == shop or @shut_until(other) == old @shut_until(other)
+  }
+
+  claim identical(self, Economy { ..old self, opening_days: @opening_days })
+
   if shop.tier != :shop or @is_shut(shop) { return false }
   @opening_days[shop] = @day + holiday_days + 1
   true
