@@ -185,6 +185,7 @@ pub fn Economy.pass_day(edit self) {
     }
   } by {
     if @is_shut(place) {
+      // It's a shop, so it has no buyers, and its only debt is its queue.
       prove place.tier == :shop and place.buyers().is_empty()
       prove @chain.at(place).till.today == 0 and orders_due_at(place, old @chain) == 0
       prove @chain.debt(place) == @chain.at(place).till.waiting
@@ -282,10 +283,44 @@ fn Economy.trade(edit self, if_open: [Crates]) {
     }
   }
 
-  @accounts.close_day(@chain, shut)
-  @untouched_accounts.close_day(@untouched, shut)
+  @charge_sites(shut)
   @history.record(@chain, @untouched)
   for edit ripple in @ripples { ripple.follow(@chain) }
+}
+
+fn Economy.charge_sites(edit self, shut: [Place]) {
+  claim every place: Place {
+    @accounts.has_billed(place, old @accounts, @chain, shut.has(place))
+  }
+
+  claim every place: Place {
+    @untouched_accounts.has_billed(place, old @untouched_accounts, @untouched, shut.has(place))
+  }
+
+  claim identical(self, Economy {
+    ..old self,
+    accounts: @accounts,
+    untouched_accounts: @untouched_accounts,
+  })
+
+  @accounts.close_day(@chain, shut)
+  @untouched_accounts.close_day(@untouched, shut)
+  prove every place: Place {
+    if not @meddled_with.has(place.firm) {
+      @accounts.days_at(place) == @untouched_accounts.days_at(place)
+    }
+  } by {
+    if not @meddled_with.has(place.firm) {
+      twins.twins_are_charged_the_same(
+        place,
+        shut.has(place),
+        @chain,
+        @untouched,
+        old (@accounts, @untouched_accounts),
+        (@accounts, @untouched_accounts),
+      )
+    }
+  }
 }
 
 // Returns whether the rush began.

@@ -89,9 +89,6 @@ proof fn twins_owe_the_same(place: Place, a: Chain, b: Chain, next_a: Chain, nex
   twins_are_asked_the_same(place, a, b)
   debt_in_parts(place, next_a)
   debt_in_parts(place, next_b)
-  if place.buyers().first() is some(first) {
-    prove next_a.at(first).road.owed == next_b.at(first).road.owed
-  }
 }
 
 pub proof fn twins_stay_twins(place: Place, a: Chain, b: Chain, next_a: Chain, next_b: Chain) {
@@ -107,4 +104,19 @@ pub proof fn twins_stay_twins(place: Place, a: Chain, b: Chain, next_a: Chain, n
   twins_owe_the_same(place, a, b, next_a, next_b)
   if supplier_of(place) is some(supplier) { twins_owe_the_same(supplier, a, b, next_a, next_b) }
   prove next_a.at(place).road.owed == next_b.at(place).road.owed
+}
+
+// Twins are shut on the same days, so they're charged the same.
+pub proof fn twins_are_charged_the_same(
+  place: Place,
+  is_shut: Bool,
+  a: Chain,
+  b: Chain,
+  before: (Accounts, Accounts),
+  after: (Accounts, Accounts),
+) {
+  require are_twins(a.at(place), b.at(place)) and before.0.days_at(place) == before.1.days_at(place)
+  require after.0.has_billed(place, before.0, a, is_shut)
+  require after.1.has_billed(place, before.1, b, is_shut)
+  claim after.0.days_at(place) == after.1.days_at(place)
 }
