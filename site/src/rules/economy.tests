@@ -393,6 +393,31 @@ test "a queue from before a holiday still gets its crates, and costs nothing unt
   expect economy.saving(:north) == 0
 }
 
+test "shutting a shop doesn't make its queue free" {
+  var economy = Economy.opening()
+  for _ in 0..3 { expect economy.start_rush(:corner_shop) }
+  run(edit economy, 8)
+  expect economy.start_holiday(:corner_shop)
+  expect economy.accounts.site_bill(:corner_shop).waiting == 29_650
+  for owed in [90, 18, 0, 0, 0] {
+    run(edit economy, 1)
+    expect economy.chain.owed_by(:corner_shop) == owed
+  }
+
+  expect (economy.day, economy.accounts.site_bill(:corner_shop).waiting) == (183, 35_050)
+  expect statement(economy, :north) == (95_745, 95_745, 0)
+}
+
+test "a holiday just after three rushes is billed for their queue, in both chains" {
+  var economy = Economy(7)
+  trade_steadily(edit economy, 10, asked: 50)
+  economy = with_holiday(economy)
+  trade_steadily(edit economy, 50)
+  expect economy.accounts.bill(:north)
+    == Charges { stock: 99_455, waiting: 51_700, overtime: 45_720 }
+  expect statement(economy, :north) == (196_875, 196_875, 0)
+}
+
 type Move =
   | rush(Place)
   | holiday(Place)
