@@ -206,6 +206,15 @@ pub fn Economy.pass_day(edit self) {
     @untouched_accounts.has_billed(place, old @untouched_accounts, @untouched, @is_shut(place))
   }
 
+  // Nobody waits for free, whatever has been done to their shop.
+  claim every place: Place {
+    if place.tier == :shop {
+      @accounts.days_at(place).last()?.waiting == 50 * @chain.at(place).till.waiting
+        and @untouched_accounts.days_at(place).last()?.waiting
+          == 50 * @untouched.at(place).till.waiting
+    }
+  }
+
   @trade(@gather_customers())
 }
 

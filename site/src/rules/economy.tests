@@ -444,8 +444,7 @@ fn make_move(edit economy: Economy, move: Move, spared: Firm) {
 fn plain_charge(chain: Chain, place: Place) -> Int {
   site = chain.at(place)
   site.office.stock + match place.tier {
-    // An open shop always has customers.
-    :shop if site.till.today > 0 => 50 * chain.owed_by(place)
+    :shop => 50 * chain.owed_by(place)
     :factory if site.office.plan.order() > 100 => 20 * (site.office.plan.order() - 100)
     else => 0
   }
