@@ -8,6 +8,12 @@ with test_tabs
 fn plate(place: Place) -> Text { css("#plate-{place.name}") }
 fn figures(tab: BrowserTab) -> List<Text> { tab.texts(css(".labels strong, .ledger, .bills dl")) }
 
+fn play_until(tab: BrowserTab, day: Int) {
+  tab.press("p")
+  expect becomes_true(8s, () => tab.is_visible("Day {day}"))
+  tab.press("p")
+}
+
 test "H shuts the chosen shop for five days, and changes no other shop's customers" {
   set_time_limit(8m)
   tab = open_undrawn()
@@ -23,9 +29,7 @@ test "H shuts the chosen shop for five days, and changes no other shop's custome
     expect shown_as_shut(tab) == [:corner_shop]
     expect tab.texts(css("aside .shut")) == ["Opens on day 176"]
 
-    tab.press("p")
-    expect becomes_true(2s, () => tab.is_visible("Day {day}"))
-    tab.press("p")
+    play_until(tab, day)
     always_open.pass_day()
     for shop in Place.all[..8] {
       tab.focus(plate(shop))
@@ -63,6 +67,18 @@ test "a holiday that can't be given brings a message, and changes nothing" {
   }
 
   expect shown_as_shut(tab) == [:last_stop] and figures(tab) == at_first
+}
+
+test "the books go on charging a shut shop for its queue" {
+  set_time_limit(8m)
+  tab = open_undrawn()
+  for key in ["p", "enter", "enter", "enter", "b"] { tab.press_in(plate(:corner_shop), key) }
+  play_until(tab, 178)
+  tab.click("Corner Shop: holiday")
+  expect tab.texts(css("#books small span"))[1] == "waiting $29,650"
+  play_until(tab, 183)
+  expect tab.texts(css("#books small span"))[1] == "waiting $35,050"
+  expect tab.texts(css("#bill-north dd")) == ["$95,745", "$95,745", "none"]
 }
 
 test "a shut shop has its awning in, and a rush brings it no crowd until it opens" {

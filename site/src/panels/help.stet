@@ -53,8 +53,9 @@ pub view Help(on.close) {
         <b>"Holidays"</b>
         " show that a dip cracks the whip too. A shop's Holiday button in the Books shuts it for the "
         "next {holiday_days} days. Nobody comes, even in a rush, and they don't come later. It still orders, "
-        "takes its deliveries and pays only for its stock. Anyone who was already waiting gets their "
-        "crates as they arrive. The chain that's left alone has the same holidays."
+        "takes its deliveries and pays for its stock. Anyone who was already waiting gets their crates "
+        "as they arrive, and until then each crate still costs ${waiting_rate} a day. "
+        "The chain that's left alone has the same holidays."
       </li>
     </ul>
     <p>

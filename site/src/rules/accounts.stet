@@ -25,14 +25,13 @@ fn sum_of(charges: [Charges]) -> Charges {
   }
 }
 
-// A site's charges for the chain's latest day. Only a shop has anyone waiting at its till, and
-// that costs nothing while it's shut.
-fn charges_at(chain: Chain, place: Place, is_shut: Bool) -> Charges {
+// A site's charges for the chain's latest day. Only a shop has anyone waiting at its till.
+fn charges_at(chain: Chain, place: Place) -> Charges {
   site = chain.at(place)
   beyond_regular = max(site.office.plan.order() - regular_batch, 0)
   Charges {
     stock: site.office.stock * stock_rate,
-    waiting: if is_shut { 0 } else { site.till.waiting * waiting_rate },
+    waiting: site.till.waiting * waiting_rate,
     overtime: if place.tier == :factory { beyond_regular * overtime_rate } else { 0 },
   }
 }
@@ -45,19 +44,13 @@ pub spec fn Accounts.days_at(self, place: Place) -> [Charges] { @sites[Int(place
 
 // These are the latest 59 days that there were before, and then the chain's latest day. The rates
 // are written out again, so that one slip can't change both the code and its claim.
-pub spec fn Accounts.has_billed(
-  self,
-  place: Place,
-  before: Accounts,
-  chain: Chain,
-  is_shut: Bool,
-) -> Bool {
+pub spec fn Accounts.has_billed(self, place: Place, before: Accounts, chain: Chain) -> Bool {
   (days, earlier, site) = (@days_at(place), before.days_at(place), chain.at(place))
   today = days.last() else return false
   days == earlier[max(earlier.size - 59, 0)..] + [today]
     and today.stock == site.office.stock
     and today.waiting
-      == (if place.tier == :shop and not is_shut { 50 * site.till.waiting } else { 0 })
+      == (if place.tier == :shop { 50 * site.till.waiting } else { 0 })
     and today.overtime
       == (if place.tier == :factory { 20 * max(site.office.plan.order() - 100, 0) } else { 0 })
 }
@@ -68,14 +61,13 @@ pub fn Accounts.new() -> Accounts {
   Accounts { sites: List.filled(Place.all.size, List<Charges>()) }
 }
 
-// `shut` has the shops that were on holiday that day.
-pub fn Accounts.close_day(edit self, chain: Chain, shut: [Place]) {
-  claim every place: Place { @has_billed(place, old self, chain, shut.has(place)) }
+pub fn Accounts.close_day(edit self, chain: Chain) {
+  claim every place: Place { @has_billed(place, old self, chain) }
 
   for done, place in Place.all {
     invariant every other: Place {
       if Int(other) < done {
-        @has_billed(other, old self, chain, shut.has(other))
+        @has_billed(other, old self, chain)
       } else {
         @days_at(other) == old @days_at(other)
       }
@@ -83,7 +75,7 @@ pub fn Accounts.close_day(edit self, chain: Chain, shut: [Place]) {
 
     edit days = @sites[Int(place)]
     if days.size == billed_days { _ = days.remove(0) }
-    days.push(charges_at(chain, place, shut.has(place)))
+    days.push(charges_at(chain, place))
   }
 }
 

@@ -186,7 +186,10 @@ pub fn Economy.pass_day(edit self) {
   } by {
     if @is_shut(place) {
       // It's a shop, so it has no buyers, and its only debt is its queue.
-      prove place.tier == :shop and place.buyers().is_empty()
+      prove old @is_shut(place)
+      prove old @opening_days.has(place)
+      prove place.tier == :shop
+      prove place.buyers().is_empty()
       prove @chain.at(place).till.today == 0 and orders_due_at(place, old @chain) == 0
       prove @chain.debt(place) == @chain.at(place).till.waiting
       prove old @chain.debt(place) == old @chain.at(place).till.waiting
@@ -198,12 +201,10 @@ pub fn Economy.pass_day(edit self) {
   }
 
   // Each site is charged just once, for how the day left it, in either chain.
-  claim every place: Place {
-    @accounts.has_billed(place, old @accounts, @chain, @is_shut(place))
-  }
+  claim every place: Place { @accounts.has_billed(place, old @accounts, @chain) }
 
   claim every place: Place {
-    @untouched_accounts.has_billed(place, old @untouched_accounts, @untouched, @is_shut(place))
+    @untouched_accounts.has_billed(place, old @untouched_accounts, @untouched)
   }
 
   // Nobody waits for free, whatever has been done to their shop.
@@ -292,18 +293,16 @@ fn Economy.trade(edit self, if_open: [Crates]) {
     }
   }
 
-  @charge_sites(shut)
+  @charge_sites()
   @history.record(@chain, @untouched)
   for edit ripple in @ripples { ripple.follow(@chain) }
 }
 
-fn Economy.charge_sites(edit self, shut: [Place]) {
-  claim every place: Place {
-    @accounts.has_billed(place, old @accounts, @chain, shut.has(place))
-  }
+fn Economy.charge_sites(edit self) {
+  claim every place: Place { @accounts.has_billed(place, old @accounts, @chain) }
 
   claim every place: Place {
-    @untouched_accounts.has_billed(place, old @untouched_accounts, @untouched, shut.has(place))
+    @untouched_accounts.has_billed(place, old @untouched_accounts, @untouched)
   }
 
   claim identical(self, Economy {
@@ -312,8 +311,8 @@ fn Economy.charge_sites(edit self, shut: [Place]) {
     untouched_accounts: @untouched_accounts,
   })
 
-  @accounts.close_day(@chain, shut)
-  @untouched_accounts.close_day(@untouched, shut)
+  @accounts.close_day(@chain)
+  @untouched_accounts.close_day(@untouched)
   prove every place: Place {
     if not @meddled_with.has(place.firm) {
       @accounts.days_at(place) == @untouched_accounts.days_at(place)
@@ -322,7 +321,6 @@ fn Economy.charge_sites(edit self, shut: [Place]) {
     if not @meddled_with.has(place.firm) {
       twins.twins_are_charged_the_same(
         place,
-        shut.has(place),
         @chain,
         @untouched,
         old (@accounts, @untouched_accounts),

@@ -376,7 +376,7 @@ test "a holiday puts off no surprise, even at its own shop, and starts no peaks"
   expect economy.chain.at(:elm_grocer).till.today == 0
 }
 
-test "a queue from before a holiday still gets its crates, and costs nothing until the shop opens" {
+test "a queue from before a holiday still gets its crates, and is charged for every day" {
   var economy = Economy(7), days = List<(Int, Int, Int)>()
   trade_steadily(edit economy, 1, asked: 200)
   expect economy.start_holiday(:corner_shop)
@@ -388,7 +388,8 @@ test "a queue from before a holiday still gets its crates, and costs nothing unt
 
   // It had 80 crates for those 200, and 20 more come each day.
   expect days == [
-    (100, 0, 6_000), (80, 0, 6_000), (60, 0, 6_000), (40, 0, 6_000), (20, 0, 6_000), (20, 0, 7_000),
+    (100, 0, 11_000), (80, 0, 15_000), (60, 0, 18_000), (40, 0, 20_000), (20, 0, 21_000),
+    (20, 0, 22_000),
   ]
   expect economy.saving(:north) == 0
 }

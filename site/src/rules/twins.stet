@@ -106,17 +106,15 @@ pub proof fn twins_stay_twins(place: Place, a: Chain, b: Chain, next_a: Chain, n
   prove next_a.at(place).road.owed == next_b.at(place).road.owed
 }
 
-// Twins are shut on the same days, so they're charged the same.
 pub proof fn twins_are_charged_the_same(
   place: Place,
-  is_shut: Bool,
   a: Chain,
   b: Chain,
   before: (Accounts, Accounts),
   after: (Accounts, Accounts),
 ) {
   require are_twins(a.at(place), b.at(place)) and before.0.days_at(place) == before.1.days_at(place)
-  require after.0.has_billed(place, before.0, a, is_shut)
-  require after.1.has_billed(place, before.1, b, is_shut)
+  require after.0.has_billed(place, before.0, a)
+  require after.1.has_billed(place, before.1, b)
   claim after.0.days_at(place) == after.1.days_at(place)
 }
