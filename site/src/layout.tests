@@ -134,6 +134,15 @@ test "on a phone, the map uses the width and every site is named, even when they
   expect_clear_plates(tab, 1024)
 }
 
+test "a phone that's a little wider than 360 by 640 names every site too" {
+  set_time_limit(8m)
+  tab = open_undrawn(Lens { window: vec2(360, 640) }, has_touch_screen: true)
+  for (width, height) in [(360, 640), (393, 659), (375, 640), (390, 660), (412, 680), (430, 700)] {
+    tab.resize(width, height)
+    expect_clear_plates(tab, width)
+  }
+}
+
 test "a map that's too small for names has them once it's enlarged" {
   set_time_limit(8m)
   tab = open_undrawn(Lens { window: vec2(800, 360) })

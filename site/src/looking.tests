@@ -102,8 +102,9 @@ pub fn pull_on_map(tab: BrowserTab, from: Vec2, to: Vec2) {
 
 // Drawing in software is slow, so there are only ten frames a second, and none is drawn until
 // `skip`.
-pub fn open_undrawn(lens: Lens = desk) -> BrowserTab {
+pub fn open_undrawn(lens: Lens = desk, has_touch_screen: Bool = false) -> BrowserTab {
   tab = open_blank_tab()
+  if has_touch_screen { tab.add_touch_screen() }
   tab.add_gpu()
   tab.resize(lens.window.x.to_int_clamped(), lens.window.y.to_int_clamped())
   tab.set_frame_rate(10)
