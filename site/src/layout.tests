@@ -4,7 +4,7 @@ import test_tabs { BoundingBox, BrowserTab, css, wait }
 import ./looking { open_undrawn }
 import ./map/atlas { plaza_radius }
 import ./map/lens { Lens }
-import ./rules/network { Place }
+import ./rules/network { Firm, Place }
 
 with test_tabs
 
@@ -140,6 +140,49 @@ test "a phone that's a little wider than 360 by 640 names every site too" {
   for (width, height) in [(360, 640), (393, 659), (375, 640), (390, 660), (412, 680), (430, 700)] {
     tab.resize(width, height)
     expect_clear_plates(tab, width)
+  }
+}
+
+// Most sites then owe, every shop has a sign, and every plate has a mark.
+fn lengthen_plates(tab: BrowserTab) {
+  for control in ["Pause", "4×", "Books"] { tab.click(control) }
+  for firm in Firm.all {
+    tab.click("{firm.title}'s books")
+    tab.click("Whole firm: hasty pace")
+  }
+
+  tab.click("Close the books")
+  for shop in Place.all[..8] {
+    for _ in 0..3 { tab.press_in(css("#plate-{shop.name}"), "enter") }
+  }
+
+  tab.click("Play")
+  wait(2s)
+  tab.click("Pause")
+  for shop in Place.all[..8] { tab.press_in(css("#plate-{shop.name}"), "h") }
+  tab.focus("Books")
+  expect [".owes", ".shut", ".mark"].map(part => tab.count(css(".labels {part}"))) == [16, 8, 16]
+}
+
+// A plate has a border, and then a little room round its text.
+fn inside_border(box: BoundingBox) -> BoundingBox {
+  BoundingBox { x: box.x + 2.0, y: box.y + 2.0, width: box.width - 4.0, height: box.height - 4.0 }
+}
+
+// The widths include both sides of each at which the map turns, or its plates or the styles change.
+test "in an upright window of any size, every site is named, and no plate or sign hides another" {
+  set_time_limit(8m)
+  tab = open_undrawn(has_touch_screen: true)
+  lengthen_plates(tab)
+  for width in [360, 375, 430, 539, 540, 623, 624, 639, 768, 810, 900, 901, 1100, 1101] {
+    for height in [640, 700, 701, 820, 902, 1102, 2000].filter(height => height > width) {
+      tab.resize(width, height)
+      expect_clear_plates(tab, width)
+      words = tab.bounding_boxes(css(".labels button")).map(inside_border)
+      for sign in tab.bounding_boxes(css(".labels .shut")) {
+        expect not words.any(box => box.overlaps(sign))
+      }
+    }
   }
 }
 

@@ -4,6 +4,11 @@ import ./atlas { Atlas }
 
 const most_zoom: F32 = 5
 
+// On a smaller map than this, the plates have room for the figures but not the names.
+fn least_scale_for_names(atlas: Atlas) -> F32 {
+  if atlas.is_tall { 0.195 } else { 0.3 }
+}
+
 // `pan` is how many pixels the middle of the map has been dragged by.
 pub data Lens {
   window: Vec2 = vec2(1280, 720),
@@ -64,6 +69,8 @@ pub fn Lens.scale(self) -> F32 {
   min(fit.x, fit.y) * @zoom
 }
 
+pub fn Lens.shows_names(self) -> Bool { @scale() >= least_scale_for_names(@atlas()) }
+
 fn Lens.origin(self) -> Vec2 {
   vec2(0, @map_top()) + (@room() - @atlas().size() * @scale()) / 2 + @pan
 }
@@ -116,6 +123,15 @@ test "the whole map shows between the header, the sidebar and the charts" {
   expect first.x > 0 and first.y > lens.header_height()
   expect last.x < lens.window.x - lens.sidebar_width()
     and last.y < lens.window.y - lens.charts_height()
+}
+
+test "every upright window from 360 by 640 up has room for the names" {
+  for height in 640..=1400 {
+    for width in 360..=height {
+      window = vec2(F32(width), F32(height))
+      expect (window, Lens { window }.shows_names()) == (window, true)
+    }
+  }
 }
 
 test "zooming holds the point under the pointer, and zooming out shows the whole map again" {

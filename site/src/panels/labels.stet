@@ -1,14 +1,8 @@
 // A name plate under each site. It's a button too, so that a keyboard can reach the site.
 import page
 import ../hand
-import ../map/atlas { Atlas }
 import ../rules/network { Place }
 import ../session
-
-// On a smaller map than this, there's room for the figures but not the names.
-fn least_scale_for_names(atlas: Atlas) -> F32 {
-  if atlas.is_tall { 0.195 } else { 0.3 }
-}
 
 // Below this, plates are small, and those of the shops and depots have their figure on a second
 // line.
@@ -48,9 +42,7 @@ view Label(place: Place) {
     on.blur={hand.lose_focus()}
     on.click={hand.tap(:site(place))}
   >
-    <span class.sr-only={hand.lens.scale() < least_scale_for_names(hand.lens.atlas())}>
-      "{place.title} "
-    </span>
+    <span class.sr-only={not hand.lens.shows_names()}>"{place.title} "</span>
     if owes > 0 {
       <strong class="owes">"owes {owes.with_commas()}"</strong>
     } else {
