@@ -174,8 +174,8 @@ test "in an upright window of any size, every site is named, and no plate or sig
   set_time_limit(8m)
   tab = open_undrawn(has_touch_screen: true)
   lengthen_plates(tab)
-  for width in [360, 375, 430, 539, 540, 623, 624, 639, 768, 810, 900, 901, 1100, 1101] {
-    for height in [640, 700, 701, 820, 902, 1102, 2000].filter(height => height > width) {
+  for width in [360, 375, 430, 539, 540, 637, 638, 810, 829, 900, 901, 1100, 1101] {
+    for height in [640, 700, 701, 830, 902, 1102, 2000].filter(height => height > width) {
       tab.resize(width, height)
       expect_clear_plates(tab, width)
       words = tab.bounding_boxes(css(".labels button")).map(inside_border)

@@ -9,6 +9,15 @@ fn least_scale_for_names(atlas: Atlas) -> F32 {
   if atlas.is_tall { 0.195 } else { 0.3 }
 }
 
+fn scale_to_fit(atlas: Atlas, room: Vec2) -> F32 {
+  fit = room / atlas.size()
+  min(fit.x, fit.y)
+}
+
+fn fits_with_names(atlas: Atlas, room: Vec2) -> Bool {
+  scale_to_fit(atlas, room) >= least_scale_for_names(atlas)
+}
+
 // `pan` is how many pixels the middle of the map has been dragged by.
 pub data Lens {
   window: Vec2 = vec2(1280, 720),
@@ -56,18 +65,18 @@ fn Lens.room(self) -> Vec2 {
   (@window - vec2(@sidebar_width(), @map_top() + below)).max(vec2(50, 50))
 }
 
-// The tall map is nearly square, so it suits a room that's a little wider than it's high. Opening
-// the books never turns the map.
+// The tall map is nearly square, so it suits a room that's a little wider than it's high. An
+// upright window also has it if only that map has room for the names. Opening the books never turns
+// the map.
 pub fn Lens.atlas(self) -> Atlas {
   room = Lens { ..self, shows_books: false }.room()
-  Atlas { is_tall: room.y > room.x * 0.85 }
+  only_tall_has_names =
+    fits_with_names(Atlas { is_tall: true }, room) and not fits_with_names(Atlas {}, room)
+  Atlas { is_tall: room.y > room.x * 0.85 or (@window.y >= @window.x and only_tall_has_names) }
 }
 
 // Pixels for each unit of the map.
-pub fn Lens.scale(self) -> F32 {
-  fit = @room() / @atlas().size()
-  min(fit.x, fit.y) * @zoom
-}
+pub fn Lens.scale(self) -> F32 { scale_to_fit(@atlas(), @room()) * @zoom }
 
 pub fn Lens.shows_names(self) -> Bool { @scale() >= least_scale_for_names(@atlas()) }
 

@@ -5,8 +5,8 @@ import ../rules/network { Place }
 import ../session
 
 // Below this, plates are small, and those of the shops and depots have their figure on a second
-// line.
-const least_scale_for_long_plates: F32 = 0.45
+// line. A long one for Quay Market would run off the window's edge.
+const least_scale_for_long_plates: F32 = 0.46
 
 pub view Labels() {
   <div class="labels" style.bottom="{hand.lens.charts_height()}px">
