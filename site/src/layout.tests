@@ -1,6 +1,6 @@
 // Whether the page's text fits its window.
 import shading { vec2 }
-import test_tabs { BoundingBox, BrowserTab, css, wait }
+import test_tabs { BoundingBox, BrowserTab, css, role, wait }
 import ./looking { open_undrawn }
 import ./map/atlas { plaza_radius }
 import ./map/lens { Lens }
@@ -235,4 +235,21 @@ test "bills in the millions fit a window of any size, and so do the books" {
       expect books.height > 180.0 and books.y + books.height <= F64(height)
     }
   }
+}
+
+test "on the narrowest touch screen, all of the word Surprises shows" {
+  set_time_limit(8m)
+  tab = open_undrawn(Lens { window: vec2(320, 568) }, has_touch_screen: true)
+  expect not tab.overflows_horizontally(css(".controls, .controls label"))
+  expect not tab.bounding_box(css(".controls label"))
+    .overlaps(tab.bounding_box(role(:group, "Speed")))
+}
+
+test "on a touch screen, neither the switch nor the books clip a firm's saving or loss" {
+  set_time_limit(8m)
+  (window, cover) = each((vec2(844, 340), ".scope"), (vec2(1024, 690), "#books"))
+  tab = open_undrawn(Lens { window }, has_touch_screen: true)
+  tab.tap("Books")
+  box = tab.bounding_box(css(cover))
+  expect not tab.bounding_boxes(css(".bills dl")).any(bill => bill.overlaps(box))
 }

@@ -117,6 +117,39 @@ test "on a phone, a finger opens the books, sets a habit and closes them" {
   expect open_books(tab) == ""
 }
 
+test "on a phone that's on its side, a tap on a habit sets it, and leaves the charts alone" {
+  set_time_limit(8m)
+  tab = open_undrawn(Lens { window: vec2(915, 412) }, has_touch_screen: true)
+  tab.tap("Books")
+  one = tab.bounding_box("Whole firm: 1 day's cover")
+  tab.finger_down(css("body"), one.x + one.width / 2.0, one.y + one.height / 2.0)
+  tab.finger_up()
+  expect tab.texts(css(".scope [aria-pressed=true]")) == ["Both"]
+  expect pressed(tab) == ["Usual 1"; 9].join(" ")
+}
+
+test "in a low window, every button in the books can be scrolled to and pressed" {
+  set_time_limit(8m)
+  (window, has_touch_screen) =
+    each((vec2(915, 412), true), (vec2(320, 454), true), (vec2(1024, 500), false))
+  tab = open_undrawn(Lens { window }, has_touch_screen: has_touch_screen)
+  for control in ["Books", "South's books", "North's books"] { tab.click(control) }
+  for row in 1..=9 {
+    for habit in 2..=3 {
+      for option in 1..=3 {
+        button =
+          css("#books tbody tr:nth-child({row}) > :nth-child({habit}) button:nth-child({option})")
+        tab.click(button)
+        expect tab.attribute(button, "aria-pressed") == "true"
+      }
+    }
+  }
+
+  for shop in Place.all[..4] { tab.click("{shop.title}: holiday") }
+  tab.click("Close the books")
+  expect shown_as_shut(tab) == Place.all[..4]
+}
+
 test "by keyboard alone, the whole south is made patient and marked, until it starts over" {
   set_time_limit(8m)
   tab = open_undrawn()
