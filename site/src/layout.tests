@@ -253,3 +253,53 @@ test "on a touch screen, neither the switch nor the books clip a firm's saving o
   box = tab.bounding_box(css(cover))
   expect not tab.bounding_boxes(css(".bills dl")).any(bill => bill.overlaps(box))
 }
+
+// The controls and the text round the map. None of these is inside another.
+const parts: Text = "main > header :is(hgroup, .ledger, label, button), .commentary p, "
+  + ".captions > div, .bills :is(button, dl), :is(.bills h2, .scope span):not(.sr-only), .scope button"
+
+fn expect_apart(boxes: [BoundingBox], width: Int, height: Int) {
+  for k, box in boxes {
+    expect box.x >= 0.0
+      and box.x + box.width <= F64(width) + 0.1
+      and box.y + box.height <= F64(height)
+    expect boxes[..k].filter(other => other.overlaps(box)) == []
+  }
+}
+
+// `point_at` fails if anything else is on top at that point.
+fn expect_books_on_top(tab: BrowserTab, books: BoundingBox, box: BoundingBox) {
+  x = (max(books.x, box.x) + min(books.x + books.width, box.x + box.width)) / 2.0
+  y = (max(books.y, box.y) + min(books.y + books.height, box.y + box.height)) / 2.0
+  tab.point_at(css("#books"), x - books.x, y - books.y)
+}
+
+// These include both sides of each size at which the controls change.
+const control_widths: List<Int> = [320, 380, 381, 560, 561, 575, 576, 900, 901, 1101]
+const control_heights: List<Int> = [340, 360, 361, 454, 540, 541, 700, 701]
+
+test "with a mouse or a touch screen, in a window of any size, no control is on another or on text" {
+  set_time_limit(8m)
+  tab = open_undrawn(has_touch_screen: each(true, false))
+  for has_books in [false, true] {
+    if has_books { tab.click("Books") }
+    for width in control_widths {
+      for height in control_heights {
+        tab.resize(width, height)
+        boxes = tab.bounding_boxes(css(parts))
+        expect_apart(boxes, width, height)
+        expect not tab.overflows_horizontally(
+          css("header, label, button:not(.plain), #books, .sites")
+        )
+        if not has_books { continue }
+
+        // The books cover other things only where room is short, and then they take the taps.
+        books = tab.bounding_box(css("#books"))
+        for box in boxes.filter(box => box.overlaps(books)) {
+          expect width <= 900 or (height <= 540 and box.y > books.y)
+          expect_books_on_top(tab, books, box)
+        }
+      }
+    }
+  }
+}
