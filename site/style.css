@@ -4,7 +4,7 @@
 html, body { margin: 0; height: 100%; overflow: hidden; background: #0c161d; }
 canvas { position: fixed; inset: 0; width: 100%; height: 100%; touch-action: none; }
 canvas.on-target { cursor: pointer; }
-.no-gpu { position: fixed; inset: 45% 0 auto; text-align: center; }
+.no-gpu { position: fixed; z-index: var(--card-layer); inset: 45% 0 auto; text-align: center; pointer-events: none; }
 .toasts { --toasts-inset: 6rem calc(var(--sidebar-width) + 1rem) auto auto; }
 
 /* These match src/scene/palette.stet. */
@@ -24,5 +24,8 @@ canvas.on-target { cursor: pointer; }
   --quiet: #9fb2ba;
   --hairline: #24363f;
   --switch-width: clamp(104px, 31vw, 180px);
+  /* The books lie over the other controls, and a card lies over the books. */
+  --books-layer: 1;
+  --card-layer: 2;
   font-variant-numeric: tabular-nums;
 }

@@ -1,6 +1,6 @@
 // Whether the page's text fits its window.
 import shading { vec2 }
-import test_tabs { BoundingBox, BrowserTab, css, role, wait }
+import test_tabs { BoundingBox, BrowserTab, css, open_blank_tab, role, wait }
 import ./looking { open_undrawn }
 import ./map/atlas { plaza_radius }
 import ./map/lens { Lens }
@@ -280,7 +280,11 @@ const control_heights: List<Int> = [340, 360, 361, 454, 540, 541, 700, 701]
 
 test "with a mouse or a touch screen, in a window of any size, no control is on another or on text" {
   set_time_limit(8m)
-  tab = open_undrawn(has_touch_screen: each(true, false))
+
+  // None of this is drawn by the GPU, and a window without one is far quicker to resize.
+  tab = open_blank_tab()
+  if each(true, false) { tab.add_touch_screen() }
+  tab.visit("/")
   for has_books in [false, true] {
     if has_books { tab.click("Books") }
     for width in control_widths {

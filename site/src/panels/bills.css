@@ -31,6 +31,11 @@ dl .loss { font-weight: 600; color: #ff737c; }
   .bills { top: calc(var(--header-height) + 4px); gap: 2px 16px; padding-block: 2px; font-size: 11px; line-height: 1.15; }
 }
 
+/* Here a touch screen's taller button would push the bills under the switch. */
+@media (max-height: 360px) {
+  button { height: 26px; min-height: 0; }
+}
+
 /* With no sidebar, the firms are side by side below the map, with the button and the switch to their right. */
 .strip {
   inset: auto 0 var(--charts-height);

@@ -1,6 +1,7 @@
-/* They cover the map, and leave the advice, the bills and the charts in sight. */
+/* They cover the map, and leave the advice, the bills and the charts in sight if there's room. */
 #books {
   position: fixed;
+  z-index: var(--books-layer);
   inset: var(--header-height) var(--sidebar-width) calc(var(--charts-height) + var(--bills-height) + 60px) 0;
   container-type: inline-size;
   overflow: hidden auto;
@@ -12,9 +13,10 @@
   outline: none;
 }
 
-/* On a desk, they're between the bills and the switch. */
+/* On a desk, they're between the bills and the switch, which a touch screen's buttons make taller. */
 #books.in-sidebar {
-  --top: calc(var(--header-height) + 118px);
+  --for-fingers: 0px;
+  --top: calc(var(--header-height) + 118px + var(--for-fingers));
   inset: var(--top) 10px auto auto;
   width: calc(var(--sidebar-width) - 20px);
   max-height: calc(100% - var(--top) - var(--charts-height) - 44px);
@@ -23,7 +25,16 @@
 }
 
 @media (max-height: 700px) {
-  #books.in-sidebar { --top: calc(var(--header-height) + 88px); }
+  #books.in-sidebar { --top: calc(var(--header-height) + 88px + var(--for-fingers)); }
+}
+
+@media (pointer: coarse) {
+  #books.in-sidebar { --for-fingers: 10px; }
+}
+
+/* Their buttons need 320 pixels, so beside a smaller map they cover the sidebar too. */
+@media (max-width: 575px) {
+  #books { right: 0; }
 }
 
 /* In a low window, they need the charts' room too. */

@@ -1,5 +1,6 @@
 aside {
   position: fixed;
+  z-index: var(--card-layer);
   right: 10px;
   bottom: calc(var(--charts-height) + 48px);
   width: 236px;

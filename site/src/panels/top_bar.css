@@ -22,7 +22,7 @@ dt { font-size: 11px; color: var(--quiet); }
 dd { margin: 0; font-size: 16px; font-weight: 600; color: var(--crate); }
 
 .controls { display: flex; align-items: center; gap: 6px; }
-label { margin-right: 6px; font-size: 13px; color: var(--quiet); }
+label { flex: none; margin-right: 6px; font-size: 13px; color: var(--quiet); }
 
 @media (max-width: 900px) {
   header { flex-wrap: wrap; padding: 0 8px; }
@@ -32,6 +32,13 @@ label { margin-right: 6px; font-size: 13px; color: var(--quiet); }
   dt { font-size: 9px; }
   dd { font-size: 11px; }
   .controls { width: 100%; justify-content: space-between; }
+}
+
+/* A touch screen's buttons keep their height, but there's no room for their width. */
+@media (max-width: 380px) {
+  .controls { gap: 2px; }
+  label { margin-right: 0; }
+  .controls button { width: 32px; min-width: 0; padding-inline: 0; }
 }
 
 .stock-key { display: flex; flex-wrap: wrap; justify-content: space-between; width: 150px; font-size: 11px; color: var(--quiet); }
