@@ -307,3 +307,38 @@ test "with a mouse or a touch screen, in a window of any size, no control is on 
     }
   }
 }
+
+// A plate is a control too. Its sign and its mark count as part of it.
+fn shown_plates(tab: BrowserTab) -> List<List<BoundingBox>> {
+  Place.all
+    .map(place => "#plate-{place.name}:not(.crowded-out)")
+    .filter(plate => tab.count(css(plate)) == 1)
+    .map(plate => tab.bounding_boxes(css("{plate}, {plate} :is(.shut, .mark)")))
+}
+
+test "on a map that's too small for every plate, none that shows hides another's figure" {
+  set_time_limit(8m)
+  tab = open_undrawn(Lens { window: vec2(844, 340) }, has_touch_screen: true)
+  expect shown_plates(tab).size == 16
+  lengthen_plates(tab)
+  for (width, height) in [(320, 340), (560, 360), (844, 340), (667, 375), (320, 568)] {
+    tab.resize(width, height)
+    plates = shown_plates(tab)
+    expect plates.size >= 4
+    for k, plate in plates {
+      for l, other in plates {
+        expect k == l or not other.any(box => box.overlaps(inside_border(plate[0])))
+      }
+    }
+  }
+
+  // A plate that has given way comes back for the keyboard, or when the map is enlarged.
+  tab.resize(320, 340)
+  for place in Place.all {
+    tab.focus(css("#plate-{place.name}"))
+    expect tab.count(css("#plate-{place.name}.crowded-out")) == 0
+  }
+
+  for _ in 0..12 { tab.press("+") }
+  expect shown_plates(tab).size == 16
+}
