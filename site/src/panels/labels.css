@@ -16,6 +16,8 @@ button {
   border-radius: 8px;
 }
 strong { color: var(--crate); }
+/* It keeps its size, to be measured, and Tab still reaches it. */
+.crowded-out { opacity: 0; }
 .marked { border-color: var(--habit); }
 .mark { position: absolute; top: -5px; left: -4px; width: 7px; height: 7px; rotate: 45deg; background: var(--habit); outline: 1px solid var(--ink); }
 /* It hangs like a sign above the plate, which has no room to grow on a phone. */
@@ -28,4 +30,4 @@ strong { color: var(--crate); }
 .cramped { padding: 0 2px; font-size: 9px; line-height: 10px; translate: -50% -2px; border-radius: 5px; }
 .stacked { text-align: center; letter-spacing: -0.1px; }
 .stacked strong { display: block; }
-.cramped .shut { padding: 0 1px; font-size: 8px; line-height: 9px; }
+.cramped .shut { min-width: 3em; padding: 0 1px; font-size: 8px; line-height: 9px; }
