@@ -1,6 +1,6 @@
 import shading { Vec2, vec2 }
 import test_tabs { BrowserTab, css, role, wait }
-import ./looking { open_undrawn, point_at_pixel, scale_on_page, wide_map }
+import ./looking { open_undrawn, point_at_pixel, scale_on_page, shown_as_shut, wide_map }
 import ./map/lens { Lens }
 import ./rules/network { Place }
 
@@ -116,4 +116,39 @@ test "a tap on a card doesn't press the control that it hides" {
     tap_at(tab, vec2(F32(hidden.x), F32(hidden.y)) + 10)
     expect (tab.count(css("aside")), tab.count(css(".mark"))) == (0, marks)
   }
+}
+
+fn card_title(tab: BrowserTab) -> Text { tab.texts(css("aside h2")).join("") }
+
+test "when + brings another site under a resting mouse, the card and H go to that site" {
+  set_time_limit(8m)
+  tab = open_undrawn()
+  tab.point_at(css("canvas"), 91.0, 381.0)
+  expect card_title(tab) == "Quay Market"
+  for key in ["+", "h"] { tab.press(key) }
+  expect card_title(tab) == "Quay Depot" and shown_as_shut(tab) == []
+  expect tab.is_visible("Quay Depot isn't a shop, so it can't have a holiday.")
+}
+
+test "a site that's chosen by Tab takes over from a resting mouse, until the mouse moves" {
+  set_time_limit(8m)
+  tab = open_undrawn()
+  tab.point_at(css("canvas"), 91.0, 381.0)
+  for key in ["tab", "tab", "+", "h"] { tab.press(key) }
+  expect card_title(tab) == "Hill Stores" and shown_as_shut(tab) == [:hill_stores]
+  tab.press("0")
+  expect card_title(tab) == "Hill Stores"
+  tab.point_at(css("canvas"), 92.0, 381.0)
+  expect card_title(tab) == "Quay Market"
+}
+
+test "a site that lost the focus along with the GPU is no longer chosen" {
+  set_time_limit(8m)
+  tab = open_undrawn()
+  tab.focus(css("#plate-hill_stores"))
+  tab.lose_gpu(missing_for: 1s)
+  wait(2400ms)
+  tab.press("h")
+  expect card_title(tab) == "" and shown_as_shut(tab) == []
+  expect tab.is_visible("Choose a shop first, to give it a holiday.")
 }
