@@ -1,6 +1,6 @@
 import shading { Vec2, vec2 }
 import test_tabs { BrowserTab, css, role, wait }
-import ./looking { open_undrawn, point_at_pixel, scale_on_page, shown_as_shut, wide_map }
+import ./looking { desk, open_undrawn, point_at_pixel, scale_on_page, shown_as_shut, wide_map }
 import ./map/lens { Lens }
 import ./rules/network { Place }
 
@@ -151,4 +151,87 @@ test "a site that lost the focus along with the GPU is no longer chosen" {
   tab.press("h")
   expect card_title(tab) == "" and shown_as_shut(tab) == []
   expect tab.is_visible("Choose a shop first, to give it a holiday.")
+}
+
+// All that can change what's under a mouse that doesn't move.
+type Shift = key(Text) | resize(Int, Int) | start_over | days_pass
+
+const shifts: List<Shift> = [
+  :key("+"), :key("left"), :key("r"), :key("down"), :key("b"), :key("w"),
+  :key("escape"), :key("right"), :start_over, :resize(880, 780), :key("up"), :key("b"), :key("-"),
+  :key("b"), :days_pass, :resize(1440, 780), :key("0"),
+]
+
+fn make_shift(tab: BrowserTab, shift: Shift) {
+  match shift {
+    :key(key) => tab.press(key)
+    :resize(width, height) => tab.resize(width, height)
+    :start_over => tab.press_in("Start over", "enter")
+    :days_pass => wait(2s)
+  }
+}
+
+// The card's title, which mustn't change when the mouse is nudged and put back.
+fn checked_title(tab: BrowserTab, x: F64, y: F64) -> Text {
+  at_rest = card_title(tab)
+  for nudge in [1.0, 0.0] { tab.point_at(css("body"), x + nudge, y) }
+  expect card_title(tab) == at_rest
+  at_rest
+}
+
+test "whatever changes under a resting mouse, its card is the one that moving there would bring" {
+  set_time_limit(8m)
+  tab = open_undrawn()
+  var titles = Set<Text>()
+  for spot in [
+    wide_map.center(:quay_market),
+    wide_map.center(:north_warehouse),
+    wide_map.course(:ferry_depot, 1).at(0.4),
+  ] {
+    pixel = desk.to_pixel(spot).to_f64()
+    tab.point_at(css("body"), pixel.x, pixel.y)
+    for shift in shifts {
+      make_shift(tab, shift)
+      _ = titles.add(checked_title(tab, pixel.x, pixel.y))
+    }
+  }
+
+  expect titles.has("") and titles.size >= 6
+}
+
+// A test turns the wheel in the middle of the window.
+test "when the wheel slides the map back into view under a resting mouse, the card follows" {
+  set_time_limit(8m)
+  tab = open_undrawn()
+  tab.focus(css("#plate-south_factory"))
+  for _ in 0..12 { tab.press("+") }
+  tab.focus("Help")
+  tab.point_at(css("canvas"), 720.0, 390.0)
+  var titles = Set<Text>()
+  for _ in 0..8 {
+    tab.scroll_by(css("canvas"), 0.0, 240.0)
+    _ = titles.add(checked_title(tab, 720.0, 390.0))
+  }
+
+  expect titles.size >= 2
+}
+
+test "a wire that comes down under a resting mouse or a finger leaves no card" {
+  set_time_limit(8m)
+  tab = open_undrawn()
+  tab.press_in(css("#plate-south_warehouse"), "w")
+  tab.focus("Help")
+  pixel = desk.to_pixel(wide_map.wire(:south_warehouse).at(0.5)).to_f64()
+  if each(true, false) {
+    tab.point_at(css("canvas"), pixel.x, pixel.y)
+  } else {
+    // A tap would cut it.
+    tab.finger_down(css("canvas"), pixel.x - 30.0, pixel.y)
+    tab.finger_move(css("canvas"), pixel.x, pixel.y)
+    tab.finger_up()
+  }
+
+  expect card_title(tab) == "Wire from South Warehouse"
+  tab.press("w")
+  expect card_title(tab) == ""
 }
