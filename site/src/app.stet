@@ -68,6 +68,9 @@ view Page() {
     style.--charts-height="{hand.lens.charts_height()}px"
     style.--sidebar-width="{hand.lens.sidebar_width()}px"
     on.keydown={commands.press(event)}
+    on.pointermove={hand.track_mouse(event)}
+    on.pointerover={hand.look_under_mouse()}
+    on.pointerleave={hand.leave(event)}
   >
     <canvas
       role="img"
@@ -78,7 +81,6 @@ view Page() {
       on.pointermove={hand.move(event)}
       on.pointerup={hand.lift(event)}
       on.pointercancel={hand.cancel(event)}
-      on.pointerleave={hand.leave(event)}
       on.wheel={hand.turn_wheel(event)}
     ></canvas>
     if @has_gpu == true { <Labels/> }

@@ -235,7 +235,11 @@ test "the help explains holidays, and gives their key" {
   set_time_limit(8m)
   tab = open_undrawn()
   tab.press("?")
-  for words in ["shuts it for the next 5 days", "each crate still costs $50 a day", "Shut the chosen shop for a holiday"] {
+  for words in [
+    "shuts it for the next 5 days",
+    "each crate still costs $50 a day",
+    "Shut the chosen shop for a holiday",
+  ] {
     expect tab.has_text(css("dialog"), words)
   }
 }

@@ -1,4 +1,5 @@
 // Turns what the pointer and the focus do into changes to the world and to the view of it.
+import browser
 import shading { Vec2, vec2 }
 import extra/gestures
 import ./map/lens { Lens }
@@ -11,15 +12,25 @@ const reach_pixels: F32 = 18
 
 pub var lens = Lens {}
 
-// What the pointer is over, or what a finger last touched.
+// Where the mouse is, unless it has left the window, or a finger or the keyboard has taken over
+// since it last moved.
+var mouse: Vec2? = none
+
+// What the mouse is over, or what a finger last touched.
 var pointed: Target? = none
 
 // What the keyboard is on, for as long as a site's plate has the focus.
 pub var chosen: Target? = none
 
 // What the card and the keys are about.
-pub live target =
-  (@pointed else @chosen).map(subject => subject.as_it_stands(session.economy.chain))
+pub live target = {
+  chain = session.economy.chain
+  if @pointed is some(subject) and subject.as_it_stands(chain) == subject {
+    subject
+  } else {
+    @chosen.map(choice => choice.as_it_stands(chain))
+  }
+}
 
 pub var pull: Pull? = none
 
@@ -38,19 +49,45 @@ task follow_window {
   }
 }
 
-fn point_of(event: PointerEvent) -> Vec2 { @lens.to_map(vec2(F32(event.x), F32(event.y))) }
+// The map, its roads and its plates can all move under a mouse that doesn't.
+task follow_map {
+  restart on @lens, session.economy, labels.crowded_out
 
-fn aim(event: PointerEvent) {
-  @pointed = target_under(event)
-  @uses_finger = event.touch
+  await next_draw()
+  look_under_mouse()
 }
 
-fn target_under(event: PointerEvent) -> Target? {
-  if labels.place_under(event) is some(place) { return :site(place) }
+pub fn look_under_mouse() {
+  pixel = @mouse else return
+  on_top = document.element_from_point(F64(pixel.x), F64(pixel.y))
+  @pointed = if on_top?.matches("canvas") == true { target_under(pixel) } else { none }
+  if edit @pull is some(pull) { pull.to = @lens.to_map(pixel) }
+}
+
+// This hears the whole page, since the books may close under a mouse that's resting on them.
+pub fn track_mouse(event: PointerEvent) {
+  if not event.touch { aim(event) }
+}
+
+fn pixel_of(event: PointerEvent) -> Vec2 { vec2(F32(event.client_x), F32(event.client_y)) }
+
+fn aim(event: PointerEvent) {
+  @uses_finger = event.touch
+  if event.touch {
+    @mouse = none
+    @pointed = target_under(pixel_of(event))
+  } else {
+    @mouse = pixel_of(event)
+    look_under_mouse()
+  }
+}
+
+fn target_under(pixel: Vec2) -> Target? {
+  if labels.place_under(pixel) is some(place) { return :site(place) }
   target_at(
     @lens.atlas(),
     session.economy.chain,
-    point_of(event),
+    @lens.to_map(pixel),
     reach: reach_pixels / @lens.scale(),
   )
 }
@@ -73,13 +110,13 @@ pub fn press(event: PointerEvent) {
 pub fn move(event: PointerEvent) {
   if @pointers.move(event) is some(motion) {
     if @pressed_site is some(from) {
-      @pull = Pull { from, to: point_of(event) }
+      @pull = Pull { from, to: @lens.to_map(pixel_of(event)) }
     } else {
       pan(motion)
     }
   }
 
-  aim(event)
+  if event.touch { aim(event) }
 }
 
 pub fn lift(event: PointerEvent) {
@@ -99,7 +136,12 @@ pub fn cancel(event: PointerEvent) {
 }
 
 pub fn leave(event: PointerEvent) {
-  if not event.touch { @pointed = none }
+  if not event.touch { forget_pointer() }
+}
+
+fn forget_pointer() {
+  @mouse = none
+  @pointed = none
 }
 
 pub fn turn_wheel(event: PointerEvent) {
@@ -125,7 +167,7 @@ pub fn put_card_away() { @pointed = none }
 // The keyboard takes over from a pointer that's lying still.
 pub fn choose(subject: Target) {
   @chosen = subject
-  @pointed = none
+  forget_pointer()
   keep_choice_in_sight()
 }
 

@@ -45,7 +45,7 @@ test "making the window a little lower keeps the zoom, and what's in the middle"
 
 const phone = Lens { window: vec2(390, 760) }
 
-fn pixel_of(place: Place) -> Vec2 { phone.to_pixel(phone.atlas().center(place)) }
+fn center_of(place: Place) -> Vec2 { phone.to_pixel(phone.atlas().center(place)) }
 
 // Taps whatever is on top at this pixel.
 fn tap_at(tab: BrowserTab, pixel: Vec2) {
@@ -77,7 +77,7 @@ test "a tap anywhere on a card puts it away, and does nothing else" {
   tab = open_undrawn(phone)
   before = tab.screen()
   for spot in 0..12 {
-    tap_at(tab, pixel_of(:north_warehouse))
+    tap_at(tab, center_of(:north_warehouse))
     card = tab.bounding_box(css("aside"))
     share = vec2(F32(spot % 3) + 0.3, F32(spot / 3) + 0.5) / vec2(3, 4)
     tap_at(tab, vec2(F32(card.x), F32(card.y)) + vec2(F32(card.width), F32(card.height)) * share)

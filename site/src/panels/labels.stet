@@ -1,5 +1,6 @@
 // A name plate under each site. It's a button too, so that a keyboard can reach the site.
 import page
+import shading { Vec2 }
 import ../hand
 import ../rules/network { Place }
 import ../session
@@ -12,6 +13,12 @@ const least_scale_for_long_plates: F32 = 0.46
 pub var crowded_out: List<Place> = []
 
 pub view Labels() {
+  // The plates go when the GPU is lost, and one that's removed hears no blur.
+  task drop_choice {
+    on_exit(() => hand.lose_focus())
+    await until false
+  }
+
   // A map that has room for the names has room for every plate.
   task thin_out {
     restart on hand.lens, hand.chosen, session.economy
@@ -47,13 +54,12 @@ fn boxes_of(place: Place) -> List<page.Rect> {
   })
 }
 
-// The site whose plate is under the pointer. A plate's size depends on its text, so this asks the
+// The site whose plate is under a pixel. A plate's size depends on its text, so this asks the
 // browser. Later plates cover earlier ones.
-pub fn place_under(event: PointerEvent) -> Place? {
+pub fn place_under(pixel: Vec2) -> Place? {
   Place.all.last_where(place => {
     plate = page.rect("#plate-{place.name}:not(.crowded-out)") else return false
-    0.0 <= event.client_x - plate.x <= plate.width
-      and 0.0 <= event.client_y - plate.y <= plate.height
+    0.0 <= F64(pixel.x) - plate.x <= plate.width and 0.0 <= F64(pixel.y) - plate.y <= plate.height
   })
 }
 

@@ -49,8 +49,7 @@ pub spec fn Accounts.has_billed(self, place: Place, before: Accounts, chain: Cha
   today = days.last() else return false
   days == earlier[max(earlier.size - 59, 0)..] + [today]
     and today.stock == site.office.stock
-    and today.waiting
-      == (if place.tier == :shop { 50 * site.till.waiting } else { 0 })
+    and today.waiting == (if place.tier == :shop { 50 * site.till.waiting } else { 0 })
     and today.overtime
       == (if place.tier == :factory { 20 * max(site.office.plan.order() - 100, 0) } else { 0 })
 }
