@@ -95,6 +95,26 @@ test "B opens the books of the firm in hand, and closing them gives the focus ba
   expect tab.screen() == world
 }
 
+const tablet = Lens { window: vec2(1024, 768) }
+
+fn touch_site(tab: BrowserTab, place: Place) {
+  plate = tab.bounding_box(css("#plate-{place.name}"))
+  tab.finger_down(css("canvas"), plate.x + plate.width / 2.0, plate.y + plate.height / 2.0)
+  tab.finger_up()
+}
+
+test "a tap on Books opens the firm whose card is up, and North's if there's none" {
+  set_time_limit(8m)
+  tab = open_undrawn(tablet, has_touch_screen: true)
+  tab.tap("Books")
+  expect open_books(tab) == "North's books"
+  tab.tap("Close the books")
+  touch_site(tab, :south_warehouse)
+  expect tab.texts(css("aside h2")) == ["South Warehouse"]
+  tab.tap("Books")
+  expect open_books(tab) == "South's books"
+}
+
 test "in the books, an arrow changes the tab and leaves an enlarged map where it is" {
   set_time_limit(8m)
   tab = open_undrawn()
