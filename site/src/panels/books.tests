@@ -115,6 +115,59 @@ test "a tap on Books opens the firm whose card is up, and North's if there's non
   expect open_books(tab) == "South's books"
 }
 
+type Hold = nothing | finger | focus | mouse
+type Press = key | click | tap | enter
+
+// The books that are open after a press, which is made with a site held in some way.
+fn books_after(tab: BrowserTab, press: Press, hold: Hold, place: Place) -> Text {
+  match hold {
+    :nothing => {}
+    :finger => touch_site(tab, place)
+    :focus => tab.focus(css("#plate-{place.name}"))
+    :mouse => {
+      plate = tab.bounding_box(css("#plate-{place.name}"))
+      tab.point_at(css("canvas"), plate.x + 5.0, plate.y + 5.0)
+    }
+  }
+
+  match press {
+    :key => tab.press("b")
+    :click => tab.click("Books")
+    :tap => tab.tap("Books")
+    :enter => tab.press_in("Books", "enter")
+  }
+
+  open_books(tab)
+}
+
+// A mouse lets go of its site on the way to Books, and so does the focus.
+const ways_to_press: List<(Hold, Press)> = [
+  (:nothing, :click), (:finger, :tap), (:finger, :enter), (:focus, :click), (:focus, :tap),
+  (:mouse, :enter),
+]
+
+test "however a site is held and the button is pressed, Books does just what B does" {
+  set_time_limit(8m)
+  tab = open_undrawn(tablet, has_touch_screen: true)
+  (scope, is_open) = each(("Both", false), ("South", false), ("Both", true))
+  tab.click(scope)
+  for (hold, press) in ways_to_press {
+    for place in [Place.north_warehouse, :south_warehouse] {
+      results = [Press.key, press].map(way => {
+        tab.hover("Help")
+        tab.press_in("Help", "escape")
+        if is_open { tab.press_in("Help", "b") }
+        opened = books_after(tab, way, hold, place)
+        tab.press("escape")
+        opened
+      })
+
+      expect results[1] == results[0]
+      if hold != :nothing and not is_open { expect results[1] == "{place.firm.title}'s books" }
+    }
+  }
+}
+
 test "in the books, an arrow changes the tab and leaves an enlarged map where it is" {
   set_time_limit(8m)
   tab = open_undrawn()
