@@ -45,7 +45,7 @@ pub fn press(event: KeyEvent) {
     :rebuild_road => if chosen is some(buyer) { session.rebuild_road(buyer) }
     :toggle_wire => if chosen is some(buyer) { toggle_wire(buyer) }
     :next_card => hand.choose_next()
-    :toggle_books => books.toggle(chosen?.firm)
+    :toggle_books => books.toggle()
     :close_books => books.close()
     :pause => session.toggle_pause()
     :help => set_help(true)

@@ -23,7 +23,9 @@ pub view Bills() {
       class="small"
       aria-expanded={books.open_firm is not none}
       aria-keyshortcuts="B"
-      on.click={books.toggle(none)}
+      // A press would otherwise take the focus from the chosen site, before the click.
+      on.mousedown={event.prevent_default()}
+      on.click={books.toggle()}
     >
       <Icon name={icons.book_open}/>"Books"
     </button>

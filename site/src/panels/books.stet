@@ -17,11 +17,12 @@ pub var open_firm: Firm? = none
 // The site that had the focus when the books were opened, and gets it back.
 var opened_from: Place? = none
 
-// Opens the books of the firm that's `pointed_out`, or else of the one in the charts. If they're
-// open already, and no other firm is pointed out, it closes them.
-pub fn toggle(pointed_out: Firm?) {
-  if @open_firm is some(firm) and (pointed_out else firm) == firm { return close() }
-  @open_firm = pointed_out else session.scope.firm else Firm.north
+// Opens the books of the firm whose site is in hand, or else of the one in the charts. If they're
+// open already, and no other firm's site is in hand, it closes them.
+pub fn toggle() {
+  in_hand = hand.target.map(target => target.place().firm)
+  if @open_firm is some(firm) and (in_hand else firm) == firm { return close() }
+  @open_firm = in_hand else session.scope.firm else Firm.north
   @opened_from = hand.chosen.map(target => target.place())
   hand.make_room_for_books(true)
   Window.focus("books")

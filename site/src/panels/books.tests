@@ -154,9 +154,10 @@ test "however a site is held and the button is pressed, Books does just what B d
   for (hold, press) in ways_to_press {
     for place in [Place.north_warehouse, :south_warehouse] {
       results = [Press.key, press].map(way => {
-        tab.hover("Help")
-        tab.press_in("Help", "escape")
-        if is_open { tab.press_in("Help", "b") }
+        tab.hover(css("h1"))
+        tab.focus("Books")
+        expect open_books(tab) == "" and tab.count(css("aside")) == 0
+        if is_open { tab.press("b") }
         opened = books_after(tab, way, hold, place)
         tab.press("escape")
         opened
