@@ -1,5 +1,7 @@
 # Reviews
 
+Bugs 1 to 5 below have since been fixed. So have a shut shop's free queue, and the covered controls and text in windows from 320 by 340 up.
+
 ## 2027-01-08, of 9863f21
 
 Three bugs, all in the page's layout and controls. I found no wrong figure and no panic.
