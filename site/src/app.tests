@@ -1,8 +1,11 @@
 import shading { direction, vec2 }
 import test_tabs { BrowserTab, TestColor, css, open_tab, wait }
-import ./looking {
-  click_on_map, color_at_pixel, colors_along, is_blue, is_pale, is_red, is_straw, open_undrawn,
-  point_on_map, pull_on_map, skip, color_on_map, desk, looks_like, open_world, shows_near, wide_map,
+import ./helpers/driving {
+  click_on_map, desk, open_undrawn, open_world, point_on_map, pull_on_map, skip, wide_map,
+}
+import ./helpers/looking {
+  color_at_pixel, color_on_map, colors_along, is_blue, is_pale, is_red, is_straw, looks_like,
+  shows_near,
 }
 import ./map/lens { Lens }
 import ./rules/economy { Economy }

@@ -1,8 +1,7 @@
 import shading { Vec2, vec2 }
 import test_tabs { BrowserTab, css, role, wait }
-import ./looking {
-  click_on_map, desk, open_undrawn, point_at_pixel, point_on_map, scale_on_page, wide_map,
-}
+import ./helpers/driving { click_on_map, desk, open_undrawn, point_on_map, wide_map }
+import ./helpers/reading { point_at_pixel, scale_on_page }
 import ./map/lens { Lens }
 
 with test_tabs

@@ -1,8 +1,6 @@
-import shading { Vec2, vec2 }
 import test_tabs { BrowserTab, css, role, wait }
-import ./looking { desk, open_undrawn, point_at_pixel, scale_on_page, shown_as_shut, wide_map }
-import ./map/lens { Lens }
-import ./rules/network { Place }
+import ./helpers/driving { desk, open_undrawn, wide_map }
+import ./helpers/reading { point_at_pixel, scale_on_page, shown_as_shut }
 
 with test_tabs
 

@@ -1,7 +1,7 @@
 // Whether the page's text fits its window.
 import shading { vec2 }
 import test_tabs { BoundingBox, BrowserTab, css, open_blank_tab, role, wait }
-import ./looking { open_undrawn }
+import ./helpers/driving { open_undrawn }
 import ./map/atlas { plaza_radius }
 import ./map/lens { Lens }
 import ./rules/network { Firm, Place }

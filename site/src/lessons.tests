@@ -1,5 +1,5 @@
 import test_tabs { BrowserTab, css, wait }
-import ./looking { click_on_map, open_undrawn, pull_on_map, wide_map }
+import ./helpers/driving { click_on_map, open_undrawn, pull_on_map, wide_map }
 import ./rules/network { Place }
 
 with test_tabs

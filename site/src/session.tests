@@ -1,7 +1,9 @@
 // Holidays, as the page gives and shows them.
 import shading { vec2 }
 import test_tabs { BrowserTab, becomes_true, css }
-import ./looking { open_undrawn, point_on_map, shows_near, shown_as_shut, skip, wide_map }
+import ./helpers/driving { open_undrawn, point_on_map, skip, wide_map }
+import ./helpers/looking { shows_near }
+import ./helpers/reading { shown_as_shut }
 
 with test_tabs
 

@@ -1,6 +1,7 @@
 import shading { vec2 }
 import test_tabs { BrowserTab, css, role, wait }
-import ../looking { open_undrawn, point_on_map, shown_as_shut, wide_map }
+import ../helpers/driving { open_undrawn, point_on_map, wide_map }
+import ../helpers/reading { shown_as_shut }
 import ../map/lens { Lens }
 import ../rules/economy { Economy }
 

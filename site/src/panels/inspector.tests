@@ -1,5 +1,5 @@
 import test_tabs { BrowserTab, css, wait }
-import ../looking { open_undrawn }
+import ../helpers/driving { open_undrawn }
 
 with test_tabs
 
