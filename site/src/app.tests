@@ -1,11 +1,15 @@
 import shading { direction, vec2 }
 import test_tabs { BrowserTab, TestColor, css, open_tab, wait }
 import ./helpers/driving {
-  click_on_map, desk, open_undrawn, open_world, point_on_map, pull_on_map, skip, wide_map,
+  click_on, click_on_map, desk, open_undrawn, open_world, plate, point_on, point_on_map,
+  pull_on_map, skip, tap_at, wide_map, wire,
 }
 import ./helpers/looking {
   color_at_pixel, color_on_map, colors_along, is_blue, is_pale, is_red, is_straw, looks_like,
   shows_near,
+}
+import ./helpers/reading {
+  card_figures, card_notes, card_title, has_card, plate_boxes, plate_texts,
 }
 import ./map/lens { Lens }
 import ./rules/economy { Economy }
@@ -114,7 +118,7 @@ test "a click on a shop brings a crowd, then a queue and pink slips, and then de
   factory_yard = wide_map.center(:north_factory) - vec2(0, 153)
   invitation = shop + vec2(57, 6)
   expect shows_near(tab, invitation, pink) and not shows_near(tab, pavement, pink, pixels: 6)
-  for _ in 0..3 { click_on_map(tab, shop) }
+  for _ in 0..3 { click_on(tab, :corner_shop) }
   skip(tab, 100ms)
   expect shows_near(tab, pavement, pink, pixels: 6) and not shows_near(tab, invitation, pink)
   expect not shows_near(tab, head_of_queue, red) and not shows_near(tab, factory_yard, red)
@@ -157,7 +161,7 @@ test "a highway's traffic stays as far along when it becomes a track, and goes o
 
   click_on_map(tab, highway.at(0.3))
   skip(tab, 800ms)
-  expect tab.texts(css("aside h2")) == ["Winding track to North Warehouse"]
+  expect card_title(tab) == "Winding track to North Warehouse"
   expect shows_near(tab, track.at(0.81) + beside_road, paper)
   expect shows_near(tab, track.at(1 - 0.81 / 2) + on_truck, wood)
 
@@ -190,8 +194,8 @@ test "the wheel zooms in on what's under the pointer, by up to five times" {
 test "a drag wires every road between two sites, and a click cuts one wire" {
   set_time_limit(8m)
   tab = open_world()
-  (shop, warehouse) = (wide_map.center(:corner_shop), wide_map.center(:north_warehouse))
-  pull_on_map(tab, shop, warehouse)
+  warehouse = wide_map.center(:north_warehouse)
+  pull_on_map(tab, wide_map.center(:corner_shop), warehouse)
   skip(tab, 100ms)
   expect shows_near(tab, warehouse + vec2(0, 112), green)
   expect not shows_near(tab, wide_map.center(:south_warehouse) + vec2(0, 112), green)
@@ -223,8 +227,7 @@ test "a site whose habits have been changed is ringed" {
 test "a wire to the other firm is refused" {
   set_time_limit(8m)
   tab = open_world()
-  pull_on_map(tab, wide_map.center(:corner_shop), wide_map.center(:fen_depot))
-  tab.pointer_up()
+  wire(tab, :corner_shop, :fen_depot)
   expect tab.has_text(css(".toast"), "Fen Depot isn't upstream or downstream of Corner Shop.")
 }
 
@@ -289,7 +292,7 @@ test "the ledger balances through a rush" {
   chain = Economy.opening().chain
   expect tab.texts(css(".ledger dt")) == ["crates made", "stored", "traveling", "sold"]
   expect ledger(tab) == [chain.made, chain.stored(), chain.traveling(), chain.sold()]
-  click_on_map(tab, wide_map.center(:corner_shop))
+  click_on(tab, :corner_shop)
   for _ in 0..4 {
     wait(2s)
     [made, stored, traveling, sold] = ledger(tab) else panic("the ledger has four figures")
@@ -322,49 +325,48 @@ test "each site's plate has its stock, or else its debts" {
   tab = open_undrawn()
   var expected = Economy.opening()
   for _ in 0..3 {
-    click_on_map(tab, wide_map.center(:corner_shop))
+    click_on(tab, :corner_shop)
     expect expected.start_rush(:corner_shop)
   }
 
   wait(2800ms)
   for _ in 0..3 { expected.pass_day() }
-  plates = tab.texts(css(".labels button"))
+  plates = plate_texts(tab)
   expect plates[0] == "Corner Shop owes {expected.chain.at(:corner_shop).till.waiting}"
   expect plates[15] == "South Factory {expected.chain.at(:south_factory).office.stock}"
 
-  plate = tab.bounding_boxes(css(".labels button"))[15]
+  box = plate_boxes(tab)[15]
   foot = desk.to_pixel(vec2(1470, 792)).to_f64()
-  expect plate.x < foot.x < plate.x + plate.width and plate.y < foot.y < plate.y + plate.height
+  expect box.x < foot.x < box.x + box.width and box.y < foot.y < box.y + box.height
 }
 
 test "pointing at a site shows the sum behind its order, and at a road shows what's on it" {
   set_time_limit(8m)
   tab = open_undrawn()
   depot = Economy.opening().chain.at(:quay_depot)
-  point_on_map(tab, wide_map.center(:quay_depot))
-  expect tab.texts(css("aside h2")) == ["Quay Depot"]
+  point_on(tab, :quay_depot)
+  expect card_title(tab) == "Quay Depot"
   [heard, forecast, wanted, owes, stock, ordered, gap, order] =
-    card(tab) else panic("a site's card has eight figures")
+    card_figures(tab) else panic("a site's card has eight figures")
   expect (heard, stock) == (depot.office.heard, depot.office.stock)
   expect tab.is_visible("= short by") and gap == wanted + owes - stock - ordered
   expect order == forecast + gap / 4
 
-  point_on_map(tab, wide_map.center(:south_factory))
-  expect tab.is_visible("= too many by") and card(tab).last() == 0
+  point_on(tab, :south_factory)
+  expect tab.is_visible("= too many by") and card_figures(tab).last() == 0
 
   point_on_map(tab, wide_map.course(:quay_depot, 1).at(0.5))
-  expect card(tab) == [depot.road.slips.load, 0, depot.road.trucks.load]
-  expect card(tab).sum() == ordered + order
-  expect tab.texts(css("aside p"))
+  expect card_figures(tab) == [depot.road.slips.load, 0, depot.road.trucks.load]
+  expect card_figures(tab).sum() == ordered + order
+  expect card_notes(tab)
     == ["Slips take 3 days, and crates take 4.", "Click for a paved road: 5 days there and back."]
 
-  pull_on_map(tab, wide_map.center(:quay_depot), wide_map.center(:south_warehouse))
-  tab.pointer_up()
+  wire(tab, :quay_depot, :south_warehouse)
   point_on_map(tab, wide_map.wire(:quay_depot).at(0.5))
-  expect card(tab) == [heard, order]
+  expect card_figures(tab) == [heard, order]
 
   point_on_map(tab, vec2(1200, 415))
-  expect tab.count(css("aside")) == 0
+  expect not has_card(tab)
 }
 
 test "in a shortage, the cards and the plate show what's owed, and to whom" {
@@ -372,7 +374,7 @@ test "in a shortage, the cards and the plate show what's owed, and to whom" {
   tab = open_undrawn()
   var expected = Economy.opening()
   for _ in 0..3 {
-    click_on_map(tab, wide_map.center(:corner_shop))
+    click_on(tab, :corner_shop)
     expect expected.start_rush(:corner_shop)
   }
 
@@ -381,11 +383,11 @@ test "in a shortage, the cards and the plate show what's owed, and to whom" {
   (office, road) = (expected.chain.at(:hill_depot).office, expected.chain.at(:corner_shop).road)
   (plan, debt) = (office.plan, expected.chain.owed_by(:hill_depot))
   expect tab.is_visible("Day 177") and 0 < road.owed < debt
-  expect tab.texts(css(".labels button"))[8] == "Hill Depot owes {debt}"
+  expect plate_texts(tab)[8] == "Hill Depot owes {debt}"
 
-  point_on_map(tab, wide_map.center(:hill_depot))
+  point_on(tab, :hill_depot)
   gap = plan.wanted + debt - plan.on_order
-  expect card(tab) == [
+  expect card_figures(tab) == [
     office.heard,
     plan.forecast,
     plan.wanted,
@@ -397,19 +399,14 @@ test "in a shortage, the cards and the plate show what's owed, and to whom" {
   ]
 
   point_on_map(tab, wide_map.course(:corner_shop, 1).at(0.5))
-  expect card(tab) == [road.slips.load, road.owed, road.trucks.load]
-}
-
-fn card(tab: BrowserTab) -> List<Int> {
-  tab.texts(css("aside dd")).filter_map(figure => figure.to_int())
+  expect card_figures(tab) == [road.slips.load, road.owed, road.trucks.load]
 }
 
 test "the advice leads from a rush to wires and roads, and the peaks are reported" {
   set_time_limit(8m)
   tab = open_undrawn()
-  shop = wide_map.center(:corner_shop)
   expect tab.has_text(css(".advice"), "Click the Corner Shop")
-  click_on_map(tab, shop)
+  click_on(tab, :corner_shop)
   expect tab.has_text(css(".advice"), "Follow the pink slips")
 
   var expected = Economy.opening()
@@ -425,11 +422,10 @@ test "the advice leads from a rush to wires and roads, and the peaks are reporte
   ]
 
   expect tab.has_text(css(".advice"), "Drag a wire")
-  pull_on_map(tab, shop, wide_map.center(:north_factory))
-  tab.pointer_up()
-  click_on_map(tab, wide_map.center(:last_stop))
+  wire(tab, :corner_shop, :north_factory)
+  click_on(tab, :last_stop)
   expect tab.has_text(css(".advice"), "a shop that has a wire")
-  click_on_map(tab, shop)
+  click_on(tab, :corner_shop)
   expect tab.has_text(css(".advice"), "Click a road")
   click_on_map(tab, wide_map.course(:fen_depot, 1).at(0.5))
   expect tab.has_text(css(".advice"), "open the Books")
@@ -438,14 +434,14 @@ test "the advice leads from a rush to wires and roads, and the peaks are reporte
 test "the keyboard can start a rush, rebuild a road, wire it and open the help" {
   set_time_limit(8m)
   tab = open_undrawn()
-  tab.focus(css(".labels button:nth-child(2)"))
-  expect tab.texts(css("aside h2")) == ["Hill Stores"]
+  tab.focus(plate(:hill_stores))
+  expect card_title(tab) == "Hill Stores"
   for key in ["enter", "r", "w", "p"] { tab.press(key) }
   expect tab.has_text(css(".peaks"), "the rush at Hill Stores") and tab.is_visible("Play")
   point_on_map(tab, wide_map.course(:hill_stores, 0).at(0.5))
-  expect tab.texts(css("aside h2")) == ["Paved road to Hill Stores"]
+  expect card_title(tab) == "Paved road to Hill Stores"
   point_on_map(tab, wide_map.wire(:hill_stores).at(0.5))
-  expect tab.texts(css("aside h2")) == ["Wire from Hill Stores"]
+  expect card_title(tab) == "Wire from Hill Stores"
   tab.press("w")
   point_on_map(tab, wide_map.wire(:hill_stores).at(0.45))
   expect not tab.is_visible("Wire from Hill Stores")
@@ -460,13 +456,13 @@ test "on a phone, a finger starts a rush even if it's a little off, and two fing
   set_time_limit(8m)
   phone = Lens { window: vec2(390, 800) }
   tab = open_undrawn(phone)
-  shop = phone.to_pixel(phone.atlas().center(:last_stop)).to_f64()
-  tab.finger_down(css("canvas"), shop.x + 24.0, shop.y)
-  tab.finger_up()
-  expect tab.has_text(css(".peaks"), "the rush at Last Stop") and tab.count(css("aside")) == 0
+  center = phone.to_pixel(phone.atlas().center(:last_stop))
+  tap_at(tab, center + vec2(24, 0), within: "canvas")
+  expect tab.has_text(css(".peaks"), "the rush at Last Stop") and not has_card(tab)
 
   // The Corner Shop and the Last Stop are 325 pixels apart, until the fingers spread fourfold.
   expect spread_of_shops(tab).is_near(325.0, 1.0)
+  shop = center.to_f64()
   tab.finger_down(css("canvas"), shop.x, shop.y)
   tab.finger_down(css("canvas"), shop.x, shop.y + 50.0, finger: 2)
   tab.finger_move(css("canvas"), shop.x, shop.y + 200.0, finger: 2)
@@ -474,16 +470,15 @@ test "on a phone, a finger starts a rush even if it's a little off, and two fing
 }
 
 fn spread_of_shops(tab: BrowserTab) -> F64 {
-  plates = tab.bounding_boxes(css(".labels button"))
+  plates = plate_boxes(tab)
   (plates[7].x + plates[7].width / 2.0) - (plates[0].x + plates[0].width / 2.0)
 }
 
 test "after a wired rush, the chart shows the whip that there would have been" {
   set_time_limit(8m)
   tab = open_undrawn()
-  pull_on_map(tab, wide_map.center(:corner_shop), wide_map.center(:north_factory))
-  tab.pointer_up()
-  click_on_map(tab, wide_map.center(:corner_shop))
+  wire(tab, :corner_shop, :north_factory)
+  click_on(tab, :corner_shop)
   tab.click("4×")
   skip(tab, 10100ms)
 

@@ -1,13 +1,12 @@
 import shading { Vec2, vec2 }
 import test_tabs { BrowserTab, css, role, wait }
-import ./helpers/driving { click_on_map, desk, open_undrawn, point_on_map, wide_map }
-import ./helpers/reading { point_at_pixel, scale_on_page }
+import ./helpers/driving {
+  click_on, click_on_map, desk, open_undrawn, plate, point_on_map, wide_map,
+}
+import ./helpers/reading { card_box, card_title, plate_boxes, point_at_pixel, scale_on_page }
 import ./map/lens { Lens }
 
 with test_tabs
-
-fn plate(place: Place) -> Text { css("#plate-{place.name}") }
-fn card_title(tab: BrowserTab) -> Text { tab.texts(css("aside h2")).join("") }
 
 fn hold(tab: BrowserTab, key: Str, repeats: Size) {
   tab.key_down(key)
@@ -91,7 +90,7 @@ test "a click on the map works while a site has the focus, and takes the focus a
   click_on_map(tab, wide_map.size() / 2)
   expect card_title(tab) == "" and tab.has_text(css(".peaks"), "the rush at Mill Pantry")
   tab.focus(plate(:elm_grocer))
-  click_on_map(tab, wide_map.center(:last_stop))
+  click_on(tab, :last_stop)
   expect tab.has_text(css(".peaks"), "the rush at Last Stop")
 }
 
@@ -127,10 +126,10 @@ test "the keyboard can show every card that the pointer can" {
 test "the keyboard can zoom and move the map, and Tab keeps its site in sight" {
   set_time_limit(8m)
   tab = open_undrawn()
-  at_first = tab.bounding_boxes(css(".labels button"))
+  at_first = plate_boxes(tab)
   tab.focus(plate(:corner_shop))
   for _ in 0..12 { tab.press("+") }
-  zoomed = tab.bounding_boxes(css(".labels button"))
+  zoomed = plate_boxes(tab)
   expect ((zoomed[15].y - zoomed[0].y) / (at_first[15].y - at_first[0].y)).is_near(5.0, 0.01)
 
   for place in Place.all {
@@ -151,7 +150,7 @@ test "the keyboard can zoom and move the map, and Tab keeps its site in sight" {
   tab.press("left")
   expect tab.bounding_box(plate(:south_factory)).x > before.x + 50.0
   tab.press("0")
-  expect tab.bounding_boxes(css(".labels button")) == at_first
+  expect plate_boxes(tab) == at_first
 }
 
 test "the keyboard zooms in on the North Warehouse's building, which stays there in a lower window" {
@@ -177,7 +176,7 @@ test "the card of a site that's in the middle keeps to its side while the window
   for _ in 0..5 { tab.press("+") }
   for less in 0..20 {
     tab.resize(1440 - less, 900 - less)
-    expect tab.bounding_box(css("aside")).x > 720.0
+    expect card_box(tab).x > 720.0
   }
 }
 
@@ -205,7 +204,7 @@ fn expect_in_middle(tab: BrowserTab, place: Place) {
   expect (point_at_pixel(tab, vec2(592, 380)) - nearest).length() < 0.5
 
   // Its card is to the right of the map's view.
-  expect tab.bounding_box(css("aside")).x > 1184.0
+  expect card_box(tab).x > 1184.0
 }
 
 test "the help says all that the charts' tooltips do" {

@@ -1,27 +1,29 @@
 import test_tabs { BrowserTab, css, role, wait }
-import ./helpers/driving { desk, open_undrawn, wide_map }
-import ./helpers/reading { point_at_pixel, scale_on_page, shown_as_shut }
+import ./helpers/driving { desk, open_undrawn, plate, tap_at, wide_map }
+import ./helpers/reading {
+  card_box, card_title, has_card, plate_boxes, point_at_pixel, scale_on_page, shown_as_shut,
+}
 
 with test_tabs
 
 test "a click on the end of the Corner Shop's name plate starts a rush there" {
   set_time_limit(8m)
   tab = open_undrawn()
-  plate = tab.bounding_boxes(css(".labels button"))[0]
-  tab.point_at(css("canvas"), plate.x + plate.width * 0.9, plate.y + plate.height / 2.0)
+  box = plate_boxes(tab)[0]
+  tab.point_at(css("canvas"), box.x + box.width * 0.9, box.y + box.height / 2.0)
   tab.pointer_down()
   tab.pointer_up()
-  expect tab.texts(css("aside h2")) == ["Corner Shop"]
+  expect card_title(tab) == "Corner Shop"
   expect tab.has_text(css(".peaks"), "the rush at Corner Shop")
 }
 
 test "every part of every name plate stands for its own site" {
   set_time_limit(8m)
   tab = open_undrawn(Lens { window: each(vec2(1280, 720), vec2(390, 760)) })
-  for k, plate in tab.bounding_boxes(css(".labels button")) {
+  for k, box in plate_boxes(tab) {
     for (x, y) in [(0.05, 0.1), (0.95, 0.1), (0.05, 0.9), (0.5, 0.9), (0.95, 0.9)] {
-      tab.point_at(css("canvas"), plate.x + plate.width * x, plate.y + plate.height * y)
-      expect tab.texts(css("aside h2")) == [Place.all[k].title]
+      tab.point_at(css("canvas"), box.x + box.width * x, box.y + box.height * y)
+      expect card_title(tab) == Place.all[k].title
     }
   }
 }
@@ -45,29 +47,23 @@ const phone = Lens { window: vec2(390, 760) }
 
 fn center_of(place: Place) -> Vec2 { phone.to_pixel(phone.atlas().center(place)) }
 
-// Taps whatever is on top at this pixel.
-fn tap_at(tab: BrowserTab, pixel: Vec2) {
-  tab.finger_down(css("body"), F64(pixel.x), F64(pixel.y))
-  tab.finger_up()
-}
-
 // Only an enlarged map reaches under a card.
 test "a tap on a card doesn't rebuild the road that it hides" {
   set_time_limit(8m)
   var tablet = Lens { window: vec2(1024, 768) }
   tab = open_undrawn(tablet)
-  tab.focus(css("#plate-fen_grocer"))
+  tab.focus(plate(:fen_grocer))
   for _ in 0..12 { tab.press("+") }
   tablet.follow(Vec2.zero(), Vec2.zero(), 5)
   tablet.center_on(wide_map.center(:fen_grocer))
 
   tap_at(tab, tablet.to_pixel(wide_map.course(:fen_grocer, 1).at(0.2)))
-  expect tab.texts(css("aside h2")) == ["Paved road to Fen Grocer"]
+  expect card_title(tab) == "Paved road to Fen Grocer"
   hidden = tablet.to_pixel(wide_map.course(:last_stop, 1).at(0.3))
   tap_at(tab, hidden)
-  expect tab.count(css("aside")) == 0
+  expect not has_card(tab)
   tap_at(tab, hidden)
-  expect tab.texts(css("aside h2")) == ["Paved road to Last Stop"]
+  expect card_title(tab) == "Paved road to Last Stop"
 }
 
 test "a tap anywhere on a card puts it away, and does nothing else" {
@@ -76,7 +72,7 @@ test "a tap anywhere on a card puts it away, and does nothing else" {
   before = tab.screen()
   for spot in 0..12 {
     tap_at(tab, center_of(:north_warehouse))
-    card = tab.bounding_box(css("aside"))
+    card = card_box(tab)
     share = vec2(F32(spot % 3) + 0.3, F32(spot / 3) + 0.5) / vec2(3, 4)
     tap_at(tab, vec2(F32(card.x), F32(card.y)) + vec2(F32(card.width), F32(card.height)) * share)
     expect tab.screen() == before
@@ -88,12 +84,12 @@ test "on a phone, the name plates leave some of every road and wire to touch" {
   seen = Lens { window: vec2(390, 800) }
   tab = open_undrawn(seen)
   buyers = Place.all.filter(place => place.tier != :factory)
-  for buyer in buyers { tab.press_in(css("#plate-{buyer.name}"), "w") }
+  for buyer in buyers { tab.press_in(plate(buyer), "w") }
   for buyer in buyers {
     titles = [seen.atlas().course(buyer, 1).at(0.7), seen.atlas().wire(buyer).at(0.6)].map(spot => {
       pixel = seen.to_pixel(spot).to_f64()
       tab.point_at(css("canvas"), pixel.x, pixel.y)
-      tab.texts(css("aside h2")).join("")
+      card_title(tab)
     })
 
     expect titles == ["Winding track to {buyer.title}", "Wire from {buyer.title}"]
@@ -107,16 +103,14 @@ test "a tap on a card doesn't press the control that it hides" {
   tab.click("Books")
   tap_at(tab, tablet.to_pixel(wide_map.center(:north_warehouse)))
   hidden = tab.bounding_box("Ferry Kiosk: hasty pace")
-  expect tab.bounding_box(css("aside")).y < hidden.y
+  expect card_box(tab).y < hidden.y
   for marks in [0, 1] {
     // A second tap any sooner would be ignored as a double press.
     wait(1s)
     tap_at(tab, vec2(F32(hidden.x), F32(hidden.y)) + 10)
-    expect (tab.count(css("aside")), tab.count(css(".mark"))) == (0, marks)
+    expect (has_card(tab), tab.count(css(".mark"))) == (false, marks)
   }
 }
-
-fn card_title(tab: BrowserTab) -> Text { tab.texts(css("aside h2")).join("") }
 
 test "when + brings another site under a resting mouse, the card and H go to that site" {
   set_time_limit(8m)
@@ -143,7 +137,7 @@ test "a site that's chosen by Tab takes over from a resting mouse, until the mou
 test "a site that lost the focus along with the GPU is no longer chosen" {
   set_time_limit(8m)
   tab = open_undrawn()
-  tab.focus(css("#plate-hill_stores"))
+  tab.focus(plate(:hill_stores))
   tab.lose_gpu(missing_for: 1s)
   wait(2400ms)
   tab.press("h")
@@ -201,7 +195,7 @@ test "whatever changes under a resting mouse, its card is the one that moving th
 test "when the wheel slides the map back into view under a resting mouse, the card follows" {
   set_time_limit(8m)
   tab = open_undrawn()
-  tab.focus(css("#plate-south_factory"))
+  tab.focus(plate(:south_factory))
   for _ in 0..12 { tab.press("+") }
   tab.focus("Help")
   tab.point_at(css("canvas"), 720.0, 390.0)
@@ -217,7 +211,7 @@ test "when the wheel slides the map back into view under a resting mouse, the ca
 test "a wire that comes down under a resting mouse or a finger leaves no card" {
   set_time_limit(8m)
   tab = open_undrawn()
-  tab.press_in(css("#plate-south_warehouse"), "w")
+  tab.press_in(plate(:south_warehouse), "w")
   tab.focus("Help")
   pixel = desk.to_pixel(wide_map.wire(:south_warehouse).at(0.5)).to_f64()
   if each(true, false) {

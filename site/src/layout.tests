@@ -1,7 +1,8 @@
 // Whether the page's text fits its window.
 import shading { vec2 }
 import test_tabs { BoundingBox, BrowserTab, css, open_blank_tab, role, wait }
-import ./helpers/driving { open_undrawn }
+import ./helpers/driving { open_undrawn, plate, plate_selector }
+import ./helpers/reading { card_box, plate_boxes }
 import ./map/atlas { plaza_radius }
 import ./map/lens { Lens }
 import ./rules/network { Firm, Place }
@@ -11,17 +12,17 @@ with test_tabs
 test "on a phone that's on its side, the top of a shop's card is in the window" {
   set_time_limit(8m)
   tab = open_undrawn(Lens { window: vec2(800, 360) })
-  tab.focus(css("#plate-corner_shop"))
-  expect tab.bounding_box(css("aside")).y >= 0.0
+  tab.focus(plate(:corner_shop))
+  expect card_box(tab).y >= 0.0
 }
 
 // After these roadworks and rushes, a caption has two figures of three digits each.
 fn lengthen_captions(tab: BrowserTab) {
-  for plate in ["#plate-corner_shop", "#plate-hill_depot", "#plate-north_warehouse"] {
-    for _ in 0..2 { tab.press_in(css(plate), "r") }
+  for buyer in [Place.corner_shop, :hill_depot, :north_warehouse] {
+    for _ in 0..2 { tab.press_in(plate(buyer), "r") }
   }
 
-  for _ in 0..3 { tab.press_in(css("#plate-corner_shop"), "enter") }
+  for _ in 0..3 { tab.press_in(plate(:corner_shop), "enter") }
   tab.click("4×")
   wait(4s)
   expect tab.texts(css(".captions p"))[3].size == "Swing 123, or 456 if left alone".size
@@ -29,7 +30,7 @@ fn lengthen_captions(tab: BrowserTab) {
 
 // A card is at its longest while its site has habits that its order didn't follow, and is shut.
 fn lengthen_cards(tab: BrowserTab) {
-  tab.press_in(css("#plate-corner_shop"), "h")
+  tab.press_in(plate(:corner_shop), "h")
   for control in ["Books", "Whole firm: patient pace", "Whole firm: 5 days' cover", "Books"] {
     tab.click(control)
   }
@@ -59,10 +60,10 @@ test "in a window of any size, the text fits, and a card shows whole below the c
       expect not tab.overflows_horizontally(css(".bills dl, .scope button"))
       switch = tab.bounding_box(css(".scope"))
       expect not tab.bounding_boxes(css(".bills dl")).any(bill => bill.overlaps(switch))
-      for plate in ["#plate-corner_shop", "#plate-last_stop"] {
-        tab.focus(css(plate))
-        expect tab.is_visible(css("aside .shut")) == (plate == "#plate-corner_shop")
-        card = tab.bounding_box(css("aside"))
+      for shop in [Place.corner_shop, :last_stop] {
+        tab.focus(plate(shop))
+        expect tab.is_visible(css("aside .shut")) == (shop == :corner_shop)
+        card = card_box(tab)
         expect card.y >= tab.bounding_box(css("header")).height and card.x >= 0.0
         expect card.y + card.height <= F64(height) and card.x + card.width <= F64(width)
       }
@@ -72,7 +73,7 @@ test "in a window of any size, the text fits, and a card shows whole below the c
 
 // Every site's plaza and name plate, with the whole map in view.
 fn site_boxes(tab: BrowserTab, lens: Lens) -> List<BoundingBox> {
-  tab.bounding_boxes(css(".labels button")) + Place.all.map(place => {
+  plate_boxes(tab) + Place.all.map(place => {
     center = lens.to_pixel(lens.atlas().center(place)).to_f64()
     radius = F64(plaza_radius(place.tier) * lens.scale())
     BoundingBox {
@@ -94,9 +95,9 @@ test "with the whole map in view, no card hides a site" {
     tab.resize(width, height)
     sites = site_boxes(tab, Lens { window: vec2(F32(width), F32(height)) })
     for place in [Place.corner_shop, :fen_depot, :north_warehouse, :south_factory] {
-      tab.focus(css("#plate-{place.name}"))
+      tab.focus(plate(place))
       for _ in 0..2 {
-        card = tab.bounding_box(css("aside"))
+        card = card_box(tab)
         expect not sites.any(site => site.overlaps(card))
         tab.press("c")
       }
@@ -106,21 +107,21 @@ test "with the whole map in view, no card hides a site" {
 
 // Each plate has its name, is whole in the window, and is clear of the others.
 fn expect_clear_plates(tab: BrowserTab, width: Int) {
-  plates = tab.bounding_boxes(css(".labels button"))
+  plates = plate_boxes(tab)
   expect tab.count(css(".labels .sr-only")) == 0
-  for k, plate in plates {
-    expect 0.0 <= plate.x and plate.x + plate.width <= F64(width)
-    expect not plates[..k].any(other => other.overlaps(plate))
+  for k, box in plates {
+    expect 0.0 <= box.x and box.x + box.width <= F64(width)
+    expect not plates[..k].any(other => other.overlaps(box))
   }
 }
 
 test "on a phone, the map uses the width and every site is named, even when they owe" {
   set_time_limit(8m)
   tab = open_undrawn(Lens { window: vec2(390, 800) })
-  plates = tab.bounding_boxes(css(".labels button"))
+  plates = plate_boxes(tab)
   expect plates[0].x < 15.0 and plates[7].x + plates[7].width > 375.0
   for shop in Place.all[..8] {
-    for _ in 0..3 { tab.press_in(css("#plate-{shop.name}"), "enter") }
+    for _ in 0..3 { tab.press_in(plate(shop), "enter") }
   }
 
   wait(8s)
@@ -153,13 +154,13 @@ fn lengthen_plates(tab: BrowserTab) {
 
   tab.click("Close the books")
   for shop in Place.all[..8] {
-    for _ in 0..3 { tab.press_in(css("#plate-{shop.name}"), "enter") }
+    for _ in 0..3 { tab.press_in(plate(shop), "enter") }
   }
 
   tab.click("Play")
   wait(2s)
   tab.click("Pause")
-  for shop in Place.all[..8] { tab.press_in(css("#plate-{shop.name}"), "h") }
+  for shop in Place.all[..8] { tab.press_in(plate(shop), "h") }
   tab.focus("Books")
   expect [".owes", ".shut", ".mark"].map(part => tab.count(css(".labels {part}"))) == [16, 8, 16]
 }
@@ -178,7 +179,7 @@ test "in an upright window of any size, every site is named, and no plate or sig
     for height in [640, 700, 701, 830, 902, 1102, 2000].filter(height => height > width) {
       tab.resize(width, height)
       expect_clear_plates(tab, width)
-      words = tab.bounding_boxes(css(".labels button")).map(inside_border)
+      words = plate_boxes(tab).map(inside_border)
       for sign in tab.bounding_boxes(css(".labels .shut")) {
         expect not words.any(box => box.overlaps(sign))
       }
@@ -200,9 +201,9 @@ test "on a desk, the books leave every site, the bills, the switch and the chart
   tab.click("Books")
   for (width, height) in [(1920, 1080), (1440, 900), (1280, 720), (1024, 600), (1024, 1366)] {
     tab.resize(width, height)
-    tab.focus(css("#plate-corner_shop"))
+    tab.focus(plate(:corner_shop))
     sites = site_boxes(tab, Lens { window: vec2(F32(width), F32(height)), shows_books: true })
-    (books, card) = (tab.bounding_box(css("#books")), tab.bounding_box(css("aside")))
+    (books, card) = (tab.bounding_box(css("#books")), card_box(tab))
     expect not sites.any(site => site.overlaps(books) or site.overlaps(card))
     expect not tab.bounding_boxes(css(".bills, .scope, .captions")).any(box => box.overlaps(books))
   }
@@ -217,7 +218,7 @@ test "bills in the millions fit a window of any size, and so do the books" {
   tab.click("4×")
   for _ in 0..5 {
     for shop in Place.all[..4] {
-      tab.focus(css("#plate-{shop.name}"))
+      tab.focus(plate(shop))
       for _ in 0..3 { tab.press("enter") }
     }
 
@@ -311,9 +312,9 @@ test "with a mouse or a touch screen, in a window of any size, no control is on 
 // A plate is a control too. Its sign and its mark count as part of it.
 fn shown_plates(tab: BrowserTab) -> List<List<BoundingBox>> {
   Place.all
-    .map(place => "#plate-{place.name}:not(.crowded-out)")
-    .filter(plate => tab.count(css(plate)) == 1)
-    .map(plate => tab.bounding_boxes(css("{plate}, {plate} :is(.shut, .mark)")))
+    .map(place => plate_selector(place) + ":not(.crowded-out)")
+    .filter(shown => tab.count(css(shown)) == 1)
+    .map(shown => tab.bounding_boxes(css("{shown}, {shown} :is(.shut, .mark)")))
 }
 
 test "on a map that's too small for every plate, none that shows hides another's figure" {
@@ -325,9 +326,9 @@ test "on a map that's too small for every plate, none that shows hides another's
     tab.resize(width, height)
     plates = shown_plates(tab)
     expect plates.size >= 4
-    for k, plate in plates {
+    for k, one in plates {
       for l, other in plates {
-        expect k == l or not other.any(box => box.overlaps(inside_border(plate[0])))
+        expect k == l or not other.any(box => box.overlaps(inside_border(one[0])))
       }
     }
   }
@@ -335,8 +336,8 @@ test "on a map that's too small for every plate, none that shows hides another's
   // A plate that has given way comes back for the keyboard, or when the map is enlarged.
   tab.resize(320, 340)
   for place in Place.all {
-    tab.focus(css("#plate-{place.name}"))
-    expect tab.count(css("#plate-{place.name}.crowded-out")) == 0
+    tab.focus(plate(place))
+    expect tab.count(plate(place, ".crowded-out")) == 0
   }
 
   for _ in 0..12 { tab.press("+") }

@@ -1,15 +1,8 @@
 import test_tabs { BrowserTab, css, wait }
-import ./helpers/driving { click_on_map, open_undrawn, pull_on_map, wide_map }
+import ./helpers/driving { click_on, click_on_map, open_undrawn, wide_map, wire }
 import ./rules/network { Place }
 
 with test_tabs
-
-fn click_on(tab: BrowserTab, place: Place) { click_on_map(tab, wide_map.center(place)) }
-
-fn wire(tab: BrowserTab, from: Place, to: Place) {
-  pull_on_map(tab, wide_map.center(from), wide_map.center(to))
-  tab.pointer_up()
-}
 
 fn let_a_rush_play_out(tab: BrowserTab) {
   tab.click("4×")

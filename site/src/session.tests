@@ -1,13 +1,12 @@
 // Holidays, as the page gives and shows them.
 import shading { vec2 }
 import test_tabs { BrowserTab, becomes_true, css }
-import ./helpers/driving { open_undrawn, point_on_map, skip, wide_map }
+import ./helpers/driving { open_undrawn, plate, point_on, point_on_map, skip, wide_map }
 import ./helpers/looking { shows_near }
 import ./helpers/reading { shown_as_shut }
 
 with test_tabs
 
-fn plate(place: Place) -> Text { css("#plate-{place.name}") }
 fn figures(tab: BrowserTab) -> List<Text> { tab.texts(css(".labels strong, .ledger, .bills dl")) }
 
 fn play_until(tab: BrowserTab, day: Int) {
@@ -53,7 +52,7 @@ test "a holiday that can't be given brings a message, and changes nothing" {
   set_time_limit(8m)
   tab = open_undrawn()
   tab.press("p")
-  point_on_map(tab, wide_map.center(:last_stop))
+  point_on(tab, :last_stop)
   tab.press("h")
   at_first = figures(tab)
   tab.press("h")

@@ -1,9 +1,10 @@
 // Helpers that open the page, let time pass and work its controls. A point on the map is one of
 // `wide_map`'s, in a window the size of `desk`.
 import shading { Vec2, vec2 }
-import test_tabs { BrowserTab, css, open_blank_tab, wait }
+import test_tabs { BoundingBox, BrowserTab, css, open_blank_tab, wait }
 import ../map/atlas { Atlas }
 import ../map/lens { Lens }
+import ../rules/network { Place }
 
 pub const desk = Lens { window: vec2(1440, 780) }
 pub const wide_map = Atlas {}
@@ -53,4 +54,32 @@ pub fn pull_on_map(tab: BrowserTab, from: Vec2, to: Vec2) {
   point_on_map(tab, from)
   tab.pointer_down()
   point_on_map(tab, to)
+}
+
+pub fn plate_selector(place: Place) -> Text { "#plate-{place.name}" }
+
+// A site's name plate, as a target. `more` is the rest of a selector, such as " .shut".
+pub fn plate(place: Place, more: Str = "") -> Text { css(plate_selector(place) + more) }
+
+pub fn point_on(tab: BrowserTab, place: Place) { point_on_map(tab, wide_map.center(place)) }
+pub fn click_on(tab: BrowserTab, place: Place) { click_on_map(tab, wide_map.center(place)) }
+
+pub fn wire(tab: BrowserTab, from: Place, to: Place) {
+  pull_on_map(tab, wide_map.center(from), wide_map.center(to))
+  tab.pointer_up()
+}
+
+// Taps whatever is on top at this pixel, and fails unless that's `within` the given element.
+pub fn tap_at(tab: BrowserTab, pixel: Vec2, within: Str = "body") {
+  tab.finger_down(css(within), F64(pixel.x), F64(pixel.y))
+  tab.finger_up()
+}
+
+// Taps the map at a site's plate, in a window of any size.
+pub fn tap_on(tab: BrowserTab, place: Place) {
+  tap_at(tab, middle_of(tab.bounding_box(plate(place))), within: "canvas")
+}
+
+pub fn middle_of(box: BoundingBox) -> Vec2 {
+  vec2(F32(box.x + box.width / 2.0), F32(box.y + box.height / 2.0))
 }

@@ -1,5 +1,5 @@
 import test_tabs { BrowserTab, css, wait }
-import ../helpers/driving { click_on_map, open_undrawn, pull_on_map, wide_map }
+import ../helpers/driving { click_on, open_undrawn, wire }
 import ../rules/economy { Economy }
 
 with test_tabs
@@ -29,9 +29,8 @@ test "each firm opens with a bill, and wires bring a saving to just their own" {
     expect bill_of(tab, firm) == untouched_bill(firm, expected.bill(firm))
   }
 
-  pull_on_map(tab, wide_map.center(:corner_shop), wide_map.center(:north_factory))
-  tab.pointer_up()
-  click_on_map(tab, wide_map.center(:corner_shop))
+  wire(tab, :corner_shop, :north_factory)
+  click_on(tab, :corner_shop)
   tab.click("4×")
   wait(8100ms)
   expect expected.string_wire(:corner_shop, :north_factory) and expected.start_rush(:corner_shop)

@@ -1,7 +1,7 @@
 import shading { vec2 }
 import test_tabs { BrowserTab, css, role, wait }
-import ../helpers/driving { open_undrawn, point_on_map, wide_map }
-import ../helpers/reading { shown_as_shut }
+import ../helpers/driving { middle_of, open_undrawn, plate, point_on, tap_at, tap_on }
+import ../helpers/reading { card_title, has_card, plate_boxes, shown_as_shut }
 import ../map/lens { Lens }
 import ../rules/economy { Economy }
 
@@ -17,7 +17,7 @@ test "the books split a bill by kind and by site, and follow the world as it goe
   tab = open_undrawn()
   var expected = Economy.opening()
   for _ in 0..3 {
-    tab.press_in(css("#plate-corner_shop"), "enter")
+    tab.press_in(plate(:corner_shop), "enter")
     expect expected.start_rush(:corner_shop)
   }
 
@@ -77,19 +77,19 @@ test "B opens the books of the firm in hand, and closing them gives the focus ba
   tab.press("b")
   expect open_books(tab) == "" and tab.is_focused("Books")
 
-  tab.press_in(css("#plate-fen_depot"), "b")
+  tab.press_in(plate(:fen_depot), "b")
   expect open_books(tab) == "South's books"
   tab.press("escape")
-  expect open_books(tab) == "" and tab.is_focused(css("#plate-fen_depot"))
+  expect open_books(tab) == "" and tab.is_focused(plate(:fen_depot))
 
   tab.click("South")
   tab.click("Books")
   expect open_books(tab) == "South's books"
-  tab.press_in(css("#plate-hill_depot"), "b")
+  tab.press_in(plate(:hill_depot), "b")
   expect open_books(tab) == "North's books"
   tab.click("Close the books")
   tab.click("Both")
-  point_on_map(tab, wide_map.center(:last_stop))
+  point_on(tab, :last_stop)
   tab.press("b")
   expect open_books(tab) == "South's books"
   tab.click("Books")
@@ -98,20 +98,14 @@ test "B opens the books of the firm in hand, and closing them gives the focus ba
 
 const tablet = Lens { window: vec2(1024, 768) }
 
-fn touch_site(tab: BrowserTab, place: Place) {
-  plate = tab.bounding_box(css("#plate-{place.name}"))
-  tab.finger_down(css("canvas"), plate.x + plate.width / 2.0, plate.y + plate.height / 2.0)
-  tab.finger_up()
-}
-
 test "a tap on Books opens the firm whose card is up, and North's if there's none" {
   set_time_limit(8m)
   tab = open_undrawn(tablet, has_touch_screen: true)
   tab.tap("Books")
   expect open_books(tab) == "North's books"
   tab.tap("Close the books")
-  touch_site(tab, :south_warehouse)
-  expect tab.texts(css("aside h2")) == ["South Warehouse"]
+  tap_on(tab, :south_warehouse)
+  expect card_title(tab) == "South Warehouse"
   tab.tap("Books")
   expect open_books(tab) == "South's books"
 }
@@ -123,11 +117,11 @@ type Press = key | click | tap | enter
 fn books_after(tab: BrowserTab, press: Press, hold: Hold, place: Place) -> Text {
   match hold {
     :nothing => {}
-    :finger => touch_site(tab, place)
-    :focus => tab.focus(css("#plate-{place.name}"))
+    :finger => tap_on(tab, place)
+    :focus => tab.focus(plate(place))
     :mouse => {
-      plate = tab.bounding_box(css("#plate-{place.name}"))
-      tab.point_at(css("canvas"), plate.x + 5.0, plate.y + 5.0)
+      box = tab.bounding_box(plate(place))
+      tab.point_at(css("canvas"), box.x + 5.0, box.y + 5.0)
     }
   }
 
@@ -157,7 +151,7 @@ test "however a site is held and the button is pressed, Books does just what B d
       results = [Press.key, press].map(way => {
         tab.hover(css("h1"))
         tab.focus("Books")
-        expect open_books(tab) == "" and tab.count(css("aside")) == 0
+        expect open_books(tab) == "" and not has_card(tab)
         if is_open { tab.press("b") }
         opened = books_after(tab, way, hold, place)
         tab.press("escape")
@@ -174,9 +168,9 @@ test "in the books, an arrow changes the tab and leaves an enlarged map where it
   set_time_limit(8m)
   tab = open_undrawn()
   for key in ["+", "+", "b", "tab"] { tab.press(key) }
-  plates = tab.bounding_boxes(css(".labels button"))
+  plates = plate_boxes(tab)
   tab.press("right")
-  expect open_books(tab) == "South's books" and tab.bounding_boxes(css(".labels button")) == plates
+  expect open_books(tab) == "South's books" and plate_boxes(tab) == plates
 }
 
 test "on a phone, a finger opens the books, sets a habit and closes them" {
@@ -196,9 +190,7 @@ test "on a phone that's on its side, a tap on a habit sets it, and leaves the ch
   set_time_limit(8m)
   tab = open_undrawn(Lens { window: vec2(915, 412) }, has_touch_screen: true)
   tab.tap("Books")
-  one = tab.bounding_box("Whole firm: 1 day's cover")
-  tab.finger_down(css("body"), one.x + one.width / 2.0, one.y + one.height / 2.0)
-  tab.finger_up()
+  tap_at(tab, middle_of(tab.bounding_box("Whole firm: 1 day's cover")))
   expect tab.texts(css(".scope [aria-pressed=true]")) == ["Both"]
   expect pressed(tab) == ["Usual 1"; 9].join(" ")
 }
@@ -298,5 +290,5 @@ fn tab_to(tab: BrowserTab, key: Str, control: Str) {
 }
 
 fn marked(tab: BrowserTab) -> List<Place> {
-  Place.all.filter(place => tab.count(css("#plate-{place.name} .mark")) == 1)
+  Place.all.filter(place => tab.count(plate(place, " .mark")) == 1)
 }

@@ -1,23 +1,23 @@
-import test_tabs { BrowserTab, css, wait }
-import ../helpers/driving { open_undrawn }
+import test_tabs { BrowserTab, wait }
+import ../helpers/driving { open_undrawn, plate }
+import ../helpers/reading { card_figures, card_notes }
 
 with test_tabs
 
 // The card's reasoning and its habits, once its sum has been checked.
 fn explanation(tab: BrowserTab, parts: Int) -> List<Text> {
-  tab.focus(css("#plate-corner_shop"))
-  [_, forecast, wanted, owes, stock, ordered, _, order] = tab.texts(css("aside dd"))
-      .filter_map(figure => figure.to_int())
-    else panic("it has eight figures")
+  tab.focus(plate(:corner_shop))
+  [_, forecast, wanted, owes, stock, ordered, _, order] =
+    card_figures(tab) else panic("it has eight figures")
   gap = wanted + owes - stock - ordered
   expect gap > 16 and order == forecast + gap / parts
-  tab.texts(css("aside p"))[..2].map(words => words.replace("\n", " "))
+  card_notes(tab)[..2].map(words => words.replace("\n", " "))
 }
 
 test "a card names a new habit at once, and explains each order by the pace that placed it" {
   set_time_limit(8m)
   tab = open_undrawn()
-  tab.press_in(css("#plate-corner_shop"), "enter")
+  tab.press_in(plate(:corner_shop), "enter")
   wait(1s)
   by_quarter = "That's its forecast, plus a quarter of the gap."
   expect explanation(tab, 4) == [by_quarter, "Habits: usual pace, 3 days' cover"]
