@@ -1,49 +1,17 @@
-import shading { direction, vec2 }
-import test_tabs { BrowserTab, TestColor, css, open_tab, wait }
+import shading { vec2 }
+import test_tabs { BrowserTab, css, open_tab, wait }
 import ./helpers/driving {
-  click_on, click_on_map, desk, open_undrawn, open_world, plate, point_on, point_on_map,
-  pull_on_map, skip, tap_at, wide_map, wire,
+  click_on, click_on_map, desk, open_undrawn, open_world, plate, point_on, point_on_map, skip,
+  tap_at, wide_map, wire,
 }
-import ./helpers/looking {
-  color_at_pixel, color_on_map, colors_along, is_blue, is_pale, is_red, is_straw, looks_like,
-  shows_near,
-}
+import ./helpers/looking { brick, color_at_pixel, looks_like, shows_near, wood }
 import ./helpers/reading {
   card_figures, card_notes, card_title, has_card, plate_boxes, plate_texts,
 }
 import ./map/lens { Lens }
 import ./rules/economy { Economy }
-import ./rules/history { Stage, swing }
-import ./rules/network { Place, Scope }
 
 with test_tabs
-
-const brick = 0xb9644c
-const dirt = 0x6a5d4a
-const wood = 0xf2b04e
-const paper = 0xf6f1e4
-const pink = 0xff7ad0
-const red = 0xf0434f
-const green = 0xa6f25c
-const lilac = 0xc9a8ff
-
-test "the map has a river, roads and each kind of building" {
-  set_time_limit(8m)
-  tab = open_world()
-  expect shows_near(tab, vec2(900, 404), 0x1b3d58)
-  expect shows_near(tab, wide_map.course(:fen_grocer, 1).at(0.62), dirt)
-  expect shows_near(tab, vec2(290, 68), 0xe2574c)
-  expect shows_near(tab, vec2(608, 114), brick)
-  expect shows_near(tab, vec2(1010, 203), 0x5f7c92)
-  expect shows_near(tab, vec2(1466, 212), brick)
-}
-
-test "a tall window turns the chain to run downward" {
-  set_time_limit(8m)
-  phone = Lens { window: vec2(600, 1200) }
-  tab = open_world(phone)
-  expect looks_like(color_at_pixel(tab, phone.to_pixel(vec2(364, 874))), 0x5f7c92)
-}
 
 test "the picture comes back after the GPU is lost" {
   set_time_limit(8m)
@@ -55,128 +23,6 @@ test "the picture comes back after the GPU is lost" {
 
 test "a browser with no GPU is told so" {
   expect open_tab("/").is_visible("This page needs a browser with WebGPU.")
-}
-
-// The colors across a factory's ring chart, where its pen was on this day.
-fn ring_colors(tab: BrowserTab, factory: Place, day: F32) -> List<TestColor> {
-  (center, outward) = (wide_map.center(factory), direction((day * 6 - 90).to_radians()))
-  colors_along(tab, center + outward * 48, center + outward * 144, 24)
-}
-
-test "a ring chart shows a thin red famine and a thick blue flood, and grows" {
-  set_time_limit(8m)
-  tab = open_world()
-
-  // The south's rush began on day 138, and the north is calm.
-  famine = ring_colors(tab, :south_factory, 154).count(is_red)
-  flood = ring_colors(tab, :south_factory, 164).count(is_blue)
-  expect famine >= 2 and flood > 2 * famine
-  expect not ring_colors(tab, :north_factory, 164)[12..].any(is_blue)
-
-  // The pen's arm is thinner than a pixel, so only some of the samples land on it.
-  expect ring_colors(tab, :north_factory, 170.31).count(is_pale) >= 4
-  expect ring_colors(tab, :north_factory, 168).count(is_pale) == 0
-
-  before = ring_colors(tab, :north_factory, 176).count(is_straw)
-  skip(tab, 8s)
-  expect ring_colors(tab, :north_factory, 176).count(is_straw) >= before + 4
-}
-
-test "slips travel up a road while crates travel down it" {
-  set_time_limit(8m)
-  tab = open_world()
-  road = wide_map.course(:fen_grocer, 1)
-  (on_truck, beside_road) = (vec2(0, -8), vec2(0, 14))
-
-  // A quarter of a second is 0.31 of a day. Slips take three days, and trucks take four.
-  expect shows_near(tab, road.at(1.31 / 3) + beside_road, paper)
-  expect shows_near(tab, road.at(1 - 1.31 / 4) + on_truck, wood)
-  wait(300ms)
-  expect shows_near(tab, road.at(1.69 / 3) + beside_road, paper)
-  expect shows_near(tab, road.at(1 - 1.69 / 4) + on_truck, wood)
-  expect not shows_near(tab, road.at(1 - 1.31 / 4) + on_truck, wood)
-}
-
-test "a flooded factory has a tall heap and a blue glow, and its works have stopped smoking" {
-  set_time_limit(8m)
-  tab = open_world()
-  (north, south) = (wide_map.center(:north_factory), wide_map.center(:south_factory))
-  expect shows_near(tab, south - vec2(0, 185), wood)
-  expect color_on_map(tab, south + vec2(120, 120)).b
-    > color_on_map(tab, north + vec2(120, 120)).b + 40
-  expect shows_near(tab, north - vec2(0, 161), wood)
-  expect not shows_near(tab, north - vec2(0, 185), wood)
-  expect color_on_map(tab, wide_map.works(:north_factory) + vec2(13, -68)).r > 90
-  expect color_on_map(tab, wide_map.works(:south_factory) + vec2(13, -68)).r < 60
-}
-
-test "a click on a shop brings a crowd, then a queue and pink slips, and then debts at the factory" {
-  set_time_limit(8m)
-  tab = open_world()
-  shop = wide_map.center(:corner_shop)
-  (pavement, head_of_queue) = (shop - vec2(73, 0), shop + vec2(-31, -44))
-  factory_yard = wide_map.center(:north_factory) - vec2(0, 153)
-  invitation = shop + vec2(57, 6)
-  expect shows_near(tab, invitation, pink) and not shows_near(tab, pavement, pink, pixels: 6)
-  for _ in 0..3 { click_on(tab, :corner_shop) }
-  skip(tab, 100ms)
-  expect shows_near(tab, pavement, pink, pixels: 6) and not shows_near(tab, invitation, pink)
-  expect not shows_near(tab, head_of_queue, red) and not shows_near(tab, factory_yard, red)
-
-  // It's then halfway through day 174.
-  skip(tab, 3250ms)
-  expect shows_near(tab, head_of_queue, red)
-  expect shows_near(tab, wide_map.course(:corner_shop, 1).at(0.5) + vec2(-3, 18), pink)
-  skip(tab, 8s)
-  expect shows_near(tab, factory_yard, red, pixels: 4)
-}
-
-test "clicks on a track pave it, and then straighten it into a highway" {
-  set_time_limit(8m)
-  tab = open_world()
-  straight = wide_map.course(:fen_depot, 0)
-  click_on_map(tab, straight.at(0.5))
-  skip(tab, 800ms)
-  expect shows_near(tab, wide_map.course(:fen_depot, 0.45).at(0.35), 0x59646e)
-  click_on_map(tab, straight.at(0.5))
-  skip(tab, 800ms)
-  expect shows_near(tab, straight.at(0.55), 0x272e3a)
-  expect not shows_near(tab, wide_map.course(:fen_depot, 1).at(0.55), dirt)
-  expect shows_near(tab, wide_map.course(:quay_depot, 1).at(0.55), dirt)
-}
-
-test "a highway's traffic stays as far along when it becomes a track, and goes on from there" {
-  set_time_limit(8m)
-  tab = open_undrawn()
-  (highway, track) = (wide_map.course(:north_warehouse, 0), wide_map.course(:north_warehouse, 1))
-  (on_truck, beside_road) = (vec2(0, -12), vec2(0, 20))
-  for _ in 0..2 { click_on_map(tab, highway.at(0.5)) }
-
-  // It's then 0.81 of the way through a day. Slips take one day, and trucks take two.
-  wait(2250ms)
-  tab.click("Pause")
-  skip(tab, 100ms)
-  expect shows_near(tab, highway.at(0.81) + beside_road, paper)
-  expect shows_near(tab, highway.at(1 - 0.81 / 2) + on_truck, wood)
-
-  click_on_map(tab, highway.at(0.3))
-  skip(tab, 800ms)
-  expect card_title(tab) == "Winding track to North Warehouse"
-  expect shows_near(tab, track.at(0.81) + beside_road, paper)
-  expect shows_near(tab, track.at(1 - 0.81 / 2) + on_truck, wood)
-
-  // A day later, the slip has 1.19 of its 2.19 days to go, and the truck has 2.19 of its 3.19.
-  tab.click("Play")
-  skip(tab, 800ms)
-  expect shows_near(tab, track.at(0.9) + beside_road, paper)
-  expect shows_near(tab, track.at(0.41) + on_truck, wood)
-  expect not shows_near(tab, track.at(0.81) + beside_road, paper)
-
-  // Starting over forgets all that. An eighth of a day later, the first slip is at 2.13 of 3 days.
-  tab.click("Start over")
-  skip(tab, 100ms)
-  expect shows_near(tab, track.at(2.13 / 3) + beside_road, paper)
-  expect not shows_near(tab, track.at(0.91) + beside_road, paper)
 }
 
 test "the wheel zooms in on what's under the pointer, by up to five times" {
@@ -191,99 +37,11 @@ test "the wheel zooms in on what's under the pointer, by up to five times" {
   expect looks_like(color_at_pixel(tab, heap), wood)
 }
 
-test "a drag wires every road between two sites, and a click cuts one wire" {
-  set_time_limit(8m)
-  tab = open_world()
-  warehouse = wide_map.center(:north_warehouse)
-  pull_on_map(tab, wide_map.center(:corner_shop), warehouse)
-  skip(tab, 100ms)
-  expect shows_near(tab, warehouse + vec2(0, 112), green)
-  expect not shows_near(tab, wide_map.center(:south_warehouse) + vec2(0, 112), green)
-
-  tab.pointer_up()
-  skip(tab, 100ms)
-  spots =
-    [Place.corner_shop, :hill_depot, :north_warehouse].map(buyer => wide_map.wire(buyer).at(0.25))
-  expect spots.map(spot => shows_near(tab, spot, green)) == [true, true, false]
-
-  // The spark is 0.69 of the way up its wire.
-  skip(tab, 100ms)
-  expect shows_near(tab, wide_map.wire(:hill_depot).at(0.69), paper)
-
-  click_on_map(tab, wide_map.wire(:corner_shop).at(0.5))
-  skip(tab, 100ms)
-  expect spots.map(spot => shows_near(tab, spot, green)) == [false, true, false]
-}
-
-test "a site whose habits have been changed is ringed" {
-  set_time_limit(8m)
-  tab = open_undrawn()
-  for control in ["Books", "Hill Depot: 5 days' cover", "Books"] { tab.click(control) }
-  skip(tab, 100ms)
-  expect shows_near(tab, wide_map.center(:hill_depot) + vec2(54, -54), lilac)
-  expect not shows_near(tab, wide_map.center(:ferry_depot) + vec2(54, -54), lilac)
-}
-
 test "a wire to the other firm is refused" {
   set_time_limit(8m)
   tab = open_world()
   wire(tab, :corner_shop, :fen_depot)
   expect tab.has_text(css(".toast"), "Fen Depot isn't upstream or downstream of Corner Shop.")
-}
-
-// How many of a dozen pixels are pink, across the days on which a chart's rush peaked.
-fn pink_in_chart(tab: BrowserTab, column: Int, height: F32) -> Int {
-  pixels = List.filled_by(12, k => vec2(F32(column * 240 + 120 + k * 6), 729 - height))
-  pixels.count(pixel => looks_like(color_at_pixel(tab, pixel), pink))
-}
-
-test "the charts show one rush growing from stage to stage, and the whip's tip is down" {
-  set_time_limit(8m)
-  tab = open_world()
-  expect pink_in_chart(tab, 0, 2) > 0 and pink_in_chart(tab, 0, 9) == 0
-  expect pink_in_chart(tab, 2, 9) > 0 and pink_in_chart(tab, 2, 30) == 0
-  expect pink_in_chart(tab, 4, 30) > 0
-  expect List
-    .filled_by(14, k => 752 + k)
-    .any(y => looks_like(color_at_pixel(tab, vec2(1425, F32(y))), paper))
-
-  days = Economy.opening().history.days[110..]
-  swings = List.filled_by(5, stage => {
-    surges = days.map(day => day.surge.at(Stage.all[stage], :both)).sorted()
-    "Swing {surges[59] - surges[0]}"
-  })
-
-  expect tab.texts(css(".captions p"))[..5] == swings
-}
-
-test "the switch chooses whose charts, whip and peaks are shown, and changes nothing else" {
-  set_time_limit(8m)
-  tab = open_undrawn()
-  tab.click("Pause")
-  (history, world) = (Economy.opening().history, tab.texts(css(".labels, .ledger, .bills")))
-  expect tab.texts(css(".scope [aria-pressed=true]")) == ["Both"]
-  for (scope, shop) in [
-    (Scope.south, "Mill Pantry"),
-    (:both, "Mill Pantry"),
-    (:north, "Elm Grocer"),
-  ] {
-    tab.click(scope.title)
-    expect tab.has_text(css(".peaks"), "the rush at {shop}:")
-    expect tab.texts(css(".captions p"))[..5]
-      == Stage.all.map(stage => "Swing {swing(history.surges(stage, scope))}")
-    expect tab.texts(css(".labels, .ledger, .bills")) == world
-  }
-
-  // The south's rush has gone from the charts, and the whip's tip is level with its handle.
-  skip(tab, 1s)
-  expect pink_in_chart(tab, 2, 9) == 0 and pink_in_chart(tab, 4, 30) == 0
-  expect List
-    .filled_by(8, k => 725 + k)
-    .any(y => looks_like(color_at_pixel(tab, vec2(1425, F32(y))), paper))
-  tab.set_gpu_drawing(false)
-  tab.click("South")
-  skip(tab, 1s)
-  expect pink_in_chart(tab, 2, 9) > 0 and pink_in_chart(tab, 4, 30) > 0
 }
 
 test "the ledger balances through a rush" {
@@ -472,25 +230,4 @@ test "on a phone, a finger starts a rush even if it's a little off, and two fing
 fn spread_of_shops(tab: BrowserTab) -> F64 {
   plates = plate_boxes(tab)
   (plates[7].x + plates[7].width / 2.0) - (plates[0].x + plates[0].width / 2.0)
-}
-
-test "after a wired rush, the chart shows the whip that there would have been" {
-  set_time_limit(8m)
-  tab = open_undrawn()
-  wire(tab, :corner_shop, :north_factory)
-  click_on(tab, :corner_shop)
-  tab.click("4×")
-  skip(tab, 10100ms)
-
-  var expected = Economy.opening()
-  expect expected.string_wire(:corner_shop, :north_factory) and expected.start_rush(:corner_shop)
-  for _ in 0..50 { expected.pass_day() }
-  real = swing(expected.history.surges(:factories, :both))
-  untouched = swing(expected.history.untouched_surges(:factories, :both))
-  expect real < untouched
-  expect tab.texts(css(".captions p"))[4] == "Swing {real}, or {untouched} if left alone"
-
-  // High in the factories' chart there's only the pale line.
-  high = List.filled_by(60, k => color_at_pixel(tab, vec2(F32(1038 + k), 696)))
-  expect high.any(color => color.g > 100) and not high.any(color => looks_like(color, pink))
 }

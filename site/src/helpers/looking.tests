@@ -3,6 +3,16 @@ import shading { Vec2, vec2 }
 import test_tabs { BrowserTab, TestColor, css }
 import ./driving { desk }
 
+// These are written out again, so that a slip in the palette fails a test.
+pub const brick = 0xb9644c
+pub const dirt = 0x6a5d4a
+pub const wood = 0xf2b04e
+pub const paper = 0xf6f1e4
+pub const pink = 0xff7ad0
+pub const red = 0xf0434f
+pub const green = 0xa6f25c
+pub const lilac = 0xc9a8ff
+
 pub fn color_at_pixel(tab: BrowserTab, pixel: Vec2) -> TestColor {
   tab.color_at(css("canvas"), F64(pixel.x), F64(pixel.y))
 }
