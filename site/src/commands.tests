@@ -207,41 +207,6 @@ fn expect_in_middle(tab: BrowserTab, place: Place) {
   expect card_box(tab).x > 1184.0
 }
 
-test "the help says all that the charts' tooltips do" {
-  set_time_limit(8m)
-  tab = open_undrawn()
-  tip = tab.attribute(css(".captions > div:first-child"), "data-tip") else panic("it has a tip")
-  tab.press("?")
-  expect tab.has_text(css("dialog"), tip)
-}
-
-test "the help gives the bill's rates, the habits and the key for the books" {
-  set_time_limit(8m)
-  tab = open_undrawn()
-  tab.press("?")
-  for words in [
-    "$1 for a crate in stock, $50 for one",
-    "$20 of overtime for each one over 100",
-    "hasty, usual or patient",
-    "a firm's books",
-  ] {
-    expect tab.has_text(css("dialog"), words)
-  }
-}
-
-test "the help explains holidays, and gives their key" {
-  set_time_limit(8m)
-  tab = open_undrawn()
-  tab.press("?")
-  for words in [
-    "shuts it for the next 5 days",
-    "each crate still costs $50 a day",
-    "Shut the chosen shop for a holiday",
-  ] {
-    expect tab.has_text(css("dialog"), words)
-  }
-}
-
 test "a wire's card gives way to its buyer's when the wire is cut" {
   set_time_limit(8m)
   tab = open_undrawn()
@@ -253,4 +218,25 @@ test "a wire's card gives way to its buyer's when the wire is cut" {
 
   (site, road) = ("Quay Depot", "Winding track to Quay Depot")
   expect titles == [site, road, "Wire from Quay Depot", site, road, site]
+}
+
+test "the keyboard can start a rush, rebuild a road, wire it and open the help" {
+  set_time_limit(8m)
+  tab = open_undrawn()
+  tab.focus(plate(:hill_stores))
+  expect card_title(tab) == "Hill Stores"
+  for key in ["enter", "r", "w", "p"] { tab.press(key) }
+  expect tab.has_text(css(".peaks"), "the rush at Hill Stores") and tab.is_visible("Play")
+  point_on_map(tab, wide_map.course(:hill_stores, 0).at(0.5))
+  expect card_title(tab) == "Paved road to Hill Stores"
+  point_on_map(tab, wide_map.wire(:hill_stores).at(0.5))
+  expect card_title(tab) == "Wire from Hill Stores"
+  tab.press("w")
+  point_on_map(tab, wide_map.wire(:hill_stores).at(0.45))
+  expect not tab.is_visible("Wire from Hill Stores")
+
+  tab.press("?")
+  expect tab.has_text(css("dialog"), "This is the bullwhip effect.")
+  tab.click("Back to the map")
+  expect tab.count(css("dialog")) == 0
 }

@@ -1,5 +1,7 @@
+// The advice, and what moves it on.
 import test_tabs { BrowserTab, css, wait }
 import ./helpers/driving { click_on, click_on_map, open_undrawn, wide_map, wire }
+import ./rules/economy { Economy }
 import ./rules/network { Place }
 
 with test_tabs
@@ -64,4 +66,33 @@ test "each piece of advice stays through every near miss, until it has been foll
 
   tab.click("Whole firm: patient pace")
   expect advises(tab, :roam)
+}
+
+test "the advice leads from a rush to wires and roads, and the peaks are reported" {
+  set_time_limit(8m)
+  tab = open_undrawn()
+  expect tab.has_text(css(".advice"), "Click the Corner Shop")
+  click_on(tab, :corner_shop)
+  expect tab.has_text(css(".advice"), "Follow the pink slips")
+
+  var expected = Economy.opening()
+  expect expected.start_rush(:corner_shop)
+  for _ in 0..40 { expected.pass_day() }
+  peaks =
+    (expected.latest_ripple(:both) else panic("a rush has begun")).peaks.map(peak => peak.extra)
+  tab.click("4×")
+  wait(8s)
+  expect tab.texts(css(".peaks")) == [
+    "Daily peaks since the rush at Corner Shop: customers +11 → shop +{peaks[0]}"
+      + " → depot +{peaks[1]} → warehouse +{peaks[2]} → factory +{peaks[3]}",
+  ]
+
+  expect tab.has_text(css(".advice"), "Drag a wire")
+  wire(tab, :corner_shop, :north_factory)
+  click_on(tab, :last_stop)
+  expect tab.has_text(css(".advice"), "a shop that has a wire")
+  click_on(tab, :corner_shop)
+  expect tab.has_text(css(".advice"), "Click a road")
+  click_on_map(tab, wide_map.course(:fen_depot, 1).at(0.5))
+  expect tab.has_text(css(".advice"), "open the Books")
 }

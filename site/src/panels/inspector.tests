@@ -1,6 +1,9 @@
+// What the cards say.
+import shading { vec2 }
 import test_tabs { BrowserTab, wait }
-import ../helpers/driving { open_undrawn, plate }
-import ../helpers/reading { card_figures, card_notes }
+import ../helpers/driving { click_on, open_undrawn, plate, point_on, point_on_map, wide_map, wire }
+import ../helpers/reading { card_figures, card_notes, card_title, has_card, plate_texts }
+import ../rules/economy { Economy }
 
 with test_tabs
 
@@ -39,4 +42,66 @@ test "a card names a new habit at once, and explains each order by the pace that
   wait(800ms)
   expect explanation(tab, 2)
     == ["That's its forecast, plus half of the gap.", "Habits: hasty pace, 3 days' cover"]
+}
+
+test "pointing at a site shows the sum behind its order, and at a road shows what's on it" {
+  set_time_limit(8m)
+  tab = open_undrawn()
+  depot = Economy.opening().chain.at(:quay_depot)
+  point_on(tab, :quay_depot)
+  expect card_title(tab) == "Quay Depot"
+  [heard, forecast, wanted, owes, stock, ordered, gap, order] =
+    card_figures(tab) else panic("a site's card has eight figures")
+  expect (heard, stock) == (depot.office.heard, depot.office.stock)
+  expect tab.is_visible("= short by") and gap == wanted + owes - stock - ordered
+  expect order == forecast + gap / 4
+
+  point_on(tab, :south_factory)
+  expect tab.is_visible("= too many by") and card_figures(tab).last() == 0
+
+  point_on_map(tab, wide_map.course(:quay_depot, 1).at(0.5))
+  expect card_figures(tab) == [depot.road.slips.load, 0, depot.road.trucks.load]
+  expect card_figures(tab).sum() == ordered + order
+  expect card_notes(tab)
+    == ["Slips take 3 days, and crates take 4.", "Click for a paved road: 5 days there and back."]
+
+  wire(tab, :quay_depot, :south_warehouse)
+  point_on_map(tab, wide_map.wire(:quay_depot).at(0.5))
+  expect card_figures(tab) == [heard, order]
+
+  point_on_map(tab, vec2(1200, 415))
+  expect not has_card(tab)
+}
+
+test "in a shortage, the cards and the plate show what's owed, and to whom" {
+  set_time_limit(8m)
+  tab = open_undrawn()
+  var expected = Economy.opening()
+  for _ in 0..3 {
+    click_on(tab, :corner_shop)
+    expect expected.start_rush(:corner_shop)
+  }
+
+  wait(6s)
+  for _ in 0..7 { expected.pass_day() }
+  (office, road) = (expected.chain.at(:hill_depot).office, expected.chain.at(:corner_shop).road)
+  (plan, debt) = (office.plan, expected.chain.owed_by(:hill_depot))
+  expect tab.is_visible("Day 177") and 0 < road.owed < debt
+  expect plate_texts(tab)[8] == "Hill Depot owes {debt}"
+
+  point_on(tab, :hill_depot)
+  gap = plan.wanted + debt - plan.on_order
+  expect card_figures(tab) == [
+    office.heard,
+    plan.forecast,
+    plan.wanted,
+    debt,
+    0,
+    plan.on_order,
+    gap,
+    plan.forecast + gap / 4,
+  ]
+
+  point_on_map(tab, wide_map.course(:corner_shop, 1).at(0.5))
+  expect card_figures(tab) == [road.slips.load, road.owed, road.trucks.load]
 }
