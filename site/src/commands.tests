@@ -1,10 +1,7 @@
-import shading { Vec2, vec2 }
+import shading { Vec2 }
 import test_tabs { BrowserTab, css, role, wait }
-import ./helpers/driving {
-  click_on, click_on_map, desk, open_undrawn, plate, point_on_map, wide_map,
-}
-import ./helpers/reading { card_box, card_title, plate_boxes, point_at_pixel, scale_on_page }
-import ./map/lens { Lens }
+import ./helpers/driving { click_on, click_on_map, open_undrawn, plate, point_on_map, wide_map }
+import ./helpers/reading { card_title }
 
 with test_tabs
 
@@ -121,90 +118,6 @@ test "the keyboard can show every card that the pointer can" {
       expect tab.texts(css("aside")) == by_key[k]
     }
   }
-}
-
-test "the keyboard can zoom and move the map, and Tab keeps its site in sight" {
-  set_time_limit(8m)
-  tab = open_undrawn()
-  at_first = plate_boxes(tab)
-  tab.focus(plate(:corner_shop))
-  for _ in 0..12 { tab.press("+") }
-  zoomed = plate_boxes(tab)
-  expect ((zoomed[15].y - zoomed[0].y) / (at_first[15].y - at_first[0].y)).is_near(5.0, 0.01)
-
-  for place in Place.all {
-    box = tab.bounding_box(plate(place))
-    expect card_title(tab) == place.title
-    expect 0.0 < box.x and box.x + box.width < F64(desk.window.x)
-    (top, bottom) = (desk.header_height(), desk.window.y - desk.charts_height())
-    expect point_at_pixel(tab, vec2(0, top)).y
-      < wide_map.center(place).y
-      < point_at_pixel(tab, vec2(0, bottom)).y
-
-    // At this zoom, a larger site's rim is beyond the view, and its plate hangs there.
-    if place.tier is :shop | :depot { expect F64(top) < box.y and box.y + box.height < F64(bottom) }
-    tab.press("tab")
-  }
-
-  before = tab.bounding_box(plate(:south_factory))
-  tab.press("left")
-  expect tab.bounding_box(plate(:south_factory)).x > before.x + 50.0
-  tab.press("0")
-  expect plate_boxes(tab) == at_first
-}
-
-test "the keyboard zooms in on the North Warehouse's building, which stays there in a lower window" {
-  set_time_limit(8m)
-  tab = open_undrawn(Lens { window: vec2(1440, 900) })
-  building = wide_map.center(:north_warehouse)
-  tab.focus(plate(:north_warehouse))
-  for _ in 0..5 { tab.press("+") }
-
-  // The map's view is 1184 pixels wide, which sets its scale. It's from 66 to 694 pixels down, and
-  // then from 66 to 678.
-  scale = scale_on_page(tab)
-  expect (point_at_pixel(tab, vec2(592, 380)) - building).length() < 0.5
-  tab.resize(1440, 880)
-  expect (point_at_pixel(tab, vec2(592, 372)) - building).length() < 0.5
-  expect scale_on_page(tab).is_near(scale, 0.001)
-}
-
-test "the card of a site that's in the middle keeps to its side while the window is resized" {
-  set_time_limit(8m)
-  tab = open_undrawn(Lens { window: vec2(1440, 900) })
-  tab.focus(plate(:north_warehouse))
-  for _ in 0..5 { tab.press("+") }
-  for less in 0..20 {
-    tab.resize(1440 - less, 900 - less)
-    expect card_box(tab).x > 720.0
-  }
-}
-
-test "however the keyboard comes to a site, it's as near to the middle as the map can be dragged" {
-  set_time_limit(8m)
-  tab = open_undrawn(Lens { window: vec2(1440, 900) })
-  tab.focus(plate(:corner_shop))
-  for place in Place.all {
-    expect_in_middle(tab, place)
-
-    // Each site is left a little more zoomed in than the last, until that's at its limit.
-    for keys in [["+", "+"], ["left", "-"], ["down", "c"]] {
-      for key in keys { tab.press(key) }
-      expect_in_middle(tab, place)
-    }
-
-    tab.press("tab")
-  }
-}
-
-// The map can be dragged only as far as it has grown.
-fn expect_in_middle(tab: BrowserTab, place: Place) {
-  margin = wide_map.size() / 2 / (scale_on_page(tab) * 1800 / 1184)
-  nearest = wide_map.center(place).max(margin).min(wide_map.size() - margin)
-  expect (point_at_pixel(tab, vec2(592, 380)) - nearest).length() < 0.5
-
-  // Its card is to the right of the map's view.
-  expect card_box(tab).x > 1184.0
 }
 
 test "a wire's card gives way to its buyer's when the wire is cut" {

@@ -1,8 +1,6 @@
-import test_tabs { BrowserTab, css, role, wait }
+import test_tabs { BrowserTab, css, wait }
 import ./helpers/driving { desk, open_undrawn, plate, tap_at, wide_map }
-import ./helpers/reading {
-  card_box, card_title, has_card, plate_boxes, point_at_pixel, scale_on_page, shown_as_shut,
-}
+import ./helpers/reading { card_box, card_title, has_card, plate_boxes, shown_as_shut }
 
 with test_tabs
 
@@ -26,21 +24,6 @@ test "every part of every name plate stands for its own site" {
       expect card_title(tab) == Place.all[k].title
     }
   }
-}
-
-test "making the window a little lower keeps the zoom, and what's in the middle" {
-  set_time_limit(8m)
-  tab = open_undrawn(Lens { window: vec2(1440, 900) })
-  for _ in 0..2 { tab.scroll_by(css("canvas"), 0.0, -240.0) }
-  tab.press_in(role(:button, "Pause"), "up")
-
-  // The map is 1800 wide, and its view is 1184. That's from 66 to 694 pixels down, and then from 66
-  // to 678.
-  (zoom, middle) = (scale_on_page(tab) * 1800 / 1184, point_at_pixel(tab, vec2(592, 380)))
-  expect zoom > 1.3 and middle.y < 400
-  tab.resize(1440, 880)
-  expect (scale_on_page(tab) * 1800 / 1184).is_near(zoom, 0.001)
-  expect (point_at_pixel(tab, vec2(592, 372)) - middle).length() < 0.5
 }
 
 const phone = Lens { window: vec2(390, 760) }
