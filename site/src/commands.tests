@@ -1,6 +1,7 @@
+// What the keys do to the world, and which cards they show.
 import shading { Vec2 }
-import test_tabs { BrowserTab, css, role, wait }
-import ./helpers/driving { click_on, click_on_map, open_undrawn, plate, point_on_map, wide_map }
+import test_tabs { BrowserTab, css, wait }
+import ./helpers/driving { open_undrawn, plate, point_on_map, wide_map }
 import ./helpers/reading { card_title }
 
 with test_tabs
@@ -35,60 +36,6 @@ test "holding a key does just what one press does" {
   })
 
   expect screens[0] == screens[1]
-}
-
-test "a card goes away when Tab leaves the last site" {
-  set_time_limit(8m)
-  tab = open_undrawn()
-  tab.focus(plate(:south_factory))
-  expect card_title(tab) == "South Factory"
-  tab.press("tab")
-  expect card_title(tab) == ""
-}
-
-type Move = focus_on_shop | focus_on_controls | point_at_depot | point_at_fields
-
-// The keys act on whatever the card is about.
-test "whatever the order of moves, the card is for the site that's pointed at, or else the focus" {
-  set_time_limit(8m)
-  tab = open_undrawn()
-  var focused: Place? = none, pointed: Place? = none
-  for k, move in Move.all.flat_map(first => Move.all.flat_map(second => [first, second])) {
-    match move {
-      :focus_on_shop => {
-        tab.focus(plate(:elm_grocer))
-
-        // A site that has just been tabbed to takes over from a pointer that's lying still.
-        if focused is none { pointed = none }
-        focused = :elm_grocer
-      }
-      :focus_on_controls => {
-        tab.focus(role(:button, "Pause"))
-        focused = none
-      }
-      :point_at_depot => {
-        point_on_map(tab, wide_map.center(:fen_depot) + F32(k))
-        pointed = :fen_depot
-      }
-      :point_at_fields => {
-        point_on_map(tab, wide_map.size() / 2 + F32(k))
-        pointed = none
-      }
-    }
-
-    expect card_title(tab) == (pointed?.title else focused?.title else "")
-  }
-}
-
-test "a click on the map works while a site has the focus, and takes the focus away" {
-  set_time_limit(8m)
-  tab = open_undrawn()
-  tab.focus(plate(:elm_grocer))
-  click_on_map(tab, wide_map.size() / 2)
-  expect card_title(tab) == "" and tab.has_text(css(".peaks"), "the rush at Mill Pantry")
-  tab.focus(plate(:elm_grocer))
-  click_on(tab, :last_stop)
-  expect tab.has_text(css(".peaks"), "the rush at Last Stop")
 }
 
 test "the keyboard can find out what's on a road" {

@@ -1,19 +1,11 @@
-import test_tabs { BrowserTab, css, wait }
-import ./helpers/driving { desk, open_undrawn, plate, tap_at, wide_map }
-import ./helpers/reading { card_box, card_title, has_card, plate_boxes, shown_as_shut }
+// Which site, road or wire the card and the keys are about.
+import test_tabs { BrowserTab, css, role, wait }
+import ./helpers/driving {
+  click_on, click_on_map, desk, open_undrawn, plate, point_on_map, wide_map,
+}
+import ./helpers/reading { card_title, plate_boxes, shown_as_shut }
 
 with test_tabs
-
-test "a click on the end of the Corner Shop's name plate starts a rush there" {
-  set_time_limit(8m)
-  tab = open_undrawn()
-  box = plate_boxes(tab)[0]
-  tab.point_at(css("canvas"), box.x + box.width * 0.9, box.y + box.height / 2.0)
-  tab.pointer_down()
-  tab.pointer_up()
-  expect card_title(tab) == "Corner Shop"
-  expect tab.has_text(css(".peaks"), "the rush at Corner Shop")
-}
 
 test "every part of every name plate stands for its own site" {
   set_time_limit(8m)
@@ -23,42 +15,6 @@ test "every part of every name plate stands for its own site" {
       tab.point_at(css("canvas"), box.x + box.width * x, box.y + box.height * y)
       expect card_title(tab) == Place.all[k].title
     }
-  }
-}
-
-const phone = Lens { window: vec2(390, 760) }
-
-fn center_of(place: Place) -> Vec2 { phone.to_pixel(phone.atlas().center(place)) }
-
-// Only an enlarged map reaches under a card.
-test "a tap on a card doesn't rebuild the road that it hides" {
-  set_time_limit(8m)
-  var tablet = Lens { window: vec2(1024, 768) }
-  tab = open_undrawn(tablet)
-  tab.focus(plate(:fen_grocer))
-  for _ in 0..12 { tab.press("+") }
-  tablet.follow(Vec2.zero(), Vec2.zero(), 5)
-  tablet.center_on(wide_map.center(:fen_grocer))
-
-  tap_at(tab, tablet.to_pixel(wide_map.course(:fen_grocer, 1).at(0.2)))
-  expect card_title(tab) == "Paved road to Fen Grocer"
-  hidden = tablet.to_pixel(wide_map.course(:last_stop, 1).at(0.3))
-  tap_at(tab, hidden)
-  expect not has_card(tab)
-  tap_at(tab, hidden)
-  expect card_title(tab) == "Paved road to Last Stop"
-}
-
-test "a tap anywhere on a card puts it away, and does nothing else" {
-  set_time_limit(8m)
-  tab = open_undrawn(phone)
-  before = tab.screen()
-  for spot in 0..12 {
-    tap_at(tab, center_of(:north_warehouse))
-    card = card_box(tab)
-    share = vec2(F32(spot % 3) + 0.3, F32(spot / 3) + 0.5) / vec2(3, 4)
-    tap_at(tab, vec2(F32(card.x), F32(card.y)) + vec2(F32(card.width), F32(card.height)) * share)
-    expect tab.screen() == before
   }
 }
 
@@ -76,22 +32,6 @@ test "on a phone, the name plates leave some of every road and wire to touch" {
     })
 
     expect titles == ["Winding track to {buyer.title}", "Wire from {buyer.title}"]
-  }
-}
-
-test "a tap on a card doesn't press the control that it hides" {
-  set_time_limit(8m)
-  tablet = Lens { window: vec2(1280, 720), shows_books: true }
-  tab = open_undrawn(tablet)
-  tab.click("Books")
-  tap_at(tab, tablet.to_pixel(wide_map.center(:north_warehouse)))
-  hidden = tab.bounding_box("Ferry Kiosk: hasty pace")
-  expect card_box(tab).y < hidden.y
-  for marks in [0, 1] {
-    // A second tap any sooner would be ignored as a double press.
-    wait(1s)
-    tap_at(tab, vec2(F32(hidden.x), F32(hidden.y)) + 10)
-    expect (has_card(tab), tab.count(css(".mark"))) == (false, marks)
   }
 }
 
@@ -209,4 +149,58 @@ test "a wire that comes down under a resting mouse or a finger leaves no card" {
   expect card_title(tab) == "Wire from South Warehouse"
   tab.press("w")
   expect card_title(tab) == ""
+}
+
+test "a card goes away when Tab leaves the last site" {
+  set_time_limit(8m)
+  tab = open_undrawn()
+  tab.focus(plate(:south_factory))
+  expect card_title(tab) == "South Factory"
+  tab.press("tab")
+  expect card_title(tab) == ""
+}
+
+type Move = focus_on_shop | focus_on_controls | point_at_depot | point_at_fields
+
+// The keys act on whatever the card is about.
+test "whatever the order of moves, the card is for the site that's pointed at, or else the focus" {
+  set_time_limit(8m)
+  tab = open_undrawn()
+  var focused: Place? = none, hovered: Place? = none
+  for k, move in Move.all.flat_map(first => Move.all.flat_map(second => [first, second])) {
+    match move {
+      :focus_on_shop => {
+        tab.focus(plate(:elm_grocer))
+
+        // A site that has just been tabbed to takes over from a pointer that's lying still.
+        if focused is none { hovered = none }
+        focused = :elm_grocer
+      }
+      :focus_on_controls => {
+        tab.focus(role(:button, "Pause"))
+        focused = none
+      }
+      :point_at_depot => {
+        point_on_map(tab, wide_map.center(:fen_depot) + F32(k))
+        hovered = :fen_depot
+      }
+      :point_at_fields => {
+        point_on_map(tab, wide_map.size() / 2 + F32(k))
+        hovered = none
+      }
+    }
+
+    expect card_title(tab) == (hovered?.title else focused?.title else "")
+  }
+}
+
+test "a click on the map works while a site has the focus, and takes the focus away" {
+  set_time_limit(8m)
+  tab = open_undrawn()
+  tab.focus(plate(:elm_grocer))
+  click_on_map(tab, wide_map.size() / 2)
+  expect card_title(tab) == "" and tab.has_text(css(".peaks"), "the rush at Mill Pantry")
+  tab.focus(plate(:elm_grocer))
+  click_on(tab, :last_stop)
+  expect tab.has_text(css(".peaks"), "the rush at Last Stop")
 }

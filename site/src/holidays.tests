@@ -4,6 +4,8 @@ import test_tabs { BrowserTab, becomes_true, css }
 import ./helpers/driving { open_undrawn, plate, point_on, point_on_map, skip, wide_map }
 import ./helpers/looking { shows_near }
 import ./helpers/reading { shown_as_shut }
+import ./rules/economy { Economy }
+import ./rules/network { Place }
 
 with test_tabs
 
