@@ -1,21 +1,15 @@
 // Holidays, as the page gives and shows them.
 import shading { vec2 }
-import test_tabs { BrowserTab, becomes_true, css }
-import ./helpers/driving { open_undrawn, plate, point_on, point_on_map, skip, wide_map }
+import test_tabs { BrowserTab, css }
+import ./helpers/driving { open_undrawn, plate, play_until, point_on, point_on_map, skip, wide_map }
 import ./helpers/looking { shows_near }
-import ./helpers/reading { shown_as_shut }
+import ./helpers/reading { card_title, shown_as_shut }
 import ./rules/economy { Economy }
 import ./rules/network { Place }
 
 with test_tabs
 
 fn figures(tab: BrowserTab) -> List<Text> { tab.texts(css(".labels strong, .ledger, .bills dl")) }
-
-fn play_until(tab: BrowserTab, day: Int) {
-  tab.press("p")
-  expect becomes_true(8s, () => tab.is_visible("Day {day}"))
-  tab.press("p")
-}
 
 test "H shuts the chosen shop for five days, and changes no other shop's customers" {
   set_time_limit(8m)
@@ -96,4 +90,17 @@ test "a shut shop has its awning in, and a rush brings it no crowd until it open
     expect shows_near(tab, shop - vec2(0, 4), 0xe2574c) == is_open
     expect shows_near(tab, shop - vec2(73, 0), 0xff7ad0, pixels: 6) == is_open
   }
+}
+
+test "H on a road's card is for the site that the road supplies" {
+  set_time_limit(8m)
+  tab = open_undrawn()
+  for place in [Place.last_stop, :fen_depot] {
+    tab.press_in(plate(place), "c")
+    expect card_title(tab) == "Winding track to {place.title}"
+    tab.press("h")
+    expect shown_as_shut(tab) == [:last_stop]
+  }
+
+  expect tab.is_visible("Fen Depot isn't a shop, so it can't have a holiday.")
 }

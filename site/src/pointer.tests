@@ -1,7 +1,9 @@
 // What clicks, taps, drags and pinches do.
 import shading { Vec2, vec2 }
 import test_tabs { BrowserTab, css, wait }
-import ./helpers/driving { open_undrawn, open_world, plate, tap_at, wide_map, wire }
+import ./helpers/driving {
+  desk, open_undrawn, open_world, plate, pull_on_map, tap_at, wide_map, wire,
+}
 import ./helpers/reading { card_box, card_title, has_card, plate_boxes }
 import ./map/lens { Lens }
 
@@ -94,4 +96,18 @@ test "a tap on a card doesn't press the control that it hides" {
     tap_at(tab, vec2(F32(hidden.x), F32(hidden.y)) + 10)
     expect (has_card(tab), tab.count(css(".mark"))) == (false, marks)
   }
+}
+
+test "a drag from a site that ends between the firms does nothing" {
+  set_time_limit(8m)
+  tab = open_undrawn()
+  tab.click("Pause")
+  (before, plates) = (tab.screen(), plate_boxes(tab))
+  pull_on_map(tab, wide_map.center(:corner_shop), desk.to_map(vec2(592, 381)))
+  tab.pointer_up()
+  expect tab.screen() == before and plate_boxes(tab) == plates and tab.count(css(".toast")) == 0
+
+  // A wire's card would come after the road's.
+  for _ in 0..2 { tab.press_in(plate(:corner_shop), "c") }
+  expect card_title(tab) == "Corner Shop"
 }

@@ -1,7 +1,7 @@
 // Helpers that open the page, let time pass and work its controls. A point on the map is one of
 // `wide_map`'s, in a window the size of `desk`.
 import shading { Vec2, vec2 }
-import test_tabs { BoundingBox, BrowserTab, css, open_blank_tab, wait }
+import test_tabs { BoundingBox, BrowserTab, becomes_true, css, open_blank_tab, wait }
 import ../map/atlas { Atlas }
 import ../map/lens { Lens }
 import ../rules/network { Place }
@@ -82,4 +82,11 @@ pub fn tap_on(tab: BrowserTab, place: Place) {
 
 pub fn middle_of(box: BoundingBox) -> Vec2 {
   vec2(F32(box.x + box.width / 2.0), F32(box.y + box.height / 2.0))
+}
+
+// Plays a paused world, and pauses it again on this day.
+pub fn play_until(tab: BrowserTab, day: Int, within: Duration = 8s) {
+  tab.press("p")
+  expect becomes_true(within, () => tab.is_visible("Day {day}"))
+  tab.press("p")
 }

@@ -1,7 +1,7 @@
 // Helpers that read back the page's text, and where its plates are.
 import shading { Vec2, vec2 }
 import test_tabs { BoundingBox, BrowserTab, css }
-import ../rules/network { Place }
+import ../rules/network { Firm, Place }
 import ./driving { plate, wide_map }
 
 pub fn has_card(tab: BrowserTab) -> Bool { tab.count(css("aside")) > 0 }
@@ -42,4 +42,13 @@ pub fn point_at_pixel(tab: BrowserTab, pixel: Vec2) -> Vec2 {
 fn foot_on_page(tab: BrowserTab, place: Place) -> Vec2 {
   box = tab.bounding_box(plate(place))
   vec2(F32(box.x + box.width * 0.5), F32(box.y + box.height * 0.45))
+}
+
+pub fn bill_of(tab: BrowserTab, firm: Firm) -> List<Text> {
+  tab.texts(css("#bill-{firm.name} :is(dt, dd)"))
+}
+
+// The title of the tab that the books are open at, which is empty if they're closed.
+pub fn open_books(tab: BrowserTab) -> Text {
+  tab.texts(css("#books [aria-selected=true]")).join("")
 }

@@ -1,12 +1,9 @@
-import test_tabs { BrowserTab, css, wait }
+import test_tabs { wait }
 import ../helpers/driving { click_on, open_undrawn, wire }
+import ../helpers/reading { bill_of }
 import ../rules/economy { Economy }
 
 with test_tabs
-
-pub fn bill_of(tab: BrowserTab, firm: Firm) -> List<Text> {
-  tab.texts(css("#bill-{firm.name} :is(dt, dd)"))
-}
 
 fn untouched_bill(firm: Firm, amount: Int) -> List<Text> {
   [

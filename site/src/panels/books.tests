@@ -1,13 +1,11 @@
 import shading { vec2 }
 import test_tabs { BrowserTab, css, role, wait }
 import ../helpers/driving { middle_of, open_undrawn, plate, point_on, tap_at, tap_on }
-import ../helpers/reading { card_title, has_card, plate_boxes, shown_as_shut }
+import ../helpers/reading { card_title, has_card, open_books, plate_boxes, shown_as_shut }
 import ../map/lens { Lens }
 import ../rules/economy { Economy }
 
 with test_tabs
-
-fn open_books(tab: BrowserTab) -> Text { tab.texts(css("#books [aria-selected=true]")).join("") }
 
 // Each row's pace and cover.
 fn pressed(tab: BrowserTab) -> Text { tab.texts(css("#books [aria-pressed=true]")).join(" ") }

@@ -1,6 +1,6 @@
 // What the cards say.
 import shading { vec2 }
-import test_tabs { BrowserTab, wait }
+import test_tabs { BrowserTab, css, wait }
 import ../helpers/driving { click_on, open_undrawn, plate, point_on, point_on_map, wide_map, wire }
 import ../helpers/reading { card_figures, card_notes, card_title, has_card, plate_texts }
 import ../rules/economy { Economy }
@@ -104,4 +104,36 @@ test "in a shortage, the cards and the plate show what's owed, and to whom" {
 
   point_on_map(tab, wide_map.course(:corner_shop, 1).at(0.5))
   expect card_figures(tab) == [road.slips.load, road.owed, road.trucks.load]
+}
+
+test "a production line's card offers no click, and R and W do nothing there" {
+  set_time_limit(8m)
+  tab = open_undrawn()
+  tab.click("Pause")
+  tab.press_in(plate(:north_factory), "c")
+  expect card_title(tab) == "Production line to North Factory" and card_figures(tab) == [78, 0, 310]
+  expect card_notes(tab) == ["Slips take 1 day, and crates take 4."]
+  before = tab.screen()
+  for key in ["r", "w"] {
+    tab.press(key)
+    expect tab.screen() == before and tab.count(css(".toast")) == 0
+  }
+
+  // A wire's card would come next.
+  tab.press("c")
+  expect card_title(tab) == "North Factory"
+}
+
+test "a site that has too many orders less than its forecast, and in a glut it orders none" {
+  set_time_limit(8m)
+  tab = open_undrawn()
+  tab.click("Pause")
+  tab.focus(plate(:north_factory))
+  expect tab.is_visible("= too many by")
+    and card_figures(tab)[1] == 79
+    and card_figures(tab)[6..] == [6, 78]
+  expect card_notes(tab)[0] == "That's its forecast, less a quarter of the excess."
+  tab.focus(plate(:south_factory))
+  expect tab.is_visible("= too many by") and card_figures(tab)[6..] == [396, 0]
+  expect card_notes(tab)[0] == "It's waiting for the glut to clear."
 }
