@@ -17,10 +17,11 @@ import ./panels/labels { Labels }
 import ./panels/top_bar { TopBar }
 import ./scene/scene { Instant, Scene }
 import ./session
+import ./viewport
 
 var screen: HTMLCanvasElement? = none
 var has_gpu: Bool? = none
-live atlas = hand.lens.atlas()
+live atlas = viewport.lens.atlas()
 
 // A browser may take its GPU away, as after a long sleep, and then have none for a while.
 task find_gpu {
@@ -49,7 +50,7 @@ task play {
     session.pass_time(seconds)
     scene.animate(session.economy, session.scope, seconds)
     graphics.resize_to_display(canvas)
-    scene.draw(canvas, hand.lens, Instant {
+    scene.draw(canvas, viewport.lens, Instant {
       economy: session.economy,
       playback: session.playback,
       scope: session.scope,
@@ -63,10 +64,10 @@ task play {
 view Page() {
   <main
     class="dark"
-    style.--header-height="{hand.lens.header_height()}px"
-    style.--bills-height="{hand.lens.bills_height()}px"
-    style.--charts-height="{hand.lens.charts_height()}px"
-    style.--sidebar-width="{hand.lens.sidebar_width()}px"
+    style.--header-height="{viewport.lens.header_height()}px"
+    style.--bills-height="{viewport.lens.bills_height()}px"
+    style.--charts-height="{viewport.lens.charts_height()}px"
+    style.--sidebar-width="{viewport.lens.sidebar_width()}px"
     on.keydown={commands.press(event)}
     on.pointermove={hand.track_mouse(event)}
     on.pointerover={hand.look_under_mouse()}

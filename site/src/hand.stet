@@ -1,16 +1,14 @@
-// Turns what the pointer and the focus do into changes to the world and to the view of it.
+// Turns what the pointer and the focus do into changes to the world and to the viewport.
 import browser
 import shading { Vec2, vec2 }
 import extra/gestures
-import ./map/lens { Lens }
 import ./map/target { Pull, Target, target_at }
 import ./panels/labels
 import ./rules/network { Place }
 import ./session
+import ./viewport
 
 const reach_pixels: F32 = 18
-
-pub var lens = Lens {}
 
 // Where the mouse is, unless it has left the window, or a finger or the keyboard has taken over
 // since it last moved.
@@ -41,17 +39,9 @@ var uses_finger = false
 // A finger leaves its card up when it lifts. A mouse's card is always about what's beneath it.
 pub live has_left_card = @uses_finger and @pointers.count() == 0
 
-task follow_window {
-  loop {
-    (width, height) = Window.size()
-    @lens.resize(vec2(F32(max(width, 1)), F32(max(height, 1))))
-    await Window.wait_for(["resize"])
-  }
-}
-
 // The map, its roads and its plates can all move under a mouse that doesn't.
 task follow_map {
-  restart on @lens, session.economy, labels.crowded_out
+  restart on viewport.lens, session.economy, labels.crowded_out
 
   await next_draw()
   look_under_mouse()
@@ -61,7 +51,7 @@ pub fn look_under_mouse() {
   pixel = @mouse else return
   on_top = document.element_from_point(F64(pixel.x), F64(pixel.y))
   @pointed = if on_top?.matches("canvas") == true { target_under(pixel) } else { none }
-  if edit @pull is some(pull) { pull.to = @lens.to_map(pixel) }
+  if edit @pull is some(pull) { pull.to = viewport.lens.to_map(pixel) }
 }
 
 // This hears the whole page, since the books may close under a mouse that's resting on them.
@@ -85,10 +75,10 @@ fn aim(event: PointerEvent) {
 fn target_under(pixel: Vec2) -> Target? {
   if labels.place_under(pixel) is some(place) { return :site(place) }
   target_at(
-    @lens.atlas(),
+    viewport.lens.atlas(),
     session.economy.chain,
-    @lens.to_map(pixel),
-    reach: reach_pixels / @lens.scale(),
+    viewport.lens.to_map(pixel),
+    reach: reach_pixels / viewport.lens.scale(),
   )
 }
 
@@ -110,9 +100,9 @@ pub fn press(event: PointerEvent) {
 pub fn move(event: PointerEvent) {
   if @pointers.move(event) is some(motion) {
     if @pressed_site is some(from) {
-      @pull = Pull { from, to: @lens.to_map(pixel_of(event)) }
+      @pull = Pull { from, to: viewport.lens.to_map(pixel_of(event)) }
     } else {
-      pan(motion)
+      viewport.follow(motion)
     }
   }
 
@@ -146,20 +136,7 @@ fn forget_pointer() {
 
 pub fn turn_wheel(event: PointerEvent) {
   event.prevent_default()
-  pan(gestures.wheel(event, always_zooms: true))
-}
-
-fn pan(motion: gestures.Motion) {
-  @lens.follow(
-    vec2(F32(motion.x), F32(motion.y)),
-    vec2(F32(motion.dx), F32(motion.dy)),
-    F32(motion.scale),
-  )
-}
-
-pub fn make_room_for_books(is_open: Bool) {
-  @lens.show_books(is_open)
-  put_card_away()
+  viewport.follow(gestures.wheel(event, always_zooms: true))
 }
 
 pub fn put_card_away() { @pointed = none }
@@ -185,16 +162,16 @@ pub fn choose_next() {
 
 // The arrows, +, - and 0 move the map wherever the focus is, unless the books keep a key.
 pub fn steer(key: KeyEvent) {
-  (width, height) = (F64(@lens.window.x), F64(@lens.window.y))
+  (width, height) = (F64(viewport.lens.window.x), F64(viewport.lens.window.y))
   motion = gestures.key(KeyEvent { ..key, target_is_self: true }, width, height) else return
   key.prevent_default()
-  pan(motion)
+  viewport.follow(motion)
   if motion.scale != 1.0 { keep_choice_in_sight() }
 }
 
 fn keep_choice_in_sight() {
   subject = @chosen else return
-  @lens.center_on(@lens.atlas().center(subject.place()))
+  viewport.center_on(subject.place())
 }
 
 pub fn tap(touched: Target) {

@@ -4,6 +4,7 @@ import ./helpers/driving {
   click_on, click_on_map, desk, open_undrawn, plate, point_on_map, wide_map,
 }
 import ./helpers/reading { card_title, plate_boxes, shown_as_shut }
+import ./map/lens { Lens }
 
 with test_tabs
 

@@ -18,7 +18,8 @@ fn fits_with_names(atlas: Atlas, room: Vec2) -> Bool {
   scale_to_fit(atlas, room) >= least_scale_for_names(atlas)
 }
 
-// `pan` is how many pixels the middle of the map has been dragged by.
+// `pan` is how many pixels the middle of the map has been dragged by. `shows_books` is whether the
+// books are open.
 pub data Lens {
   window: Vec2 = vec2(1280, 720),
   zoom: F32 = 1,

@@ -1,9 +1,9 @@
 // Each firm's bill, beside what it would have been if left alone.
 import icons { Icon }
-import ../hand
 import ../rules/accounts { billed_days }
 import ../rules/network { Firm }
 import ../session
+import ../viewport
 import ./books
 
 pub fn dollars(amount: Int) -> Text { "${amount.with_commas()}" }
@@ -11,17 +11,17 @@ pub fn dollars(amount: Int) -> Text { "${amount.with_commas()}" }
 pub view Bills() {
   <section
     class="bills"
-    class.strip={not hand.lens.has_sidebar()}
-    class.broad={hand.lens.has_books_in_sidebar()}
+    class.strip={not viewport.lens.has_sidebar()}
+    class.broad={viewport.lens.has_books_in_sidebar()}
     aria-labelledby="bills-title"
   >
-    <h2 id="bills-title" class.sr-only={not hand.lens.has_sidebar()}>
+    <h2 id="bills-title" class.sr-only={not viewport.lens.has_sidebar()}>
       "The last {billed_days} days"
     </h2>
     <button
       id="books-button"
       class="small"
-      aria-expanded={books.open_firm is not none}
+      aria-expanded={viewport.lens.shows_books}
       aria-keyshortcuts="B"
       // A press would otherwise take the focus from the chosen site, before the click.
       on.mousedown={event.prevent_default()}

@@ -10,9 +10,13 @@ import ../rules/accounts
 import ../rules/habits { Choice, Cover, Pace }
 import ../rules/network { Firm, Place }
 import ../session
+import ../viewport
 import ./bills { dollars }
 
-pub var open_firm: Firm? = none
+// Whose books these are. Whether they're open is kept by the lens, since the map makes room for
+// them.
+var chosen_firm = Firm.north
+live open_firm: Firm? = if viewport.lens.shows_books { @chosen_firm } else { none }
 
 // The site that had the focus when the books were opened, and gets it back.
 var opened_from: Place? = none
@@ -22,18 +26,24 @@ var opened_from: Place? = none
 pub fn toggle() {
   in_hand = hand.target.map(target => target.place().firm)
   if @open_firm is some(firm) and (in_hand else firm) == firm { return close() }
-  @open_firm = in_hand else session.scope.firm else Firm.north
+  @chosen_firm = in_hand else session.scope.firm else Firm.north
   @opened_from = hand.chosen.map(target => target.place())
-  hand.make_room_for_books(true)
+  set_open(true)
   Window.focus("books")
 }
 
 pub fn close() {
   if @open_firm is none { return }
-  @open_firm = none
-  hand.make_room_for_books(false)
+  set_open(false)
   if hand.chosen is not none { return }
   Window.focus(if @opened_from is some(place) { "plate-{place.name}" } else { "books-button" })
+}
+
+// A card that a finger has left up would lie over the books and take their taps, or be about a spot
+// that the map has since moved from, so it's put away.
+fn set_open(is_open: Bool) {
+  viewport.show_books(is_open)
+  hand.put_card_away()
 }
 
 // The advice asks for the books in its turn, unless they're open then.
@@ -49,7 +59,7 @@ pub view Books() {
   // The arrows change the tab or scroll the books, so they mustn't move the map too.
   <section
     id="books"
-    class.in-sidebar={hand.lens.has_books_in_sidebar()}
+    class.in-sidebar={viewport.lens.has_books_in_sidebar()}
     aria-label="Books"
     tabindex="-1"
     on.keydown={if event.key.starts_with("Arrow") { event.stop_propagation() }}
@@ -60,7 +70,7 @@ pub view Books() {
         aria-label="Firm"
         items={Firm.all}
         selected={firm}
-        on.select={@open_firm = value}
+        on.select={@chosen_firm = value}
       >
         view label(owner) { "{owner.title}'s books" }
       </tabs.Tabs>

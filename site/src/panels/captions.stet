@@ -1,15 +1,15 @@
 // The words over the charts that scene/charts.stet draws, and the switch that says whose they are.
-import ../hand
 import ../rules/history { Stage, swing }
 import ../rules/network { Scope }
 import ../session
+import ../viewport
 
 pub const meaning_of_swing: Text = "A swing is the busiest day less the quietest, in crates, over the last {history.recent_days} days."
 
 pub view Captions() {
   <section class="captions" aria-label="Swings in daily demand">
     for stage in Stage.all { <Caption stage={stage}/> }
-    if hand.lens.chart_columns() > Stage.all.size {
+    if viewport.lens.chart_columns() > Stage.all.size {
       <div><h2>"The whip"</h2><p>"All five, as they stand today"</p></div>
     }
   </section>
@@ -31,8 +31,8 @@ view Caption(stage: Stage) {
 }
 
 pub view ScopeSwitch() {
-  <div class="scope" class.in-strip={not hand.lens.has_sidebar()}>
-    <span id="scope-title" class.sr-only={not hand.lens.has_sidebar()}>"Charts"</span>
+  <div class="scope" class.in-strip={not viewport.lens.has_sidebar()}>
+    <span id="scope-title" class.sr-only={not viewport.lens.has_sidebar()}>"Charts"</span>
     <div class="segmented" role="group" aria-labelledby="scope-title">
       for scope in Scope.all {
         <button

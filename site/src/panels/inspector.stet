@@ -6,6 +6,7 @@ import ../rules/office { Plan }
 import ../rules/road { rebuilt }
 import ../rules/site { Site }
 import ../session
+import ../viewport
 
 pub view Inspector() {
   // A card goes at the tap's click, which would otherwise land on whatever was beneath it. The tap
@@ -22,8 +23,8 @@ pub view Inspector() {
   >
     <aside
       aria-label="Details"
-      class.broad={not hand.lens.has_sidebar() or hand.lens.has_books_in_sidebar()}
-      class.below-map={not hand.lens.has_sidebar()}
+      class.broad={not viewport.lens.has_sidebar() or viewport.lens.has_books_in_sidebar()}
+      class.below-map={not viewport.lens.has_sidebar()}
       class.solid={hand.has_left_card}
     >
       match target {

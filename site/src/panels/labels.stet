@@ -4,6 +4,7 @@ import shading { Vec2 }
 import ../hand
 import ../rules/network { Place }
 import ../session
+import ../viewport
 
 // Below this, plates are small, and those of the shops and depots have their figure on a second
 // line. A long one for Quay Market would run off the window's edge.
@@ -21,13 +22,13 @@ pub view Labels() {
 
   // A map that has room for the names has room for every plate.
   task thin_out {
-    restart on hand.lens, hand.chosen, session.economy
+    restart on viewport.lens, hand.chosen, session.economy
 
     await next_draw()
-    @crowded_out = if hand.lens.shows_names() { [] } else { find_crowded_out() }
+    @crowded_out = if viewport.lens.shows_names() { [] } else { find_crowded_out() }
   }
 
-  <div class="labels" style.bottom="{hand.lens.charts_height()}px">
+  <div class="labels" style.bottom="{viewport.lens.charts_height()}px">
     for place in Place.all { <Label place={place}/> }
   </div>
 }
@@ -64,8 +65,8 @@ pub fn place_under(pixel: Vec2) -> Place? {
 }
 
 view Label(place: Place) {
-  foot = hand.lens.to_pixel(hand.lens.atlas().foot(place))
-  is_cramped = hand.lens.scale() < least_scale_for_long_plates
+  foot = viewport.lens.to_pixel(viewport.lens.atlas().foot(place))
+  is_cramped = viewport.lens.scale() < least_scale_for_long_plates
   is_marked = session.economy.chain.at(place).has_new_habits()
   owes = session.economy.chain.owed_by(place)
 
@@ -82,7 +83,7 @@ view Label(place: Place) {
     on.blur={hand.lose_focus()}
     on.click={hand.tap(:site(place))}
   >
-    <span class.sr-only={not hand.lens.shows_names()}>"{place.title} "</span>
+    <span class.sr-only={not viewport.lens.shows_names()}>"{place.title} "</span>
     if owes > 0 {
       <strong class="owes">"owes {owes.with_commas()}"</strong>
     } else {
