@@ -3,7 +3,7 @@ import browser
 import shading { Vec2, vec2 }
 import extra/gestures
 import ./map/target { Pull, Target, target_at }
-import ./panels/labels
+import ./plates
 import ./rules/network { Place }
 import ./session
 import ./viewport
@@ -41,7 +41,7 @@ pub live has_left_card = @uses_finger and @pointers.count() == 0
 
 // The map, its roads and its plates can all move under a mouse that doesn't.
 task follow_map {
-  restart on viewport.lens, session.economy, labels.crowded_out
+  restart on viewport.lens, session.economy, plates.crowded_out
 
   await next_draw()
   look_under_mouse()
@@ -73,7 +73,7 @@ fn aim(event: PointerEvent) {
 }
 
 fn target_under(pixel: Vec2) -> Target? {
-  if labels.place_under(pixel) is some(place) { return :site(place) }
+  if plates.place_under(pixel) is some(place) { return :site(place) }
   target_at(
     viewport.lens.atlas(),
     session.economy.chain,

@@ -5,8 +5,7 @@ import ../rules/network { Firm }
 import ../session
 import ../viewport
 import ./books
-
-pub fn dollars(amount: Int) -> Text { "${amount.with_commas()}" }
+import ./money { dollars }
 
 pub view Bills() {
   <section

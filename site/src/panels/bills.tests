@@ -16,8 +16,6 @@ fn untouched_bill(firm: Firm, amount: Int) -> List<Text> {
   ]
 }
 
-expect dollars(12_345_678) == "$12,345,678" and dollars(0) == "$0"
-
 test "each firm opens with a bill, and wires bring a saving to just their own" {
   set_time_limit(8m)
   tab = open_undrawn()

@@ -11,7 +11,7 @@ import ../rules/habits { Choice, Cover, Pace }
 import ../rules/network { Firm, Place }
 import ../session
 import ../viewport
-import ./bills { dollars }
+import ./money { dollars }
 
 // Whose books these are. Whether they're open is kept by the lens, since the map makes room for
 // them.

@@ -1,4 +1,4 @@
-/* The map hears the pointer, so that a drag can start or end on a plate. See `place_under`. */
+/* The map hears the pointer, so that a drag can start or end on a plate. See `plates.place_under`. */
 .labels { position: fixed; inset: 0; overflow: clip; pointer-events: none; user-select: none; }
 button {
   position: absolute;

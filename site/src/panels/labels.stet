@@ -1,7 +1,6 @@
 // A name plate under each site. It's a button too, so that a keyboard can reach the site.
-import page
-import shading { Vec2 }
 import ../hand
+import ../plates
 import ../rules/network { Place }
 import ../session
 import ../viewport
@@ -10,9 +9,6 @@ import ../viewport
 // line. A long one for Quay Market would run off the window's edge.
 const least_scale_for_long_plates: F32 = 0.46
 
-// The plates that are left out, since they'd lie on others.
-pub var crowded_out: List<Place> = []
-
 pub view Labels() {
   // The plates go when the GPU is lost, and one that's removed hears no blur.
   task drop_choice {
@@ -20,48 +16,16 @@ pub view Labels() {
     await until false
   }
 
-  // A map that has room for the names has room for every plate.
   task thin_out {
     restart on viewport.lens, hand.chosen, session.economy
 
     await next_draw()
-    @crowded_out = if viewport.lens.shows_names() { [] } else { find_crowded_out() }
+    plates.thin_out(hand.chosen?.place())
   }
 
   <div class="labels" style.bottom="{viewport.lens.charts_height()}px">
     for place in Place.all { <Label place={place}/> }
   </div>
-}
-
-// The chosen site's plate has the first call on its room.
-fn find_crowded_out() -> List<Place> {
-  var taken = List<page.Rect>(), left_out = List<Place>()
-  for place in Place.all.sorted_by(place => place != hand.chosen?.place()) {
-    boxes = boxes_of(place)
-    if boxes.any(box => taken.any(other => other.overlaps(box))) {
-      left_out.push(place)
-    } else {
-      taken.extend(boxes)
-    }
-  }
-
-  left_out
-}
-
-// A plate, its sign and its mark, less the edges that another may overlap without hiding anything.
-fn boxes_of(place: Place) -> List<page.Rect> {
-  ["", " .shut", " .mark"].filter_map(part => page.rect("#plate-{place.name}{part}")).map(box => {
-    page.Rect { x: box.x + 1.0, y: box.y + 1.0, width: box.width - 2.0, height: box.height - 2.0 }
-  })
-}
-
-// The site whose plate is under a pixel. A plate's size depends on its text, so this asks the
-// browser. Later plates cover earlier ones.
-pub fn place_under(pixel: Vec2) -> Place? {
-  Place.all.last_where(place => {
-    plate = page.rect("#plate-{place.name}:not(.crowded-out)") else return false
-    0.0 <= F64(pixel.x) - plate.x <= plate.width and 0.0 <= F64(pixel.y) - plate.y <= plate.height
-  })
 }
 
 view Label(place: Place) {
@@ -75,7 +39,7 @@ view Label(place: Place) {
     class="plain"
     class.cramped={is_cramped}
     class.stacked={is_cramped and place.tier is :shop | :depot}
-    class.crowded-out={@crowded_out.has(place)}
+    class.crowded-out={plates.crowded_out.has(place)}
     class.marked={is_marked}
     style.left="{foot.x}px"
     style.top="{foot.y}px"
