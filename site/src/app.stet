@@ -15,6 +15,7 @@ import ./panels/help { Help }
 import ./panels/inspector { Inspector }
 import ./panels/labels { Labels }
 import ./panels/top_bar { TopBar }
+import ./pointer
 import ./scene/scene { Instant, Scene }
 import ./session
 import ./viewport
@@ -69,20 +70,20 @@ view Page() {
     style.--charts-height="{viewport.lens.charts_height()}px"
     style.--sidebar-width="{viewport.lens.sidebar_width()}px"
     on.keydown={commands.press(event)}
-    on.pointermove={hand.track_mouse(event)}
-    on.pointerover={hand.look_under_mouse()}
-    on.pointerleave={hand.leave(event)}
+    on.pointermove={pointer.move_on_page(event)}
+    on.pointerover={hand.look_again()}
+    on.pointerleave={pointer.leave_page(event)}
   >
     <canvas
       role="img"
       aria-label="A map of shops, depots, warehouses and factories, joined by roads."
       class.on-target={hand.target is not none}
       on.mount={@screen = element}
-      on.pointerdown={hand.press(event)}
-      on.pointermove={hand.move(event)}
-      on.pointerup={hand.lift(event)}
-      on.pointercancel={hand.cancel(event)}
-      on.wheel={hand.turn_wheel(event)}
+      on.pointerdown={pointer.press(event)}
+      on.pointermove={pointer.move(event)}
+      on.pointerup={pointer.lift(event)}
+      on.pointercancel={pointer.cancel(event)}
+      on.wheel={pointer.turn_wheel(event)}
     ></canvas>
     if @has_gpu == true { <Labels/> }
     <TopBar/>

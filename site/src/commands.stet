@@ -1,10 +1,12 @@
 // The keys. With Tab to choose a site, they do and show all that the pointer can.
+import extra/gestures
 import widgets/shortcuts { Command }
 import widgets/toasts
 import ./hand
 import ./panels/books
 import ./rules/network { Place, supplier_of }
 import ./session
+import ./viewport
 
 pub type Action =
   | holiday
@@ -33,7 +35,7 @@ var listener = shortcuts.Listener()
 pub fn set_help(is_shown: Bool) { @shows_help = is_shown }
 
 pub fn press(event: KeyEvent) {
-  hand.steer(event)
+  steer(event)
   pressed = @listener.press(event, all) else return
   if event.repeat { return }
   chosen = hand.target.map(target => target.place())
@@ -50,6 +52,15 @@ pub fn press(event: KeyEvent) {
     :pause => session.toggle_pause()
     :help => set_help(true)
   }
+}
+
+// The arrows, +, - and 0 move the map wherever the focus is, unless the books keep a key.
+fn steer(key: KeyEvent) {
+  (width, height) = (F64(viewport.lens.window.x), F64(viewport.lens.window.y))
+  motion = gestures.key(KeyEvent { ..key, target_is_self: true }, width, height) else return
+  key.prevent_default()
+  viewport.follow(motion)
+  if motion.scale != 1.0 { hand.keep_choice_in_sight() }
 }
 
 fn toggle_wire(buyer: Place) {

@@ -1,4 +1,5 @@
 // Which site, road or wire the card and the keys are about.
+import shading { vec2 }
 import test_tabs { BrowserTab, css, role, wait }
 import ./helpers/driving {
   click_on, click_on_map, desk, open_undrawn, plate, point_on_map, wide_map,

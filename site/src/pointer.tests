@@ -1,5 +1,4 @@
 // What clicks, taps, drags and pinches do.
-import shading { Vec2, vec2 }
 import test_tabs { BrowserTab, css, wait }
 import ./helpers/driving {
   desk, open_undrawn, open_world, plate, pull_on_map, tap_at, wide_map, wire,

@@ -1,5 +1,4 @@
 // The view of the map that's on show. It follows the window, and others move it.
-import browser
 import shading { vec2 }
 import extra/gestures
 import ./map/lens { Lens }

@@ -1,11 +1,9 @@
 // Zooming and moving the map, and resizing its window.
-import shading { Vec2, vec2 }
+import shading { Vec2 }
 import test_tabs { BrowserTab, css, role }
 import ./helpers/driving { desk, open_undrawn, open_world, plate, skip, wide_map }
 import ./helpers/looking { color_at_pixel, looks_like, wood }
 import ./helpers/reading { card_box, card_title, plate_boxes, point_at_pixel, scale_on_page }
-import ./map/lens { Lens }
-import ./rules/network { Place }
 
 with test_tabs
 

@@ -1,5 +1,6 @@
 // A card about whatever the pointer is on. For a site, it sets out the sum behind today's order.
 import ../hand
+import ../pointer
 import ../rules/habits { Choice }
 import ../rules/network { Place, supplier_of }
 import ../rules/office { Plan }
@@ -25,7 +26,7 @@ pub view Inspector() {
       aria-label="Details"
       class.broad={not viewport.lens.has_sidebar() or viewport.lens.has_books_in_sidebar()}
       class.below-map={not viewport.lens.has_sidebar()}
-      class.solid={hand.has_left_card}
+      class.solid={pointer.card_takes_taps}
     >
       match target {
         :site(_) => <SiteCard place={place}/>

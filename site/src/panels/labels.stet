@@ -1,6 +1,7 @@
 // A name plate under each site. It's a button too, so that a keyboard can reach the site.
 import ../hand
 import ../plates
+import ../pointer
 import ../rules/network { Place }
 import ../session
 import ../viewport
@@ -45,7 +46,7 @@ view Label(place: Place) {
     style.top="{foot.y}px"
     on.focus={hand.choose(:site(place))}
     on.blur={hand.lose_focus()}
-    on.click={hand.tap(:site(place))}
+    on.click={pointer.tap(:site(place))}
   >
     <span class.sr-only={not viewport.lens.shows_names()}>"{place.title} "</span>
     if owes > 0 {
