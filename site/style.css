@@ -1,16 +1,19 @@
 @import "stet/look";
+@import "./layout.css";
 @palette { color: #f2b04e; gray: cool }
 
 html, body { margin: 0; height: 100%; overflow: hidden; background: #0c161d; }
 canvas { position: fixed; inset: 0; width: 100%; height: 100%; touch-action: none; }
 canvas.on-target { cursor: pointer; }
 .no-gpu { position: fixed; z-index: var(--card-layer); inset: 45% 0 auto; text-align: center; pointer-events: none; }
+/* Messages begin below the top bar, even where it has two rows. */
 .toasts { --toasts-inset: 6rem calc(var(--sidebar-width) + 1rem) auto auto; }
 
 /* These match src/scene/palette.stet. */
 :root {
   --ink: #0c161d;
   --paper: #f6f1e4;
+  --rim: #46606b;
   --famine: #f0434f;
   --steady: #b5a37e;
   --flood: #35b6f2;
@@ -23,9 +26,5 @@ canvas.on-target { cursor: pointer; }
 :root {
   --quiet: #9fb2ba;
   --hairline: #24363f;
-  --switch-width: clamp(104px, 31vw, 180px);
-  /* The books lie over the other controls, and a card lies over the books. */
-  --books-layer: 1;
-  --card-layer: 2;
   font-variant-numeric: tabular-nums;
 }

@@ -66,6 +66,7 @@ view Page() {
   <main
     class="dark"
     style.--header-height="{viewport.lens.header_height()}px"
+    style.--advice-height="{viewport.lens.advice_height()}px"
     style.--bills-height="{viewport.lens.bills_height()}px"
     style.--charts-height="{viewport.lens.charts_height()}px"
     style.--sidebar-width="{viewport.lens.sidebar_width()}px"

@@ -4,6 +4,22 @@ import ./atlas { Atlas }
 
 const most_zoom: F32 = 5
 
+// The room that the panels take. layout.css has the measures that only their styles need.
+const one_row_header: F32 = 54
+const two_row_header: F32 = 84
+const gap_below_header: F32 = 12
+const wide_advice: F32 = 44
+const narrow_advice: F32 = 56
+const bills_strip: F32 = 58
+const plain_sidebar: F32 = 256
+const sidebar_with_books: F32 = 480
+
+// Some of the panels' styles change at this width too, and layout.css lists them.
+pub const widest_narrow_window: F32 = 900
+
+// A window that's no wider than this has no sidebar, even on its side.
+const too_narrow_for_sidebar: F32 = 560
+
 // On a smaller map than this, the plates have room for the figures but not the names.
 fn least_scale_for_names(atlas: Atlas) -> F32 {
   if atlas.is_tall { 0.195 } else { 0.3 }
@@ -27,14 +43,13 @@ pub data Lens {
   shows_books: Bool = false,
 }
 
-// style.css changes its layout at the same width.
-fn Lens.is_narrow(self) -> Bool { @window.x <= 900 }
+fn Lens.is_narrow(self) -> Bool { @window.x <= widest_narrow_window }
 
 pub fn Lens.header_height(self) -> F32 {
-  if @is_narrow() { 84 } else { 54 }
+  if @is_narrow() { two_row_header } else { one_row_header }
 }
 
-fn Lens.map_top(self) -> F32 { @header_height() + 12 }
+fn Lens.map_top(self) -> F32 { @header_height() + gap_below_header }
 
 pub fn Lens.charts_height(self) -> F32 { (@window.y * 0.18).clamp(84, 180).round() }
 
@@ -45,24 +60,29 @@ pub fn Lens.chart_columns(self) -> Int {
 
 // A column to the right of the map holds the bills and the card, so that they hide no site. In a
 // window that has no room for one, they go below the map.
-pub fn Lens.has_sidebar(self) -> Bool { not @is_narrow() or @window.x > max(@window.y, 560) }
+pub fn Lens.has_sidebar(self) -> Bool {
+  not @is_narrow() or @window.x > max(@window.y, too_narrow_for_sidebar)
+}
 
 // On a desk, the sidebar widens to hold the books. Elsewhere they cover the map.
 pub fn Lens.has_books_in_sidebar(self) -> Bool { @shows_books and not @is_narrow() }
 
 pub fn Lens.sidebar_width(self) -> F32 {
-  if @has_books_in_sidebar() { return 480 }
-  if @has_sidebar() { 256 } else { 0 }
+  if @has_books_in_sidebar() { return sidebar_with_books }
+  if @has_sidebar() { plain_sidebar } else { 0 }
 }
 
 pub fn Lens.bills_height(self) -> F32 {
-  if @has_sidebar() { 0 } else { 58 }
+  if @has_sidebar() { 0 } else { bills_strip }
+}
+
+pub fn Lens.advice_height(self) -> F32 {
+  if @is_narrow() { narrow_advice } else { wide_advice }
 }
 
 // The pixels that are left for the map, with the commentary below it.
 fn Lens.room(self) -> Vec2 {
-  advice_height: F32 = if @is_narrow() { 56 } else { 44 }
-  below = advice_height + @bills_height() + @charts_height()
+  below = @advice_height() + @bills_height() + @charts_height()
   (@window - vec2(@sidebar_width(), @map_top() + below)).max(vec2(50, 50))
 }
 

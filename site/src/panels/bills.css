@@ -1,18 +1,19 @@
+/* The books are placed below these by --room-for-bills, which has to follow their height. */
 .bills {
   position: fixed;
-  top: calc(var(--header-height) + 10px);
-  right: 10px;
+  top: calc(var(--header-height) + var(--gap-above-bills));
+  right: var(--sidebar-margin);
   display: grid;
   grid-template-columns: repeat(2, minmax(0, 1fr));
   align-items: center;
   gap: 4px 16px;
-  width: calc(var(--sidebar-width) - 20px);
+  width: calc(var(--sidebar-width) - 2 * var(--sidebar-margin));
   padding: 6px 12px 8px;
   font-size: 12.5px;
   line-height: 1.3;
   white-space: nowrap;
   background: color-mix(in srgb, var(--ink) 94%, transparent);
-  border: 1px solid #46606b;
+  border: 1px solid var(--rim);
   border-radius: 8px;
 }
 h2 { margin: 0; font-size: inherit; font-weight: 400; line-height: 26px; color: var(--quiet); }
@@ -28,7 +29,7 @@ dl .saving { font-weight: 600; color: var(--signal); }
 dl .loss { font-weight: 600; color: #ff737c; }
 
 @media (max-height: 700px) {
-  .bills { top: calc(var(--header-height) + 4px); gap: 2px 16px; padding-block: 2px; font-size: 11px; line-height: 1.15; }
+  .bills { gap: 2px 16px; padding-block: 2px; font-size: 11px; line-height: 1.15; }
 }
 
 /* Here a touch screen's taller button would push the bills under the switch. */

@@ -2,34 +2,25 @@
 #books {
   position: fixed;
   z-index: var(--books-layer);
-  inset: var(--header-height) var(--sidebar-width) calc(var(--charts-height) + var(--bills-height) + 60px) 0;
+  inset: var(--header-height) var(--sidebar-width) calc(var(--charts-height) + var(--bills-height) + var(--advice-height) + 4px) 0;
   container-type: inline-size;
   overflow: hidden auto;
   scroll-padding-top: 40px;
   font-size: 12.5px;
   line-height: 1.25;
   background: var(--ink);
-  border-bottom: 1px solid #46606b;
+  border-bottom: 1px solid var(--rim);
   outline: none;
 }
 
-/* On a desk, they're between the bills and the switch, which a touch screen's buttons make taller. */
+/* On a desk, they're between the bills and the switch. */
 #books.in-sidebar {
-  --for-fingers: 0px;
-  --top: calc(var(--header-height) + 118px + var(--for-fingers));
-  inset: var(--top) 10px auto auto;
-  width: calc(var(--sidebar-width) - 20px);
-  max-height: calc(100% - var(--top) - var(--charts-height) - 44px);
-  border: 1px solid #46606b;
+  --top: calc(var(--header-height) + var(--room-for-bills) + var(--more-room-for-fingers));
+  inset: var(--top) var(--sidebar-margin) auto auto;
+  width: calc(var(--sidebar-width) - 2 * var(--sidebar-margin));
+  max-height: calc(100% - var(--top) - var(--charts-height) - var(--room-for-switch));
+  border: 1px solid var(--rim);
   border-radius: 8px;
-}
-
-@media (max-height: 700px) {
-  #books.in-sidebar { --top: calc(var(--header-height) + 88px + var(--for-fingers)); }
-}
-
-@media (pointer: coarse) {
-  #books.in-sidebar { --for-fingers: 10px; }
 }
 
 /* Their buttons need 320 pixels, so beside a smaller map they cover the sidebar too. */

@@ -12,9 +12,10 @@ h2 { margin: 7px 6% 0; font-size: 13px; line-height: 1.2; color: var(--paper); }
 p { margin: 0 6%; font-size: min(12px, 1vw); color: var(--quiet); white-space: nowrap; }
 strong { font-size: 1.25em; color: var(--surge); }
 
+/* The books and the card leave this --room-for-switch, which has to follow its height. */
 .scope {
   position: fixed;
-  right: 10px;
+  right: var(--sidebar-margin);
   bottom: calc(var(--charts-height) + 4px);
   display: flex;
   align-items: center;

@@ -1,3 +1,4 @@
+/* The map and the books end `Lens.advice_height` above this, which has to follow its text. */
 .commentary {
   position: fixed;
   inset: auto 0 calc(var(--charts-height) + var(--bills-height));

@@ -1,15 +1,15 @@
 aside {
   position: fixed;
   z-index: var(--card-layer);
-  right: 10px;
-  bottom: calc(var(--charts-height) + 48px);
-  width: 236px;
+  right: var(--sidebar-margin);
+  bottom: calc(var(--charts-height) + var(--room-for-switch) + 4px);
+  width: calc(var(--sidebar-width) - 2 * var(--sidebar-margin));
   padding: 10px 12px;
   font-size: 12.5px;
   line-height: 1.4;
   pointer-events: none;
   background: var(--ink);
-  border: 1px solid #46606b;
+  border: 1px solid var(--rim);
   border-radius: 8px;
 }
 .solid { pointer-events: auto; cursor: pointer; touch-action: manipulation; }
@@ -40,5 +40,5 @@ p { break-inside: avoid; margin: 4px 0 0; color: var(--quiet); }
 }
 
 /* Two columns make it low enough to lie under the books, or over the charts and short of the map. */
-.broad { width: 460px; padding: 6px 10px; columns: 2; font-size: 11px; line-height: 1.25; }
-.below-map { right: 4px; bottom: 4px; max-width: calc(100% - 8px); }
+.broad { padding: 6px 10px; columns: 2; font-size: 11px; line-height: 1.25; }
+.below-map { right: 4px; bottom: 4px; width: 460px; max-width: calc(100% - 8px); }

@@ -12,7 +12,7 @@ button {
   white-space: nowrap;
   color: var(--paper);
   background: var(--ink);
-  border: 1px solid #46606b;
+  border: 1px solid var(--rim);
   border-radius: 8px;
 }
 strong { color: var(--crate); }

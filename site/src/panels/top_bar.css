@@ -1,3 +1,4 @@
+/* Its height is `Lens.header_height`, which allows for a second row in a narrow window. */
 header {
   position: fixed;
   inset: 0 0 auto;

@@ -3,6 +3,7 @@ import shading { Rgb, Rgba, smoothstep, srgb }
 
 pub fn paint(hex: u32) -> Rgba { srgb(hex).opaque() }
 
+// style.css has ink, paper and rim too, for the panels.
 pub const ink = paint(0x0c161d)
 pub const paper = paint(0xf6f1e4)
 pub const lamp = paint(0xffd98a)
