@@ -28,6 +28,7 @@ dt, dd { margin: 0; font-size: inherit; color: inherit; }
 dl .saving { font-weight: 600; color: var(--signal); }
 dl .loss { font-weight: 600; color: #ff737c; }
 
+/* A low window, for which layout.css leaves less --room-for-bills. */
 @media (max-height: 700px) {
   .bills { gap: 2px 16px; padding-block: 2px; font-size: 11px; line-height: 1.15; }
 }

@@ -28,7 +28,7 @@
   #books { right: 0; }
 }
 
-/* In a low window, they need the charts' room too. */
+/* In a very low window, as layout.css lists it, they need the charts' room too. */
 @media (max-height: 540px) {
   #books { bottom: 0; }
   #books.in-sidebar { max-height: calc(100% - var(--top) - 4px); }

@@ -27,6 +27,7 @@ strong { font-size: 1.25em; color: var(--surge); }
 .in-strip .segmented { width: var(--switch-width); padding: 1px; }
 .in-strip button { flex: 1; min-width: 0; height: 26px; min-height: 0; padding: 0; font-size: clamp(10px, 2.8vw, 13px); }
 
+/* A narrow window, as layout.css lists it. */
 @media (max-width: 900px) {
   h2 { margin-top: 4px; width: min-content; font-size: 10px; }
   p, strong { font-size: 10px; }

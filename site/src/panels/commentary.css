@@ -20,6 +20,7 @@ strong { color: var(--surge); }
   .advice { font-size: 13px; }
 }
 
+/* A narrow window, as layout.css lists it. */
 @media (max-width: 900px) {
   .peaks { font-size: 10px; }
   .advice { font-size: 12px; }

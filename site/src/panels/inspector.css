@@ -34,7 +34,7 @@ p { break-inside: avoid; margin: 4px 0 0; color: var(--quiet); }
   aside { padding-block: 6px; font-size: 11px; line-height: 1.25; }
 }
 
-/* A low window has no room for a card between its controls and its charts. */
+/* A very low window, as layout.css lists it, has no room for a card between its controls and its charts. */
 @media (max-height: 540px) {
   aside { bottom: 4px; padding-block: 4px; line-height: 1.1; }
 }

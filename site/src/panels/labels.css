@@ -24,6 +24,7 @@ strong { color: var(--crate); }
 .shut { position: absolute; bottom: 100%; left: 50%; padding: 0 3px; translate: -50% 1px; font-size: 9px; line-height: 10px; font-weight: 700; text-transform: uppercase; color: var(--ink); background: var(--paper); border-radius: 2px; }
 .owes { color: #ff737c; }
 
+/* A compact or a low window, as layout.css lists them. */
 @media (max-width: 1100px), (max-height: 700px) {
   button { padding: 0 4px; font-size: 9px; line-height: 11px; translate: -50% -25%; }
 }

@@ -25,6 +25,7 @@ dd { margin: 0; font-size: 16px; font-weight: 600; color: var(--crate); }
 .controls { display: flex; align-items: center; gap: 6px; }
 label { flex: none; margin-right: 6px; font-size: 13px; color: var(--quiet); }
 
+/* A narrow window, as layout.css lists it. */
 @media (max-width: 900px) {
   header { flex-wrap: wrap; padding: 0 8px; }
   h1 { font-size: clamp(10px, 2.7vw, 19px); }
@@ -52,6 +53,7 @@ label { flex: none; margin-right: 6px; font-size: 13px; color: var(--quiet); }
   background: linear-gradient(to right, var(--famine), #f5913d, var(--steady), #6fd0c0, var(--flood));
 }
 
+/* A compact window, as layout.css lists it. */
 @media (max-width: 1100px) {
   .stock-key { display: none; }
 }
