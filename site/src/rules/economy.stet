@@ -5,11 +5,10 @@ import ./customers { Customers }
 import ./debts { handed_over, orders_due_at }
 import ./habits { Choice, first_habits }
 import ./history { History }
-import ./knowledge { knowledge_at }
 import ./lane { Crates }
 import ./network { Firm, Place, Scope }
 import ./ripple { Ripple }
-import ./twins { are_billed_alike, are_in_step, are_twins }
+import ./twins { are_billed_alike, are_in_step }
 
 // If nobody starts a rush for this long, one starts by itself.
 const days_between_surprises = 80
@@ -255,47 +254,30 @@ fn Economy.due_surprise(self) -> Place? {
   surprised_shops[@surprise_count % surprised_shops.size]
 }
 
-// `if_open` has what the public would ask for at each place. Those who find a shop shut are lost to
-// it, and go nowhere else.
+// A day's work. `if_open` has what the public would ask for at each place.
 fn Economy.trade(edit self, if_open: [Crates]) {
   require if_open.size == Place.all.size
 
   @day += 1
-  shut = Place.all.filter(place => @is_shut(place))
-  demand: List<Crates> =
-    Place.all.map(place => if shut.has(place) { 0 } else { if_open[Int(place)] })
-  prove every place: Place { shut.has(place) == @is_shut(place) }
-  prove every place: Place {
-    demand[Int(place)] == (if shut.has(place) { 0 } else { if_open[Int(place)] })
-  }
-
+  demand = @demand_at_open_shops(if_open)
   @chain.pass_day(demand)
   @untouched.pass_day(demand)
-  prove every place: Place {
-    if not @meddled_with.has(place.firm) {
-      knowledge_at(place, old @chain, demand) == knowledge_at(place, old @untouched, demand)
-    }
-  } by {
-    twins.twins_know_the_same(place, old @chain, old @untouched, demand)
-  }
-
-  prove every place: Place {
-    if not @meddled_with.has(place.firm) { @chain.at(place).office == @untouched.at(place).office }
-  }
-
-  prove every place: Place { twins.has_had_a_day(place, old @chain, @chain) }
-  prove every place: Place { twins.has_had_a_day(place, old @untouched, @untouched) }
-  prove every place: Place {
-    if not @meddled_with.has(place.firm) { are_twins(@chain.at(place), @untouched.at(place)) }
-  } by {
-    if not @meddled_with.has(place.firm) {
-      twins.twins_stay_twins(place, old @chain, old @untouched, @chain, @untouched)
-    }
-  }
+  proof twins.firms_stay_in_step(old (@chain, @untouched), (@chain, @untouched), demand)
 
   @charge_sites()
   @history.record(@chain, @untouched)
   for edit ripple in @ripples { ripple.follow(@chain) }
+}
+
+// Those who find a shop shut are lost to it, and go nowhere else.
+fn Economy.demand_at_open_shops(self, if_open: [Crates]) -> List<Crates> {
+  proved require if_open.size == Place.all.size
+  claim result.size == Place.all.size
+  claim every place: Place {
+    result[Int(place)] == (if @is_shut(place) { 0 } else { if_open[Int(place)] })
+  }
+
+  Place.all.map(place => if @is_shut(place) { 0 } else { if_open[Int(place)] })
 }
 
 fn Economy.charge_sites(edit self) {
@@ -313,21 +295,11 @@ fn Economy.charge_sites(edit self) {
 
   @accounts.close_day(@chain)
   @untouched_accounts.close_day(@untouched)
-  prove every place: Place {
-    if not @meddled_with.has(place.firm) {
-      @accounts.days_at(place) == @untouched_accounts.days_at(place)
-    }
-  } by {
-    if not @meddled_with.has(place.firm) {
-      twins.twins_are_charged_the_same(
-        place,
-        @chain,
-        @untouched,
-        old (@accounts, @untouched_accounts),
-        (@accounts, @untouched_accounts),
-      )
-    }
-  }
+  proof twins.firms_stay_billed_alike(
+    (@chain, @untouched),
+    old (@accounts, @untouched_accounts),
+    (@accounts, @untouched_accounts),
+  )
 }
 
 // Returns whether the rush began.

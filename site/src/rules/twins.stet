@@ -9,7 +9,7 @@ import ./network { Firm, Place, supplier_of }
 import ./site { Site }
 
 // This has all of a site that bears on its later days, or on its charges.
-pub spec fn are_twins(a: Site, b: Site) -> Bool {
+spec fn are_twins(a: Site, b: Site) -> Bool {
   (a.office, a.till.waiting, a.is_wired, a.habits)
       == (b.office, b.till.waiting, b.is_wired, b.habits)
     and (a.road.grade, a.road.newest_order, a.road.owed)
@@ -42,7 +42,7 @@ proof fn twins_are_asked_the_same(place: Place, a: Chain, b: Chain) {
   )
 }
 
-pub proof fn twins_know_the_same(place: Place, a: Chain, b: Chain, demand: [Crates]) {
+proof fn twins_know_the_same(place: Place, a: Chain, b: Chain, demand: [Crates]) {
   require demand.size == Place.all.size and are_in_step(place.firm, a, b)
   claim knowledge_at(place, a, demand) == knowledge_at(place, b, demand)
 
@@ -51,7 +51,7 @@ pub proof fn twins_know_the_same(place: Place, a: Chain, b: Chain, demand: [Crat
 }
 
 // The claims of `Chain.pass_day` that settle a site's road and debts, once its order is known.
-pub spec fn has_had_a_day(place: Place, before: Chain, after: Chain) -> Bool {
+spec fn has_had_a_day(place: Place, before: Chain, after: Chain) -> Bool {
   (was, site) = (before.at(place), after.at(place))
   site.road.is_a_day_on_from(was.road, site.office.plan.order())
     and stays_owed(was.road, site.road)
@@ -91,7 +91,7 @@ proof fn twins_owe_the_same(place: Place, a: Chain, b: Chain, next_a: Chain, nex
   debt_in_parts(place, next_b)
 }
 
-pub proof fn twins_stay_twins(place: Place, a: Chain, b: Chain, next_a: Chain, next_b: Chain) {
+proof fn twins_stay_twins(place: Place, a: Chain, b: Chain, next_a: Chain, next_b: Chain) {
   require are_in_step(place.firm, a, b)
   require every site: Place { has_had_a_day(site, a, next_a) }
   require every site: Place { has_had_a_day(site, b, next_b) }
@@ -106,7 +106,45 @@ pub proof fn twins_stay_twins(place: Place, a: Chain, b: Chain, next_a: Chain, n
   prove next_a.at(place).road.owed == next_b.at(place).road.owed
 }
 
-pub proof fn twins_are_charged_the_same(
+// Each pair is the chain on show and the untouched one, which have just had the same day's
+// `demand`. `Chain.pass_day` claims all that this requires.
+pub proof fn firms_stay_in_step(before: (Chain, Chain), after: (Chain, Chain), demand: [Crates]) {
+  require demand.size == Place.all.size
+  require every place: Place { has_had_a_day(place, before.0, after.0) }
+  require every place: Place { has_had_a_day(place, before.1, after.1) }
+  require every place: Place {
+    if knowledge_at(place, before.0, demand) == knowledge_at(place, before.1, demand) {
+      after.0.at(place).office == after.1.at(place).office
+    }
+  }
+
+  claim every firm: Firm {
+    if are_in_step(firm, before.0, before.1) { are_in_step(firm, after.0, after.1) }
+  }
+
+  // Twins know the same, so they order the same, and that settles the rest.
+  prove every place: Place {
+    if are_in_step(place.firm, before.0, before.1) {
+      after.0.at(place).office == after.1.at(place).office
+    }
+  } by {
+    if are_in_step(place.firm, before.0, before.1) {
+      twins_know_the_same(place, before.0, before.1, demand)
+    }
+  }
+
+  prove every place: Place {
+    if are_in_step(place.firm, before.0, before.1) {
+      are_twins(after.0.at(place), after.1.at(place))
+    }
+  } by {
+    if are_in_step(place.firm, before.0, before.1) {
+      twins_stay_twins(place, before.0, before.1, after.0, after.1)
+    }
+  }
+}
+
+proof fn twins_are_charged_the_same(
   place: Place,
   a: Chain,
   b: Chain,
@@ -117,4 +155,31 @@ pub proof fn twins_are_charged_the_same(
   require after.0.has_billed(place, before.0, a)
   require after.1.has_billed(place, before.1, b)
   claim after.0.days_at(place) == after.1.days_at(place)
+}
+
+// Each of the two chains has just been charged for a day.
+pub proof fn firms_stay_billed_alike(
+  chains: (Chain, Chain),
+  before: (Accounts, Accounts),
+  after: (Accounts, Accounts),
+) {
+  require every place: Place { after.0.has_billed(place, before.0, chains.0) }
+  require every place: Place { after.1.has_billed(place, before.1, chains.1) }
+  claim every firm: Firm {
+    if are_in_step(firm, chains.0, chains.1) and are_billed_alike(firm, before.0, before.1) {
+      are_billed_alike(firm, after.0, after.1)
+    }
+  }
+
+  prove every place: Place {
+    if are_twins(chains.0.at(place), chains.1.at(place))
+        and before.0.days_at(place) == before.1.days_at(place) {
+      after.0.days_at(place) == after.1.days_at(place)
+    }
+  } by {
+    if are_twins(chains.0.at(place), chains.1.at(place))
+        and before.0.days_at(place) == before.1.days_at(place) {
+      twins_are_charged_the_same(place, chains.0, chains.1, before, after)
+    }
+  }
 }
