@@ -13,6 +13,8 @@ import ./twins { are_billed_alike, are_in_step }
 // If nobody starts a rush for this long, one starts by itself.
 const days_between_surprises = 80
 
+// A shop is back on the day after these. The claims write that out as 6 on purpose, and not as
+// `holiday_days + 1`, so that one slip can't change both them and the code.
 pub const holiday_days = 5
 
 // Surprises take turns between the two firms.
@@ -23,7 +25,7 @@ const surprised_shops: List<Place> = [
 // `untouched` has the same customers as `chain`, but never gets a wire, a better road or a new
 // habit. It shows what those are worth. `ripples` follow each firm's latest rush, and the newer is
 // last. `meddled_with` has the firm of each wire, roadworks and choice of habit so far.
-// `opening_days` has the day on which each shop opens after its latest holiday, in both chains.
+// `holiday_ends` has the day on which each shop is back from its latest holiday, in both chains.
 pub type Economy {
   pub readonly chain: Chain,
   untouched: Chain,
@@ -32,7 +34,7 @@ pub type Economy {
   pub readonly customers: Customers,
   pub readonly history: History = History(),
   ripples: List<Ripple> = [],
-  opening_days: Map<Place, Int> = Map(),
+  holiday_ends: Map<Place, Int> = Map(),
   pub readonly day: Int = 0,
   pub has_surprises: Bool = true,
   surprise_count: Size = 0,
@@ -63,13 +65,11 @@ pub type Economy {
       not @chain.at(place).is_wired and @chain.at(place).road.grade == :line
     }
   }
-  // Only a shop is ever shut, and never for more than five days to come.
-  claim every place, opening_day in @opening_days {
-    place.tier == :shop and opening_day <= @day + 6
-  }
+  // Only a shop is ever shut, and never for more than five days to come. See `holiday_days`.
+  claim every place, day_back in @holiday_ends { place.tier == :shop and day_back <= @day + 6 }
   // Nothing but a day's passing uses up a holiday, and nothing moves the day on which it ends.
   claim every pub method except [pass_day] { @day == old @day }
-  claim every pub method except [start_holiday] { identical(@opening_days, old @opening_days) }
+  claim every pub method except [start_holiday] { identical(@holiday_ends, old @holiday_ends) }
   // Only the end of a day is charged for.
   claim every pub method except [pass_day] {
     (@accounts, @untouched_accounts) == old (@accounts, @untouched_accounts)
@@ -113,8 +113,8 @@ pub fn Economy.days_since_rush(self) -> Int { @ripples.last()?.age else @day }
 
 // The day on which a shop opens, from when it's given a holiday until that day has passed.
 pub fn Economy.shut_until(self, place: Place) -> Int? {
-  opening_day = try @opening_days.get(place)
-  if @day < opening_day { opening_day } else { none }
+  day_back = try @holiday_ends.get(place)
+  if @day < day_back { day_back } else { none }
 }
 
 pub fn Economy.is_shut(self, place: Place) -> Bool { @shut_until(place) is not none }
@@ -186,7 +186,7 @@ pub fn Economy.pass_day(edit self) {
     if @is_shut(place) {
       // It's a shop, so it has no buyers, and its only debt is its queue.
       prove old @is_shut(place)
-      prove old @opening_days.has(place)
+      prove old @holiday_ends.has(place)
       prove place.tier == :shop
       prove place.buyers().is_empty()
       prove @chain.at(place).till.today == 0 and orders_due_at(place, old @chain) == 0
@@ -313,15 +313,17 @@ pub fn Economy.start_rush(edit self, shop: Place) -> Bool {
 // Shuts a shop for the coming days. Returns false if it's shut already, or isn't a shop.
 pub fn Economy.start_holiday(edit self, shop: Place) -> Bool {
   claim result == (shop.tier == :shop and not old @is_shut(shop))
+
+  // The 6 is written out on purpose, to check `holiday_days`.
   claim if result { @shut_until(shop) == @day + 6 } else { identical(self, old self) }
   claim every other: Place {
     other == shop or @shut_until(other) == old @shut_until(other)
   }
 
-  claim identical(self, Economy { ..old self, opening_days: @opening_days })
+  claim identical(self, Economy { ..old self, holiday_ends: @holiday_ends })
 
   if shop.tier != :shop or @is_shut(shop) { return false }
-  @opening_days[shop] = @day + holiday_days + 1
+  @holiday_ends[shop] = @day + holiday_days + 1
   true
 }
 
