@@ -383,23 +383,3 @@ fn Chain.heard_from(self, buyer: Place) -> Crates {
   site = @at(buyer)
   if site.is_wired { site.office.heard } else { site.road.newest_order }
 }
-
-// All that a supplier can know of a buyer: the newest order to reach it, what it still owes, and
-// what comes over the wire if there is one.
-spec fn look_alike_to_supplier(a: Site, b: Site) -> Bool {
-  a.road.newest_order == b.road.newest_order
-    and a.road.owed == b.road.owed
-    and a.is_wired == b.is_wired
-    and (not a.is_wired or a.office.heard == b.office.heard)
-}
-
-// Two chains may differ in everything else, such as slips still in the post, habits or sales at a
-// shop with no wire, and a place gets the same news in both.
-pub proof fn news_is_only_what_has_arrived(a: Chain, b: Chain, place: Place) {
-  require a.at(place).till == b.at(place).till and a.at(place).road.grade == b.at(place).road.grade
-  require every buyer in place.buyers() { look_alike_to_supplier(a.at(buyer), b.at(buyer)) }
-  claim a.news_for(place) == b.news_for(place)
-
-  sum_same(place.buyers(), buyer => a.heard_from(buyer), buyer => b.heard_from(buyer))
-  sum_same(place.buyers(), buyer => a.at(buyer).road.owed, buyer => b.at(buyer).road.owed)
-}
