@@ -61,13 +61,6 @@ pub fn Plan.order(self) -> Crates {
   max(@forecast + @shortfall() / @pace.catch_up_days, 0)
 }
 
-pub proof fn a_crate_on_order_counts_as_one_in_stock(waiting: Plan, stocked: Plan) {
-  require (waiting.forecast, waiting.wanted, waiting.owes, waiting.pace)
-    == (stocked.forecast, stocked.wanted, stocked.owes, stocked.pace)
-  require waiting.stock + waiting.on_order == stocked.stock + stocked.on_order
-  claim waiting.order() == stocked.order()
-}
-
 // `heard`, `plan` and `aimed_cover` are from the last time that it ordered.
 pub type Office {
   pub readonly stock: Crates,
@@ -172,6 +165,7 @@ pub spec fn Office.after_ordering(self, news: News, habits: Habits) -> Office {
 
 // Late deliveries never make a site order the same crates again: however its crates are split
 // between its shelves and its road, it orders the same, and with more of them it orders no more.
+// Two offices with the same total meet this both ways round, so their orders are equal.
 pub proof fn no_crate_is_ordered_twice(one: Office, other: Office, news: News, habits: Habits) {
   require other == one.with_counts(other.stock, other.on_order)
   require one.stock + one.on_order <= other.stock + other.on_order
