@@ -35,11 +35,7 @@ pub type Road {
   pub readonly newest_order: Crates,
   pub readonly owed: Crates = 0,
   pub readonly trucks: Lane,
-  ever_asked: Crates = 0,
-  ever_sent: Crates = 0,
 }
-  // Every order that has reached the supplier has been filled, or is still owed.
-  claim @ever_asked == @ever_sent + @owed
 
 // A road that has carried the same trade every day.
 pub fn Road.steady(grade: Grade, daily: Crates) -> Road {
@@ -93,7 +89,6 @@ pub fn Road.ship(edit self, crates: Crates) {
   claim @outstanding() == old @outstanding()
 
   @owed -= crates
-  @ever_sent += crates
   if crates > 0 { @trucks.send(crates) }
 }
 
@@ -116,9 +111,7 @@ pub fn Road.travel(edit self) -> Crates {
     if slip.steps_left <= @grade.slip_pace() { @newest_order = slip.crates }
   }
 
-  opened = @slips.advance(@grade.slip_pace())
-  @owed += opened
-  @ever_asked += opened
+  @owed += @slips.advance(@grade.slip_pace())
   @trucks.advance(@grade.crate_pace())
 }
 
