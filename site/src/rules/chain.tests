@@ -1,4 +1,4 @@
-import ./habits { Cover, Pace }
+import ./habits { Pace }
 
 const upstream: List<Place> = [:corner_shop, :hill_depot, :north_warehouse, :north_factory]
 

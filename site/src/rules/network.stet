@@ -1,11 +1,11 @@
 // Who supplies whom. There are two firms of the same shape, so that one can be the other's control.
 import ./habits { first_habits }
 
-pub table Tier | plural: Str  | shops_served: Size {
-  shop         | "Shops"      | 1
-  depot        | "Depots"     | 2
-  warehouse    | "Warehouses" | 4
-  factory      | "Factories"  | 4
+pub table Tier | shops_served: Size {
+  shop         | 1
+  depot        | 2
+  warehouse    | 4
+  factory      | 4
 }
 
 pub table Firm | title: Str {

@@ -1,8 +1,7 @@
 // Crates, as they're stacked on trucks and heaped on the rim of each plaza.
 import math { pi }
-import shading { Vec2, direction, mix, saturate, smoothstep, vec2 }
+import shading { direction, saturate }
 import ../map/atlas { Atlas, plaza_radius }
-import ../rules/history { History }
 import ../rules/network { Place }
 import ./palette { famine, ink, paint }
 import ./sketch { Sketch, Stand }

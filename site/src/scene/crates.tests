@@ -1,3 +1,5 @@
+import shading { vec2 }
+
 // Each box is drawn as a frame and a face.
 fn box_count(sketch: Sketch) -> Int { sketch.shapes.size / 2 }
 
