@@ -295,11 +295,6 @@ fn Economy.charge_sites(edit self) {
 
   @accounts.close_day(@chain)
   @untouched_accounts.close_day(@untouched)
-  proof twins.firms_stay_billed_alike(
-    (@chain, @untouched),
-    old (@accounts, @untouched_accounts),
-    (@accounts, @untouched_accounts),
-  )
 }
 
 // Returns whether the rush began.

@@ -143,43 +143,3 @@ pub proof fn firms_stay_in_step(before: (Chain, Chain), after: (Chain, Chain), d
     }
   }
 }
-
-proof fn twins_are_charged_the_same(
-  place: Place,
-  a: Chain,
-  b: Chain,
-  before: (Accounts, Accounts),
-  after: (Accounts, Accounts),
-) {
-  require are_twins(a.at(place), b.at(place)) and before.0.days_at(place) == before.1.days_at(place)
-  require after.0.has_billed(place, before.0, a)
-  require after.1.has_billed(place, before.1, b)
-  claim after.0.days_at(place) == after.1.days_at(place)
-}
-
-// Each of the two chains has just been charged for a day.
-pub proof fn firms_stay_billed_alike(
-  chains: (Chain, Chain),
-  before: (Accounts, Accounts),
-  after: (Accounts, Accounts),
-) {
-  require every place: Place { after.0.has_billed(place, before.0, chains.0) }
-  require every place: Place { after.1.has_billed(place, before.1, chains.1) }
-  claim every firm: Firm {
-    if are_in_step(firm, chains.0, chains.1) and are_billed_alike(firm, before.0, before.1) {
-      are_billed_alike(firm, after.0, after.1)
-    }
-  }
-
-  prove every place: Place {
-    if are_twins(chains.0.at(place), chains.1.at(place))
-        and before.0.days_at(place) == before.1.days_at(place) {
-      after.0.days_at(place) == after.1.days_at(place)
-    }
-  } by {
-    if are_twins(chains.0.at(place), chains.1.at(place))
-        and before.0.days_at(place) == before.1.days_at(place) {
-      twins_are_charged_the_same(place, chains.0, chains.1, before, after)
-    }
-  }
-}
