@@ -9,7 +9,7 @@ import ./network { Firm, Place, supplier_of }
 import ./site { Site }
 
 // This has all of a site that bears on its later days, or on its charges.
-spec fn are_twins(a: Site, b: Site) -> Bool {
+pub spec fn are_twins(a: Site, b: Site) -> Bool {
   (a.office, a.till.waiting, a.is_wired, a.habits)
       == (b.office, b.till.waiting, b.is_wired, b.habits)
     and (a.road.grade, a.road.newest_order, a.road.owed)
@@ -42,7 +42,7 @@ proof fn twins_are_asked_the_same(place: Place, a: Chain, b: Chain) {
   )
 }
 
-proof fn twins_know_the_same(place: Place, a: Chain, b: Chain, demand: [Crates]) {
+pub proof fn twins_know_the_same(place: Place, a: Chain, b: Chain, demand: [Crates]) {
   require demand.size == Place.all.size and are_in_step(place.firm, a, b)
   claim knowledge_at(place, a, demand) == knowledge_at(place, b, demand)
 
@@ -51,7 +51,7 @@ proof fn twins_know_the_same(place: Place, a: Chain, b: Chain, demand: [Crates])
 }
 
 // The claims of `Chain.pass_day` that settle a site's road and debts, once its order is known.
-spec fn has_had_a_day(place: Place, before: Chain, after: Chain) -> Bool {
+pub spec fn has_had_a_day(place: Place, before: Chain, after: Chain) -> Bool {
   (was, site) = (before.at(place), after.at(place))
   site.road.is_a_day_on_from(was.road, site.office.plan.order())
     and stays_owed(was.road, site.road)
@@ -91,7 +91,7 @@ proof fn twins_owe_the_same(place: Place, a: Chain, b: Chain, next_a: Chain, nex
   debt_in_parts(place, next_b)
 }
 
-proof fn twins_stay_twins(place: Place, a: Chain, b: Chain, next_a: Chain, next_b: Chain) {
+pub proof fn twins_stay_twins(place: Place, a: Chain, b: Chain, next_a: Chain, next_b: Chain) {
   require are_in_step(place.firm, a, b)
   require every site: Place { has_had_a_day(site, a, next_a) }
   require every site: Place { has_had_a_day(site, b, next_b) }
