@@ -31,6 +31,13 @@ test "ten more crates a day at the Corner Shop become 111 at the factory" {
 test "with a wire to the factory they become 23, which saves $17,667" {
   set_time_limit(8m)
   tab = open_on_day_170()
+
+  // A reader comes here from the first half, and a fresh page gives the same.
+  if each(true, false) {
+    rush_until_day_210(tab)
+    tab.click("Start over")
+  }
+
   wire(tab, :corner_shop, :north_factory)
   rush_until_day_210(tab)
   expect tab.texts(css(".peaks")) == [
