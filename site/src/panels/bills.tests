@@ -1,3 +1,4 @@
+// The two firms' bills, as the page shows them.
 import test_tabs { wait }
 import ../helpers/driving { click_on, open_undrawn, wire }
 import ../helpers/reading { bill_of }

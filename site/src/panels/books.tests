@@ -1,3 +1,4 @@
+// What the books show, their habits and holidays, and how they open and close.
 import shading { vec2 }
 import test_tabs { BrowserTab, css, role, wait }
 import ../helpers/driving { middle_of, open_undrawn, plate, point_on, tap_at, tap_on }
